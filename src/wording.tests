@@ -1,0 +1,59 @@
+test "any parts of a date may be missing" {
+  expect read("Tuesday") == Pattern { weekday: 2 }
+  expect read("March") == Pattern { month: 3 }
+  expect read("1774") == Pattern { year: 1774 }
+  expect read("Sunday evening, the 22d") == Pattern { weekday: 7, day: 22 }
+  expect read("Feby. 29th") == Pattern { day: 29, month: 2 }
+  expect read(each("", "  ", "n.d.", "Undated", "no date")) == Pattern {}
+}
+
+test "a full date may be written in many ways" {
+  text = each(
+    "5 March 1774",
+    "March 5, 1774",
+    "1774 MAR. 05",
+    "this 5th day of March 1774",
+    "1774-03-05",
+  )
+  expect read(text) == Pattern { day: 5, month: 3, year: 1774 }
+}
+
+test "each name and its abbreviation are read" {
+  for index, name in weekday_names {
+    expect read(name).weekday == index + 1 and read(name[..3]).weekday == index + 1
+  }
+
+  for index, name in time.month_names {
+    expect read(name).month == index + 1 and read(name[..3]).month == index + 1
+  }
+
+  expect ["Jany", "Feby", "Augt", "Septr", "Octr", "Novr", "Decr"].map(
+    word => read(word).month else 0
+  ) == [1, 2, 8, 9, 10, 11, 12]
+}
+
+test "words that might change the meaning aren't guessed at" {
+  text = each(
+    "Tuesday last",
+    "before March",
+    "5/3/1774",
+    "March 74",
+    "March '12",
+    "1705/6",
+    "Ma",
+    "0",
+    "März",
+  )
+  expect read(text) fails :unknown_word(_)
+  expect read(each("March April", "5 March 12", "1774 1775", "Mon Tue")) fails :second_value(_)
+}
+
+test "a date that never was is unreadable" {
+  expect read("Tuesday 5 March 1774") fails :wrong_weekday(6)
+  expect read(each("30 February", "29 Feb 1800", "31 April 1774")) fails :no_such_day
+}
+
+test "whatever is read has a possible day" (text: Text) {
+  pattern = read(text) catch _ { return }
+  expect pattern.first_in(calendar.first_day, calendar.last_day) is not none
+}
