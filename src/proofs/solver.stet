@@ -1,0 +1,109 @@
+// The terms and lemmas behind the solver's claims.
+part of solver
+
+// The event's bound agrees with its window and with the bounds that it follows.
+spec fn is_settled(event: Event, at: Int, bounds: [Bound]) -> Bool {
+  0 <= at < bounds.size and event.window.allows(bounds[at].day) and every link in event.follows {
+    link.other < at and bounds[link.other].day + link.gap <= bounds[at].day
+  }
+}
+
+// Whether `day` is in the event's window, and late enough for this one link.
+spec fn is_open(event: Event, cause: Link?, earliest: [Bound], day: Day) -> Bool {
+  event.window.allows(day)
+    and if cause is some(link) {
+      link.other < earliest.size and earliest[link.other].day + link.gap <= day
+    }
+}
+
+// The event's bound is settled, and its window and cause alone rule out every earlier day.
+spec fn is_earliest(event: Event, at: Int, earliest: [Bound]) -> Bool {
+  is_settled(event, at, earliest)
+    and (if earliest[at].cause is some(link) { event.follows.has(link) })
+    and every day: Day {
+      if is_open(event, earliest[at].cause, earliest, day) { earliest[at].day <= day }
+    }
+}
+
+// No consistent dating puts an event after its bound.
+spec fn is_ceiling(events: [Event], bounds: [Bound]) -> Bool {
+  bounds.size == events.size and every days: List<Day> {
+    if is_consistent(events, days) {
+      every at, day in days { day <= bounds[at].day }
+    }
+  }
+}
+
+// The chain has the event that's stuck, and the cause of each event in it.
+spec fn is_closed(chain: [Size], cause: Link?, earliest: [Bound]) -> Bool {
+  chain.has(earliest.size)
+    and (if cause is some(link) { chain.has(link.other) })
+    and every at in chain {
+      at <= earliest.size
+        and if at < earliest.size and earliest[at].cause is some(link) { chain.has(link.other) }
+    }
+}
+
+proof fn none_is_earlier(events: [Event], earliest: [Bound], days: [Day], count: Int) {
+  require 0 <= count <= earliest.size <= events.size
+  require every at in 0..earliest.size { is_earliest(events[at], at, earliest) }
+  claim if is_consistent(events, days) {
+    every at in 0..count { earliest[at].day <= days[at] }
+  }
+
+  if count > 0 and is_consistent(events, days) {
+    none_is_earlier(events, earliest, days, count - 1)
+    prove is_open(events[count - 1], earliest[count - 1].cause, earliest, days[count - 1])
+  }
+}
+
+proof fn none_in_chain_is_earlier(
+  events: [Event],
+  earliest: [Bound],
+  cause: Link?,
+  chain: [Size],
+  days: [Day],
+  at: Size,
+) {
+  require at < earliest.size < events.size and chain.has(at) and is_closed(chain, cause, earliest)
+  require every each in 0..earliest.size { is_earliest(events[each], each, earliest) }
+  require is_consistent_among(events, chain, days)
+  claim earliest[at].day <= days[at]
+  decreases at
+
+  prove is_earliest(events[at], at, earliest)
+
+  if earliest[at].cause is some(link) {
+    none_in_chain_is_earlier(events, earliest, cause, chain, days, link.other)
+  }
+
+  prove is_open(events[at], earliest[at].cause, earliest, days[at])
+}
+
+proof fn chain_is_impossible(
+  events: [Event],
+  earliest: [Bound],
+  cause: Link?,
+  chain: [Size],
+  days: [Day],
+) {
+  require earliest.size < events.size and is_closed(chain, cause, earliest)
+  require every at in 0..earliest.size { is_earliest(events[at], at, earliest) }
+  require if cause is some(link) {
+    link.other < earliest.size and events[earliest.size].follows.has(link)
+  }
+
+  require every day: Day { not is_open(events[earliest.size], cause, earliest, day) }
+  claim not is_consistent_among(events, chain, days)
+  claim not is_consistent(events, days)
+
+  prove if is_consistent(events, days) { is_consistent_among(events, chain, days) }
+
+  if is_consistent_among(events, chain, days) {
+    if cause is some(link) {
+      none_in_chain_is_earlier(events, earliest, cause, chain, days, link.other)
+    }
+
+    prove is_open(events[earliest.size], cause, earliest, days[earliest.size])
+  }
+}

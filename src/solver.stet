@@ -1,0 +1,216 @@
+// Finds the possible days of events that each have limits of their own, and that have to follow
+// one another by at least so many days. It knows nothing of letters or outlines.
+//
+// Every link points to an earlier event in the list. So one pass forward finds each earliest day,
+// and one pass backward finds each latest day.
+must not panic
+
+import ./calendar { Day, Pattern, first_day, last_day }
+
+part proofs/solver
+
+// No gap can be longer than the calendar.
+pub const max_gap = last_day - first_day
+pub type Gap = Int where 0 <= it <= max_gap
+
+// The days that an event's own evidence allows.
+pub data Window { pattern: Pattern = Pattern {}, from: Day = first_day, to: Day = last_day }
+
+// Another event, and the least number of days between the two.
+pub data Link { other: Size, gap: Gap }
+
+pub data Event { window: Window = Window {}, follows: List<Link> = [] }
+
+// An event's earliest or latest day. `cause` is the neighbor that set it, or none if the event's
+// own window did.
+pub data Bound { day: Day, cause: Link? }
+
+pub data Solution { earliest: List<Bound>, latest: List<Bound> }
+
+// `chain` lists events that can't all be dated, each of which follows the one before. The last is
+// the one that was left with no day, by its window and `cause`. `earliest` covers all before it.
+pub data Conflict { chain: List<Size>, cause: Link?, earliest: List<Bound> }
+
+pub type Outcome = solved(Solution) | conflict(Conflict)
+
+pub fn Window.allows(self, day: Day) -> Bool { @from <= day <= @to and @pattern.matches(day) }
+
+pub fn Window.first_from(self, floor: Int) -> Day? { @pattern.first_in(max(floor, @from), @to) }
+
+pub fn Window.last_up_to(self, ceiling: Int) -> Day? { @pattern.last_in(@from, min(ceiling, @to)) }
+
+pub spec fn links_point_back(events: [Event]) -> Bool {
+  every at, event in events {
+    every link in event.follows { link.other < at }
+  }
+}
+
+// Whether giving each event the day at its position agrees with all the evidence.
+pub spec fn is_consistent(events: [Event], days: [Day]) -> Bool {
+  days.size == events.size and every at, event in events {
+    event.window.allows(days[at]) and every link in event.follows {
+      link.other < at and days[link.other] + link.gap <= days[at]
+    }
+  }
+}
+
+// The same, counting only the evidence on the named events and the links between them.
+pub spec fn is_consistent_among(events: [Event], named: [Size], days: [Day]) -> Bool {
+  days.size == events.size and every at in named {
+    at < events.size and events[at].window.allows(days[at]) and every link in events[at].follows {
+      if named.has(link.other) { link.other < at and days[link.other] + link.gap <= days[at] }
+    }
+  }
+}
+
+pub spec fn days_of(bounds: [Bound]) -> [Day] { bounds.map(bound => bound.day) }
+
+// Both ends of every range are possible, and no possible day is outside its range.
+pub spec fn solves(events: [Event], solution: Solution) -> Bool {
+  is_consistent(events, days_of(solution.earliest))
+    and is_consistent(events, days_of(solution.latest))
+    and every days: List<Day> {
+      if is_consistent(events, days) {
+        every at, day in days { solution.earliest[at].day <= day <= solution.latest[at].day }
+      }
+    }
+}
+
+pub fn solve(events: [Event]) -> Outcome {
+  proved require links_point_back(events)
+  claim if result is :solved(solution) { solves(events, solution) }
+  claim if result is :conflict(_) {
+    every days: List<Day> { not is_consistent(events, days) }
+  }
+
+  // The events that are named are enough to cause the conflict.
+  claim if result is :conflict(conflict) {
+    every days: List<Day> { not is_consistent_among(events, conflict.chain, days) }
+  }
+
+  var earliest = List<Bound>()
+  for at, event in events {
+    invariant earliest.size == at
+    invariant every done in 0..at { is_earliest(events[done], done, earliest) }
+
+    cause = tightest_link(event, earliest)
+    day = event.window.first_from(floor_of(cause, earliest)) else {
+      chain = chain_to(at, cause, earliest)
+      prove every days: List<Day> {
+        not is_consistent_among(events, chain, days) and not is_consistent(events, days)
+      } by {
+        chain_is_impossible(events, earliest, cause, chain, days)
+      }
+
+      return :conflict(Conflict { chain, cause, earliest })
+    }
+
+    earliest.push(Bound { day, cause })
+  }
+
+  prove every days: List<Day> {
+    if is_consistent(events, days) {
+      every at, day in days { earliest[at].day <= day }
+    }
+  } by {
+    none_is_earlier(events, earliest, days, events.size)
+  }
+
+  prove is_consistent(events, days_of(earliest))
+
+  latest = latest_days(events, earliest)
+  :solved(Solution { earliest, latest })
+}
+
+// Returns the first day that a link leaves open.
+pub fn floor_of(cause: Link?, earliest: [Bound]) -> Int {
+  proved require if cause is some(link) { link.other < earliest.size }
+
+  if cause is some(link) { earliest[link.other].day + link.gap } else { first_day }
+}
+
+// Returns the link that delays the event most, or none if its window alone delays it as much.
+fn tightest_link(event: Event, earliest: [Bound]) -> Link? {
+  proved require every link in event.follows { link.other < earliest.size }
+  claim if result is some(link) { event.follows.has(link) }
+  claim every day: Day {
+    if event.window.allows(day) and floor_of(result, earliest) <= day {
+      every link in event.follows { earliest[link.other].day + link.gap <= day }
+    }
+  }
+
+  own = try event.window.first_from(first_day)
+  link = try event.follows.max_by(each => earliest[each.other].day + each.gap)
+  if earliest[link.other].day + link.gap > own { link } else { none }
+}
+
+// Follows the causes back from an event, and returns the events that it met, the earliest first.
+fn chain_to(stuck: Size, cause: Link?, earliest: [Bound]) -> List<Size> {
+  proved require stuck == earliest.size
+  proved require if cause is some(link) { link.other < stuck }
+  proved require every at, bound in earliest {
+    if bound.cause is some(link) { link.other < at }
+  }
+
+  claim is_closed(result, cause, earliest)
+
+  var chain: List<Size> = [stuck], next = cause
+  while next is some(link) {
+    invariant chain.has(stuck) and every at in chain { at <= stuck }
+    invariant if next is some(ahead) { ahead.other + chain.size <= stuck }
+    invariant if cause is some(first) { chain.has(first.other) or next == cause }
+    invariant every at in chain {
+      if at < stuck and earliest[at].cause is some(back) { chain.has(back.other) or next == back }
+    }
+
+    chain.push(link.other)
+    next = earliest[link.other].cause
+  }
+
+  chain.reversed()
+}
+
+fn latest_days(events: [Event], earliest: [Bound]) -> List<Bound> {
+  proved require is_consistent(events, days_of(earliest))
+  claim is_consistent(events, days_of(result))
+  claim is_ceiling(events, result)
+
+  // An event's bound is only a ceiling until the loop reaches it. By then, all that follow it have
+  // lowered it as far as they will.
+  var latest = List<Bound>()
+  for at, event in events {
+    invariant latest.size == at
+    invariant every done in 0..at { earliest[done].day <= latest[done].day }
+    invariant every done in 0..at {
+      every day: Day {
+        if events[done].window.allows(day) { day <= latest[done].day }
+      }
+    }
+
+    prove event.window.allows(earliest[at].day)
+    latest.push(Bound { day: event.window.last_up_to(last_day) else never, cause: none })
+  }
+
+  for at, event in reverse events {
+    invariant is_ceiling(events, latest)
+    invariant every each in 0..events.size { earliest[each].day <= latest[each].day }
+    invariant every done in at..events.size { is_settled(events[done], done, latest) }
+
+    prove event.window.allows(earliest[at].day)
+    latest[at].day = event.window.last_up_to(latest[at].day) else never
+    day = latest[at].day
+    for index, link in event.follows {
+      invariant is_ceiling(events, latest) and latest[at].day == day
+      invariant every each in 0..events.size { earliest[each].day <= latest[each].day }
+      invariant every done in at + 1..events.size { is_settled(events[done], done, latest) }
+      invariant every past in event.follows[..index] { latest[past.other].day + past.gap <= day }
+
+      prove link.other < at and earliest[link.other].day + link.gap <= earliest[at].day
+      if day - link.gap < latest[link.other].day {
+        latest[link.other] = Bound { day: day - link.gap, cause: Link { other: at, gap: link.gap } }
+      }
+    }
+  }
+
+  latest
+}

@@ -1,0 +1,47 @@
+import time { Date }
+
+fn march(day: time.Day) -> Day { Date { year: 1774, month: 3, day }.day_number() }
+
+fn dated(day: time.Day, follows: List<Link>) -> Event {
+  Event { window: Window { from: march(day), to: march(day) }, follows }
+}
+
+fn tuesday(follows: List<Link>) -> Event {
+  Event { window: Window { pattern: Pattern { weekday: 2 } }, follows }
+}
+
+test "limits travel both ways, and each bound names its cause" {
+  (first, second, third) =
+    (Link { other: 0, gap: 0 }, Link { other: 1, gap: 2 }, Link { other: 2, gap: 0 })
+  events = [dated(3, []), tuesday([first]), Event { follows: [second] }, dated(23, [third])]
+  :solved(solution) = solve(events) else panic("it has a solution")
+  expect solution.earliest.map(bound => bound.day) == [march(3), march(8), march(10), march(23)]
+  expect solution.latest.map(bound => bound.day) == [march(3), march(15), march(23), march(23)]
+  expect solution.earliest.map(bound => bound.cause) == [none, first, second, none]
+  expect solution.latest[1].cause == Link { other: 2, gap: 2 }
+}
+
+test "a conflict names the events that cause it, and no others" {
+  events = [
+    dated(1, []),
+    dated(2, [Link { other: 0, gap: 0 }]),
+    Event {},
+    tuesday([Link { other: 1, gap: 0 }, Link { other: 2, gap: 0 }]),
+    dated(7, [Link { other: 3, gap: 0 }]),
+  ]
+  expect solve(events) is :conflict(conflict) and conflict.chain == [1, 3, 4]
+}
+
+test "an empty window is a conflict by itself" {
+  empty = Event {
+    window: Window { from: march(2), to: march(1) },
+    follows: [Link { other: 0, gap: 0 }],
+  }
+
+  expect solve([dated(9, []), empty]) is :conflict(conflict) and conflict.chain == [1]
+}
+
+test "a gap can't run off the end of the calendar" {
+  events = [dated(1, []), Event { follows: [Link { other: 0, gap: max_gap }] }]
+  expect solve(events) is :conflict(_)
+}
