@@ -1,0 +1,209 @@
+// What the archivist has entered: the letters, how she has arranged them, and the mail times.
+// Nothing that's inferred is kept here, so an inference can't overwrite what a letter shows.
+import unicode
+import ./solver { Gap }
+
+pub type Number = Int where it >= 1
+
+// Two dates, in her words. Either may be blank.
+pub data Limits { not_before: Text = "", not_after: Text = "" }
+
+// Each text is kept exactly as it was typed.
+pub data Letter {
+  number: Number = 1,
+  title: Text = "",
+  written: Text = "",
+  read_as: Text = "",  // her reading of a written date that the program can't read
+  sent_from: Text = "",
+  sent_to: Text = "",
+  limits: Limits = Limits {},  // from its contents, a docket or the like
+  because: Text = "",
+}
+
+// A letter is frozen so that the versions of an outline can share it.
+pub type Item = letter(Frozen<Letter>) | bundle(Text)
+
+// The rows below it that are deeper are a letter's replies, or a bundle's contents. `is_ordered`
+// says that she's sure of their order.
+pub data Row { depth: Size = 0, is_ordered: Bool = false, item: Item }
+
+// The least time that the mail took, in one direction.
+pub data Route { from: Text, to: Text, days: Gap }
+
+pub type Outline {
+  pub readonly title: Text = "",
+  pub readonly limits: Limits = Limits {},
+  pub readonly routes: List<Route> = [],
+  pub readonly last_number: Size = 0,
+  pub readonly rows: List<Row> = [],
+}
+
+// Here and in a Change, a number is the position of a row.
+pub type Place = before(Size) | after(Size) | inside(Size) | at_end
+
+pub type Change =
+  | add_letter(Place, Letter)
+  | add_bundle(Place, Text)
+  | correct(Size, Letter)
+  | rename(Size, Text)
+  | toggle_order(Size)
+  | move(Size, Place)
+  | remove(Size)
+  | set_route(Route)
+  | describe(title: Text, Limits)
+
+pub table Misshapen | message: Str {
+  inside_itself     | "nothing can be placed beside or inside itself"
+  not_empty         | "the rows under it have to be moved or deleted first"
+  bundle_as_reply   | "a bundle can't be a reply to a letter"
+  too_deep          | "a row is nested under nothing"
+  number_reused     | "a letter's number is used twice, or is above last_number"
+  route_repeated    | "a route has two mail times"
+}
+
+pub fn Outline.new() -> Outline { Outline {} }
+
+// Places are the same whatever their capitals.
+pub fn route_key(from: Str, to: Str) -> (Text, Text) {
+  (unicode.name_key(from), unicode.name_key(to))
+}
+
+// Returns the position after the last row that's nested under this one.
+pub fn Outline.end_of(self, row: Size) -> Size {
+  require row < @rows.size
+  claim row < result <= @rows.size
+
+  var end = row + 1
+  while end < @rows.size and @rows[end].depth > @rows[row].depth { end += 1 }
+  end
+}
+
+pub fn Outline.parent_of(self, row: Size) -> Size? {
+  @rows[..row].find_last_where(above => above.depth < @rows[row].depth)
+}
+
+pub fn Outline.previous_sibling(self, row: Size) -> Size? {
+  found = try @rows[..row].find_last_where(above => above.depth <= @rows[row].depth)
+  if @rows[found].depth == @rows[row].depth { found } else { none }
+}
+
+pub fn Outline.next_sibling(self, row: Size) -> Size? {
+  end = @end_of(row)
+  if @rows.get(end)?.depth == @rows[row].depth { end } else { none }
+}
+
+// Makes a change, and returns the position of the row that it added, changed or moved.
+pub fn Outline.apply(edit self, change: Change) -> Size? {
+  // Every letter is kept word for word, unless it's the one that she corrects or removes.
+  claim if succeeds {
+    every at, row in old @rows {
+      if row.item is :letter(_) and not rewrites(change, at) { has_item(@rows, row.item) }
+    }
+  }
+
+  match change {
+    :add_letter(place, letter) => {
+      @last_number += 1
+      @insert(place, :letter(Frozen.of(Letter { ..letter, number: @last_number })))
+    }
+    :add_bundle(place, name) => @insert(place, :bundle(name))
+    :correct(row, letter) => {
+      :letter(was) = @rows[row].item else panic("only a letter can be corrected")
+      @rows[row].item = :letter(Frozen.of(Letter { ..letter, number: was.number }))
+      row
+    }
+    :rename(row, name) => {
+      :bundle(_) = @rows[row].item else panic("only a bundle can be renamed")
+      @rows[row].item = :bundle(name)
+      row
+    }
+    :toggle_order(row) => {
+      @rows[row].is_ordered = not @rows[row].is_ordered
+      row
+    }
+    :move(row, place) => @move(row, place)
+    :remove(row) => {
+      // Its replies would otherwise seem to answer some other letter.
+      if @end_of(row) > row + 1 { fail Misshapen.not_empty }
+      _ = @rows.remove(row)
+      none
+    }
+    :set_route(route) => {
+      @routes.retain(each => route_key(each.from, each.to) != route_key(route.from, route.to))
+      @routes.push(route)
+      none
+    }
+    :describe(title, limits) => {
+      (@title, @limits) = (title, limits)
+      none
+    }
+  }
+}
+
+spec fn rewrites(change: Change, at: Int) -> Bool {
+  change is :correct(row, _) | :remove(row) and row == at
+}
+
+spec fn has_item(rows: [Row], item: Item) -> Bool {
+  any row in rows { row.item == item }
+}
+
+// Returns the position and the depth of a row that's put in this place.
+fn Outline.slot(self, place: Place) -> (Size, Size) {
+  match place {
+    :before(row) => (row, @rows[row].depth)
+    :after(row) => (@end_of(row), @rows[row].depth)
+    :inside(row) => (@end_of(row), @rows[row].depth + 1)
+    :at_end => (@rows.size, 0)
+  }
+}
+
+fn Outline.insert(edit self, place: Place, take item: Item) -> Size {
+  claim every row in old @rows { has_item(@rows, row.item) }
+
+  (at, depth) = @slot(place)
+  @rows.insert(at, Row { depth, item })
+  at
+}
+
+// Moves a row, and all that's nested under it.
+fn Outline.move(edit self, row: Size, place: Place) -> Size {
+  claim if succeeds {
+    every each in old @rows { has_item(@rows, each.item) }
+  }
+
+  end = @end_of(row)
+  if place is :before(anchor) | :after(anchor) | :inside(anchor) and row <= anchor < end {
+    fail Misshapen.inside_itself
+  }
+
+  (slot, depth) = @slot(place)
+  shift = depth - @rows[row].depth
+  block = @rows[row..end].map(each => Row { ..each, depth: each.depth + shift })
+  rest = @rows[..row] + @rows[end..]
+  at = if slot <= row { slot } else { slot - block.size }
+  @rows = rest[..at] + block + rest[at..]
+  at
+}
+
+// Fails unless the rows form an outline. A file may have been edited by hand.
+pub fn Outline.check_shape(self) {
+  var numbers = Set<Number>(), routes = Set<(Text, Text)>()
+  var is_letter_at_depth = List<Bool>()
+  for row in @rows {
+    if row.depth > is_letter_at_depth.size { fail Misshapen.too_deep }
+    is_letter_at_depth.truncate(row.depth)
+    match row.item {
+      :letter(letter) => if letter.number > @last_number or not numbers.add(letter.number) {
+        fail Misshapen.number_reused
+      }
+      :bundle(_) => if is_letter_at_depth.last() == true { fail Misshapen.bundle_as_reply }
+    }
+
+    is_letter_at_depth.push(row.item is :letter(_))
+  }
+
+  for route in @routes {
+    if not routes.add(route_key(route.from, route.to)) { fail Misshapen.route_repeated }
+  }
+}
