@@ -1,0 +1,122 @@
+// What one letter's own evidence says of its date, before its neighbors are counted.
+import ./calendar { Day, Pattern, first_day, last_day }
+import ./outline { Letter, Limits, Number }
+import ./solver { Window }
+import ./wording
+
+pub data Span { from: Day = first_day, to: Day = last_day }
+
+// `pattern` is from the date on the letter, or her reading of it.
+pub data Clues { pattern: Pattern, own: Span, collection: Span }
+
+pub type Side = earliest | latest
+
+// What a letter's own earliest or latest day rests on.
+pub type Source = writing | own_limit | collection_limit | nothing
+
+pub table Field | title: Str {
+  written       | "Date as written"
+  read_as       | "Read as"
+  not_before    | "Not before"
+  not_after     | "Not after"
+}
+
+pub type Fault =
+  | unreadable(wording.Unreadable)
+  | has_brackets
+  | needs_no_reading
+  | needs_year
+  | before_start
+
+// `letter` is none for the collection's own limits.
+pub data BadField { letter: Number?, field: Field, fault: Fault }
+
+pub fn BadField.message(self) -> Text {
+  reason = match @fault {
+    :unreadable(why) if @field is :written =>
+      "{why.message()}. Keep the letter's words, and say what they mean under Read as"
+    :unreadable(why) => why.message()
+    :has_brackets => "square brackets are kept for inferred dates"
+    :needs_no_reading => "this is only for a written date that can't be read as it stands"
+    :needs_year => "a limit needs a year"
+    :before_start => "that's earlier than Not before"
+  }
+
+  "{@field.title}: {reason}."
+}
+
+pub fn read(letter: Letter, collection: Span) -> Clues {
+  Clues { pattern: pattern_of(letter), own: span_of(letter.limits, letter.number), collection }
+}
+
+fn pattern_of(letter: Letter) -> Pattern {
+  // A written date never looks like an inference, and one that can be read is never overridden.
+  claim if succeeds { not letter.written.has('[') and not letter.written.has(']') }
+  claim if succeeds and wording.read(letter.written) returns shown { result == shown }
+
+  number = letter.number
+  if letter.written.has('[') or letter.written.has(']') {
+    fail BadField { letter: number, field: :written, fault: :has_brackets }
+  }
+
+  shown = wording.read(letter.written) catch why {
+    if letter.read_as.is_blank() {
+      fail BadField { letter: number, field: :written, fault: :unreadable(why) }
+    }
+
+    return read_field(letter.read_as, number, :read_as)
+  }
+
+  if not letter.read_as.is_blank() {
+    fail BadField { letter: number, field: :read_as, fault: :needs_no_reading }
+  }
+
+  shown
+}
+
+// A limit such as "March 1774" is taken at its widest.
+pub fn span_of(limits: Limits, letter: Number?) -> Span {
+  from = limit_of(limits.not_before, letter, :not_before).first_in(first_day, last_day)
+  to = limit_of(limits.not_after, letter, :not_after).last_in(first_day, last_day)
+  (some(first), some(last)) = (from, to) else panic("a date that was read has a possible day")
+  if last < first {
+    fail BadField { letter, field: :not_after, fault: :before_start }
+  }
+
+  Span { from: first, to: last }
+}
+
+fn limit_of(text: Str, letter: Number?, field: Field) -> Pattern {
+  pattern = read_field(text, letter, field)
+  if pattern.year is none and not text.is_blank() {
+    fail BadField { letter, field, fault: :needs_year }
+  }
+
+  pattern
+}
+
+fn read_field(text: Str, letter: Number?, field: Field) -> Pattern {
+  wording.read(text) catch why { fail BadField { letter, field, fault: :unreadable(why) } }
+}
+
+pub fn Clues.window(self) -> Window {
+  Window {
+    pattern: @pattern,
+    from: max(@own.from, @collection.from),
+    to: min(@own.to, @collection.to),
+  }
+}
+
+// Returns the clue that's tightest on this side. The writing wins a tie.
+pub fn Clues.source(self, side: Side) -> Source {
+  window = @window()
+  has_year = @pattern.year is not none
+  match side {
+    :earliest if has_year and @pattern.last_in(first_day, window.from - 1) is none => :writing
+    :latest if has_year and @pattern.first_in(window.to + 1, last_day) is none => :writing
+    :earliest if window.from == first_day => :nothing
+    :latest if window.to == last_day => :nothing
+    :earliest => if window.from == @own.from { :own_limit } else { :collection_limit }
+    :latest => if window.to == @own.to { :own_limit } else { :collection_limit }
+  }
+}
