@@ -1,33 +1,108 @@
 // An outline in which every letter has a possible day, and the range of each.
 import ./calendar { Day }
+import ./clues { Side }
 import ./network { Network, Subject }
-import ./outline { Outline }
-import ./solver { Solution }
+import ./outline { Item, Outline }
+import ./solver { Bound, Gap, Link, Solution }
 
 pub type Collection {
   pub readonly outline: Outline,
   pub readonly network: Network,
   solution: Solution,
+  // For each event, where the causes of its earliest and its latest day lead back to.
+  earliest_origins: List<Size>,
+  latest_origins: List<Size>,
 }
   // So an outline with a conflict can't be shown or saved.
   claim solver.solves(@network.events, @solution)
 
 pub data Range { earliest: Day, latest: Day }
 
-// The letters that can't all be dated, from the first in the outline to the last.
-pub data Conflict { letters: List<Subject> }
+// How two letters are tied: one answers the other, or both are under an item that's in order.
+pub type Relation = mail(Gap) | order(Item)
+
+// A neighbor that limits a letter, and that neighbor's own limit on the same side.
+pub data Tie { other: Subject, day: Day, relation: Relation }
+
+// A letter's earliest or latest day. With no tie, its own clues set it.
+pub data Limit { subject: Subject, side: Side, day: Day, tie: Tie? }
+
+// Each of `steps` holds back the next, and the last leaves `stuck` with no day.
+pub data Conflict { steps: List<Limit>, stuck: Subject, tie: Tie? }
+
+pub fn Conflict.letters(self) -> List<Subject> { @steps.map(step => step.subject) + [@stuck] }
 
 // Fails with a Conflict, a clues.BadField or an outline.Misshapen.
 pub fn Collection.of(take outline: Outline) -> Collection {
   claim if succeeds { result.outline == outline }
 
   graph = network.of(outline)
-  match solver.solve(graph.events) {
-    :solved(solution) => Collection { outline, network: graph, solution }
-    :conflict(conflict) => fail Conflict {
-      letters: conflict.chain.filter_map(event => graph.subjects[event]),
+  solution = match solver.solve(graph.events) {
+    :solved(found) => found
+    :conflict(conflict) => fail conflict_of(outline, graph, conflict)
+  }
+
+  (earliest_origins, latest_origins) = origins(solution)
+  Collection { outline, network: graph, solution, earliest_origins, latest_origins }
+}
+
+fn origins(solution: Solution) -> (List<Size>, List<Size>) {
+  var earliest = List<Size>(), latest = List<Size>.filled(solution.latest.size, 0)
+  for at, bound in solution.earliest {
+    earliest.push(if bound.cause is some(link) { earliest[link.other] } else { at })
+  }
+
+  for at, bound in reverse solution.latest {
+    latest[at] = if bound.cause is some(link) { latest[link.other] } else { at }
+  }
+
+  (earliest, latest)
+}
+
+fn conflict_of(outline: Outline, graph: Network, conflict: solver.Conflict) -> Conflict {
+  var steps = List<Limit>()
+  for event in conflict.chain[..conflict.chain.size - 1] {
+    if graph.subjects[event] is some(subject) {
+      bound = conflict.earliest[event]
+      tie = tie_of(outline, graph, conflict.earliest, subject.row, bound.cause)
+      steps.push(Limit { subject, side: :earliest, day: bound.day, tie })
     }
   }
+
+  stuck = graph.subjects[conflict.earliest.size] else panic("a bundle can take any day")
+  Conflict {
+    steps,
+    stuck,
+    tie: tie_of(outline, graph, conflict.earliest, stuck.row, conflict.cause),
+  }
+}
+
+// Follows a cause past the starts and ends of bundles, to the letter behind it.
+fn tie_of(outline: Outline, graph: Network, bounds: [Bound], row: Size, cause: Link?) -> Tie? {
+  var link = try cause
+  loop {
+    if graph.subjects[link.other] is some(other) {
+      relation: Relation = if graph.parents[max(row, other.row)] == min(row, other.row) {
+        :mail(link.gap)
+      } else {
+        :order(outline.rows[common_holder(graph, row, other.row)].item)
+      }
+
+      return Tie { other, day: bounds[link.other].day, relation }
+    }
+
+    link = bounds[link.other].cause else panic("a bundle has no limits of its own")
+  }
+}
+
+// Returns the innermost row that both rows are nested under.
+fn common_holder(graph: Network, a: Size, b: Size) -> Size {
+  var holder = max(a, b)
+  while holder > min(a, b) {
+    holder = graph.parents[holder] else panic("tied letters are under one row")
+  }
+
+  holder
 }
 
 // Returns none for a bundle.
@@ -58,4 +133,28 @@ pub fn Collection.possible_days(self, subject: Subject, count: Size) -> List<Day
   }
 
   days
+}
+
+pub fn Collection.limit(self, subject: Subject, side: Side) -> Limit {
+  bounds = if side is :earliest { @solution.earliest[..] } else { @solution.latest[..] }
+  bound = bounds[@network.starts[subject.row]]
+  Limit {
+    subject,
+    side,
+    day: bound.day,
+    tie: tie_of(@outline, @network, bounds, subject.row, bound.cause),
+  }
+}
+
+// Returns the letter whose own clues are behind this one's limit, which may be itself.
+pub fn Collection.origin(self, subject: Subject, side: Side) -> read Subject {
+  event = @network.starts[subject.row]
+  origin = if side is :earliest { @earliest_origins[event] } else { @latest_origins[event] }
+  @network.subjects[origin] else panic("a bundle has no limits of its own")
+}
+
+// Whether any evidence limits the letter on this side. If none does, its range there only stops
+// because the calendar does.
+pub fn Collection.is_limited(self, subject: Subject, side: Side) -> Bool {
+  @origin(subject, side).clues.source(side) is not :nothing
 }

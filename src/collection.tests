@@ -22,7 +22,7 @@ fn ranges(sketch: Str) -> Text { ranges_of(outline_of(sketch)) }
 
 fn conflict_in(sketch: Str) -> List<Int> {
   _ = Collection.of(outline_of(sketch)) catch Conflict(conflict) {
-    return conflict.letters.map(subject => Int(subject.letter.number))
+    return conflict.letters().map(subject => Int(subject.letter.number))
   }
 
   []

@@ -143,7 +143,7 @@ fn agrees_with_model(outline: Outline) -> Bool {
   letters = letter_rows(outline)
   collection = Collection.of(outline) catch Conflict(conflict) {
     expect possible(outline, letters) is none
-    expect possible(outline, conflict.letters.map(subject => subject.row)) is none
+    expect possible(outline, conflict.letters().map(subject => subject.row)) is none
     return false
   }
 

@@ -1,0 +1,54 @@
+// How a letter's date is shown: its own words, and then anything that's inferred, in brackets.
+import time { Date }
+import ./calendar { Day, date_of }
+import ./collection { Collection }
+import ./network { Subject }
+import ./wording
+
+// Whether the letter's own words give its day, with no reading or inference.
+pub fn is_dated_in_full(subject: Subject) -> Bool {
+  subject.letter.read_as.is_blank() and subject.clues.pattern.is_full_date()
+}
+
+// Every date on the screen and in the listing comes from here.
+pub fn shown(collection: Collection, subject: Subject) -> Text {
+  // The written words come first, unchanged, and all that's added to them is in brackets.
+  claim result.starts_with(subject.letter.written)
+  claim if is_dated_in_full(subject) {
+    result == subject.letter.written
+  } else {
+    is_bracketed(result.bytes[subject.letter.written.size..])
+  }
+
+  written = subject.letter.written
+  if is_dated_in_full(subject) { return written }
+  inferred = range_text(collection, subject)
+  if written.is_empty() { "[{inferred}]" } else { "{written} [{inferred}]" }
+}
+
+spec fn is_bracketed(added: [u8]) -> Bool {
+  (added.starts_with("[") or added.starts_with(" [")) and added.ends_with("]")
+}
+
+fn range_text(collection: Collection, subject: Subject) -> Text {
+  range = collection.range(subject.row)
+  (first, last) = (date_of(range.earliest), date_of(range.latest))
+  match (collection.is_limited(subject, :earliest), collection.is_limited(subject, :latest)) {
+    (false, false) => "date unknown"
+    (true, false) => "not before {short(first)}"
+    (false, true) => "not after {short(last)}"
+    _ if first == last => with_weekday(range.earliest)
+    _ if first.year != last.year => "{short(first)} – {short(last)}"
+    _ if first.month != last.month => "{day_and_month(first)} – {short(last)}"
+    else => "{first.day}–{short(last)}"
+  }
+}
+
+fn day_and_month(date: Date) -> Text { "{date.day} {time.month_names[date.month - 1][..3]}" }
+
+fn short(date: Date) -> Text { "{day_and_month(date)} {date.year}" }
+
+pub fn with_weekday(day: Day) -> Text {
+  date = date_of(day)
+  "{wording.weekday_names[date.weekday() - 1][..3]} {short(date)}"
+}
