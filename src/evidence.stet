@@ -1,0 +1,182 @@
+// Says in sentences why a letter has its range, and why a change was refused.
+import ./calendar { Day }
+import ./clues { Side }
+import ./collection { Collection, Conflict, Limit, Tie }
+import ./dates
+import ./network { Subject }
+import ./outline { Item, Letter, Limits, Outline }
+
+// With more possible days than this, they're described and not listed.
+const max_listed_days = 6
+
+pub fn name(letter: Letter) -> Text {
+  if letter.title.is_blank() { "#{letter.number}" } else { "#{letter.number} {letter.title}" }
+}
+
+pub fn item_name(item: Item) -> Text {
+  match item {
+    :letter(letter) => "#{letter.number}"
+    :bundle(title) => "\"{title}\""
+  }
+}
+
+// Returns "#1, #2 and #3".
+pub fn numbers(subjects: [Subject]) -> Text {
+  names = subjects.map(subject => "#{subject.letter.number}")
+  if names.size < 2 { return names.join("") }
+  "{names[..names.size - 1].join(", ")} and {names[names.size - 1]}"
+}
+
+pub fn for_letter(collection: Collection, subject: Subject) -> List<Text> {
+  var lines: List<Text> = ["{writing(subject.letter)}."]
+  if subject.clues.pattern.is_full_date() { return lines }
+
+  for side in Side.all {
+    if collection.is_limited(subject, side) {
+      limit = collection.limit(subject, side)
+      lines.push(limit_sentence(collection.outline, limit) + origin_sentence(collection, limit))
+    } else {
+      lines.push("Nothing says how {if side is :earliest { "early" } else { "late" }} it is.")
+    }
+  }
+
+  if gaps_sentence(collection, subject) is some(sentence) { lines.push(sentence) }
+  lines
+}
+
+pub fn conflict_summary(conflict: Conflict) -> Text {
+  if conflict.steps.is_empty() {
+    return "#{conflict.stuck.letter.number} would have no possible day."
+  }
+
+  "{numbers(conflict.letters())} would conflict, leaving no possible day."
+}
+
+// Returns a line for each letter in the conflict. `outline` is the one that was refused.
+pub fn for_conflict(outline: Outline, conflict: Conflict) -> List<Text> {
+  var lines =
+    conflict.steps.map(step => "{name(step.subject.letter.value)}. {limit_sentence(outline, step)}")
+
+  stuck = conflict.stuck
+  var own: List<Text> = [writing(stuck.letter.value)]
+  for (limits, whose) in [(stuck.letter.limits, "It"), (outline.limits, "The collection")] {
+    if not limits.not_before.is_blank() { own.push("{whose} is not before {limits.not_before}") }
+    if not limits.not_after.is_blank() { own.push("{whose} is not after {limits.not_after}") }
+  }
+
+  if conflict.tie is some(tie) { own.push("Yet {tie_clause(stuck, :earliest, tie)}") }
+  lines.push("{name(stuck.letter.value)}. {own.join(". ")}.")
+  lines
+}
+
+fn writing(letter: Letter) -> Text {
+  if letter.written.is_blank() { return "No date is written on it" }
+  reading = if letter.read_as.is_blank() { "" } else { ", read as [{letter.read_as}]" }
+  "Dated \"{letter.written}\"{reading}"
+}
+
+fn bound(side: Side, day: Day) -> Text {
+  "{if side is :earliest { "before" } else { "after" }} [{dates.with_weekday(day)}]"
+}
+
+fn limit_sentence(outline: Outline, limit: Limit) -> Text {
+  (subject, side) = (limit.subject, limit.side)
+  tie = limit.tie else {
+    if subject.clues.pattern.is_full_date() { return "{writing(subject.letter.value)}." }
+    return "Not {bound(side, limit.day)}, from {source_phrase(outline, subject, side)}{fit(limit)}."
+  }
+
+  "Not {bound(side, limit.day)}: {tie_clause(subject, side, tie)}{fit(limit)}."
+}
+
+// Mentions the letter's own date, if that moved the limit further than its cause did.
+fn fit(limit: Limit) -> Text {
+  window = limit.subject.clues.window()
+  is_earliest = limit.side is :earliest
+  reached = if limit.tie is some(tie) {
+    gap = if tie.relation is :mail(days) { days } else { 0 }
+    if is_earliest { tie.day + gap } else { tie.day - gap }
+  } else if limit.subject.clues.source(limit.side) is :writing {
+    limit.day
+  } else {
+    if is_earliest { window.from } else { window.to }
+  }
+
+  if reached == limit.day { "" } else { ", and it's dated \"{limit.subject.letter.written}\"" }
+}
+
+fn source_phrase(outline: Outline, subject: Subject, side: Side) -> Text {
+  letter = subject.letter
+  match subject.clues.source(side) {
+    :writing if letter.read_as.is_blank() => "the date written on #{letter.number}"
+    :writing => "the reading of #{letter.number}'s date"
+    :own_limit => {
+      because = if letter.because.is_blank() { "" } else { ": {letter.because}" }
+      "the limit entered for #{letter.number} ({limit_words(letter.limits, side)}{because})"
+    }
+    :collection_limit => "the collection's limit ({limit_words(outline.limits, side)})"
+    :nothing => "the end of the calendar"
+  }
+}
+
+fn limit_words(limits: Limits, side: Side) -> Text {
+  if side is :earliest { "not before {limits.not_before}" } else { "not after {limits.not_after}" }
+}
+
+fn tie_clause(subject: Subject, side: Side, tie: Tie) -> Text {
+  when = if dates.is_dated_in_full(tie.other) {
+    tie.other.letter.written
+  } else {
+    "not {bound(side, tie.day)}"
+  }
+
+  other = "#{tie.other.letter.number} ({when})"
+  match tie.relation {
+    :mail(days) if side is :earliest =>
+      "it answers {other}{mail_clause(tie.other.letter.value, days)}"
+    :mail(days) => "it's answered by {other}{mail_clause(subject.letter.value, days)}"
+    :order(holder) => {
+      among = if holder is :letter(_) { "among the replies to" } else { "in" }
+      "it comes {if side is :earliest { "after" } else { "before" }} {other} {among} {item_name(holder)}"
+    }
+  }
+}
+
+pub fn route_name(from: Str, to: Str) -> Text { "{place_name(from)} to {place_name(to)}" }
+
+fn place_name(place: Str) -> Str {
+  if place.is_blank() { "(no place)" } else { place }
+}
+
+fn mail_clause(sent: Letter, days: Int) -> Text {
+  if days == 0 { return "" }
+  ", the mail from {route_name(sent.sent_from, sent.sent_to)} took at least {days.with_noun("day", "days")}"
+}
+
+// Says where a limit that came through other letters began.
+fn origin_sentence(collection: Collection, limit: Limit) -> Text {
+  tie = limit.tie else return ""
+  if dates.is_dated_in_full(tie.other) { return "" }
+  origin = collection.origin(limit.subject, limit.side)
+  " That rests on {source_phrase(collection.outline, origin, limit.side)}."
+}
+
+// Says which days in the range are possible, unless they all are.
+fn gaps_sentence(collection: Collection, subject: Subject) -> Text? {
+  if not Side.all.all(side => collection.is_limited(subject, side)) { return none }
+  (range, pattern) = (collection.range(subject.row), subject.clues.pattern)
+  has_gaps = if pattern.weekday is none and pattern.day is none {
+    pattern.month is not none and range.latest - range.earliest > 30
+  } else {
+    range.latest > range.earliest
+  }
+
+  if not has_gaps { return none }
+
+  days = collection.possible_days(subject, max_listed_days + 1)
+  if days.size > max_listed_days {
+    return "In that range, only the days that fit \"{subject.letter.written}\" are possible."
+  }
+
+  "Possible days: [{days.map(day => dates.with_weekday(day)).join(", ")}]."
+}
