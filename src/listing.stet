@@ -1,0 +1,68 @@
+// The finished listing: every letter in order of date, with its evidence.
+import printf
+import unicode
+import unicode/wrapping
+import ./clues { Side }
+import ./collection { Collection }
+import ./dates
+import ./evidence
+import ./network { Subject }
+
+const page_width = 78.0
+const indent = "    "
+
+pub const legend = "Dates in [square brackets] are inferred. All others are as written."
+
+// Returns the letters' rows by their earliest days, which keeps every order that she has given.
+// Letters that nothing limits come last.
+pub fn order(collection: Collection) -> List<Size> {
+  var rows = collection.network.subjects.filter_map(subject => subject?.row)
+  rows.sort_by(row => (is_unknown(collection, row), collection.range(row).earliest))
+  rows
+}
+
+fn is_unknown(collection: Collection, row: Size) -> Bool {
+  collection.subject(row) is some(subject)
+    and not Side.all.any(side => collection.is_limited(subject, side))
+}
+
+// Returns the lines that go under a letter's date.
+pub fn details(collection: Collection, subject: Subject) -> List<Text> {
+  letter = subject.letter
+  var facts = List<Text>()
+  if not letter.title.is_blank() { facts.push(letter.title.trim_suffix(".")) }
+  if not (letter.sent_from.is_blank() and letter.sent_to.is_blank()) {
+    facts.push(evidence.route_name(letter.sent_from, letter.sent_to))
+  }
+
+  if collection.network.parents[subject.row] is some(parent) {
+    item = collection.outline.rows[parent].item
+    facts.push("{if item is :letter(_) { "Reply to" } else { "In" }} {evidence.item_name(item)}")
+  }
+
+  reasons = evidence.for_letter(collection, subject)
+  if facts.is_empty() { reasons } else { ["{facts.join(". ")}."] + reasons }
+}
+
+pub fn text(collection: Collection) -> Text {
+  var lines = List<Text>()
+  if not collection.outline.title.is_blank() { lines.push(collection.outline.title) }
+  lines.push(legend)
+  for row in order(collection) {
+    subject = collection.subject(row) else panic("only letters are listed")
+    lines.push("")
+    lines.push("#{subject.letter.number}  {dates.shown(collection, subject)}")
+    for detail in details(collection, subject) {
+      parts = wrapping.at_spaces(
+        detail,
+        page_width - F64(indent.size + 2),
+        word => F64(unicode.display_width(word)),
+      )
+      for index, part in parts {
+        lines.push("{indent}{if index > 0 { "  " } else { "" }}{part}")
+      }
+    }
+  }
+
+  lines.map(line => "{printf.replace_control_chars(line)}\n").join("")
+}
