@@ -46,6 +46,10 @@ pub fn Collection.of(take outline: Outline) -> Collection {
   Collection { outline, network: graph, solution, earliest_origins, latest_origins }
 }
 
+pub fn Collection.empty() -> Collection {
+  Collection.of(Outline.new()) catch _ { panic("an empty outline has nothing wrong with it") }
+}
+
 fn origins(solution: Solution) -> (List<Size>, List<Size>) {
   var earliest = List<Size>(), latest = List<Size>.filled(solution.latest.size, 0)
   for at, bound in solution.earliest {

@@ -1,5 +1,6 @@
 // What the archivist has entered: the letters, how she has arranged them, and the mail times.
 // Nothing that's inferred is kept here, so an inference can't overwrite what a letter shows.
+import json { Json }
 import unicode
 import ./solver { Gap }
 
@@ -10,7 +11,7 @@ pub data Limits { not_before: Text = "", not_after: Text = "" }
 
 // Each text is kept exactly as it was typed.
 pub data Letter {
-  number: Number = 1,
+  number: Number = 1,  // given by the outline
   title: Text = "",
   written: Text = "",
   read_as: Text = "",  // her reading of a written date that the program can't read
@@ -37,6 +38,8 @@ pub type Outline {
   pub readonly last_number: Size = 0,
   pub readonly rows: List<Row> = [],
 }
+
+pub Outline is Json { is_saved = true }
 
 // Here and in a Change, a number is the position of a row.
 pub type Place = before(Size) | after(Size) | inside(Size) | at_end

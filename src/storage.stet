@@ -1,0 +1,41 @@
+// The collection's file. It holds only the outline, as JSON, and the dates are inferred afresh.
+import file_changes { Snapshot }
+import io
+import json
+import ./clues { BadField }
+import ./collection { Collection, Conflict }
+import ./evidence
+import ./outline { Misshapen, Outline }
+
+// `seen` is what the file held when it was last read or written.
+pub type File { path: Path, seen: Frozen<Snapshot> }
+
+pub data Invalid { reason: Text }
+
+// A file that isn't there is an empty collection, and is made at the first save.
+pub fn open(path: Path) -> (File, Collection) {
+  seen = file_changes.snapshot(path)
+  collection = if seen.bytes is some(saved) { decode(saved) } else { Collection.empty() }
+  (File { path, seen: Frozen.of(seen) }, collection)
+}
+
+pub fn decode(saved: [u8]) -> Collection {
+  Collection.of(json.decode_saved<Outline>(saved)) catch e {
+    fail Invalid {
+      reason: match e {
+        json.Error(problem) => "{problem}"
+        Misshapen(shape) => shape.message
+        BadField(bad) =>
+          "{if bad.letter is some(number) { "#{number}, " } else { "" }}{bad.message()}"
+        Conflict(conflict) => evidence.conflict_summary(conflict)
+      },
+    }
+  }
+}
+
+// Fails with :changed if anything else has written the file, so that its work isn't overwritten.
+pub fn File.save(edit self, collection: Collection) {
+  contents = "{json.pretty(json.encode(collection.outline))}\n".into_bytes()
+  @seen.replace_if_unchanged(@path, contents)
+  @seen = Frozen.of(Snapshot { bytes: contents })
+}

@@ -1,0 +1,50 @@
+import system { FakeDisk }
+import ./outline { Letter, Limits, Route, outline_of }
+
+with Fs, Disk, FileInfo, FileControl = FakeDisk.new()
+
+test "what's saved reads back word for word" (title: Text, because: Text) {
+  var outline = outline_of("> A\n  MARCH,  1774\n    -\n  + B")
+  _ = outline.apply(:correct(2, Letter { title, written: " Xmas ", read_as: "25 Dec", because }))
+  _ = outline.apply(:set_route(Route { from: title, to: "Salem", days: 2 }))
+  _ = outline.apply(:describe(title, Limits { not_after: "1775" }))
+  var file = open("a.json").0
+  file.save(Collection.of(outline))
+  expect open("a.json").1.outline == outline
+}
+
+test "a save doesn't overwrite another's" {
+  var first = open("a.json").0, second = open("a.json").0
+  first.save(Collection.of(outline_of("March")))
+  first.save(Collection.of(outline_of("April")))
+  expect second.save(Collection.of(outline_of("May"))) fails io.Error { reason: :changed, .. }
+  expect open("a.json").1.outline == outline_of("April")
+}
+
+fn reason(rows: Str) -> Text {
+  _ = decode(`{"last_number":2,"rows":[` + rows + "]}") catch e { return e.reason }
+  ""
+}
+
+fn row(depth: Int, number: Int, written: Str) -> Text {
+  "\{\"depth\":{depth},\"item\":\{\"letter\":\{\"number\":{number},\"written\":\"{written}\"}}}"
+}
+
+test "a file that was edited by hand is checked as a change would be" {
+  expect reason(row(0, 1, "1774") + "," + row(1, 2, "1775")) == ""
+  expect reason(row(0, 1, "1775") + "," + row(1, 2, "1774")).starts_with("#1 and #2 would conflict")
+  expect reason(row(0, 1, "") + "," + row(0, each(1, 3), "")) == Misshapen.number_reused.message
+  expect reason(row(1, 1, "")) == Misshapen.too_deep.message
+  expect reason(row(0, 2, "[1774]")).starts_with("#2, Date as written: square brackets")
+  expect decode(`{"name":"some other program's file"}`) fails Invalid { .. }
+  route = `{"from":"A","to":"B","days":1}`
+  expect decode("\{\"routes\":[{route},{route}]}") fails Invalid {
+    reason: "a route has two mail times",
+  }
+}
+
+test "a damaged file doesn't cause a panic" (position: u16, byte: u8) {
+  var saved = json.encode(outline_of("> A\n  3 March 1774\n    -\n  + B\n    Tuesday")).into_bytes()
+  saved[Int(position) % saved.size] = byte
+  _ = decode(saved) catch _ { return }
+}
