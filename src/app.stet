@@ -1,12 +1,17 @@
 // The state of a session, and what the archivist can do to it. It knows nothing of the screen.
 import ./collection { Collection }
+import ./outline { Change, Number }
 import ./storage { File }
+import ./trial { Refusal, Trial }
 
 // The state is copied for each key, so whatever is large is frozen.
 pub type App {
   file: File,
   pub readonly collection: Frozen<Collection>,
   pub readonly selected: Size = 0,
+  // The letters whose ranges the last change altered.
+  pub readonly redated: Frozen<Set<Number>> = Frozen.of(Set()),
+  pub notice: Text = "",
 }
 
 pub fn App.open(path: Path) -> App {
@@ -18,3 +23,31 @@ pub fn App.row_count(self) -> Size { @collection.outline.rows.size }
 
 // The selection stops at either end of the outline.
 pub fn App.select(edit self, row: Int) { @selected = max(min(row, @row_count() - 1), 0) }
+
+// Makes a change and saves it, or fails with a Refusal.
+pub fn App.change(edit self, change: Change) {
+  claim if fails { identical(@collection, old @collection) }
+
+  @adopt(trial.of(@collection.value, change))
+}
+
+// The save comes first, so the screen never shows work that the file doesn't hold.
+fn App.adopt(edit self, take next: Trial) {
+  claim if fails { identical(@collection, old @collection) }
+  claim if succeeds { File.save(collection: @collection.value) returned _ }
+
+  @file.save(next.collection) catch e {
+    advice = if e.reason is :changed { " Quit and open the file again." } else { "" }
+    fail Refusal { summary: "Not done, since it couldn't be saved.", details: ["{e}.{advice}"] }
+  }
+
+  @redated = Frozen.of(Set.of(next.redated.map(subject => subject.letter.number)))
+  @notice = if next.redated.is_empty() {
+    "Saved."
+  } else {
+    "Saved. * marks new dates for {trial.few_numbers(next.redated)}."
+  }
+
+  @collection = Frozen.of(take next.collection)
+  @select(next.row else @selected)
+}
