@@ -24,13 +24,14 @@ Options is cli.Cli { file as "FILE" }
 const time_to_stop = 5s
 
 // Takes over the terminal, runs the view until it ends, and then puts the terminal back.
-fn run_on_screen(edit app: App) -> ui.Ending {
+fn run_on_screen(take app: App) -> ui.Ending {
+  var state = view.Screen.new(app)
   (ending, received) = terminal.full_screen(time_to_stop, screen => with ScreenIo = screen.io() {
     // No key uses Alt, so Esc and a quick second key are two keys.
     ui.run(
-      edit app,
+      edit state,
       ui.Options { uses_alt: false },
-      (edit draft, edit provider) => with ui.View = edit provider { view.show(edit draft) },
+      (edit draft, edit provider) => with ui.View = edit provider { draft.show() },
     )
   })
 
@@ -65,14 +66,14 @@ fn main() -> u8 {
   options = cli.read<Options>("letters") catch e { return cli.report(e) }
   if options.list { return print_listing(options.file.path()) }
 
-  var app = App.open(options.file.path()) catch e {
+  app = App.open(options.file.path()) catch e {
     return match e {
       io.Error(problem) => io.report(1, "letters: {problem}")
       storage.Invalid(invalid) => report_invalid(invalid)
     }
   }
 
-  ending = run_on_screen(edit app) catch e {
+  ending = run_on_screen(app) catch e {
     return io.report(1, "letters: can't use the terminal: {e}")
   }
 

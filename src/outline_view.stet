@@ -18,8 +18,16 @@ pub fn rows(edit app: App) {
   ui.panel("Outline", height: :fill, () => {
     selected = ui.list("outline", app.row_count(), app.selected, at => ui.row(gap: 1, () => {
       ui.label(row_text(app, at), width: :fill)
-      ui.column(width: :percent(47), () => {
-        if app.collection.subject(at) is some(subject) { date(app.collection.value, subject) }
+      ui.column(width: :percent(50), () => {
+        if app.collection.subject(at) is some(subject) {
+          ui.row(() => {
+            ui.label(
+              if app.redated.has(subject.letter.number) { "*" } else { "" },
+              width: :fixed(2),
+            )
+            date(app.collection.value, subject)
+          })
+        }
       })
     }))
 
@@ -43,10 +51,10 @@ fn row_text(app: App, at: Size) -> Text {
 pub fn date(collection: Collection, subject: Subject) {
   shown = dates.shown(collection, subject)
   written = subject.letter.written.size
-  ui.styled_text([
-    Run { text: shown[..written] },
-    Run { text: shown[written..], style: inferred_style },
-  ])
+  ui.styled_text(
+    [Run { text: shown[..written] }, Run { text: shown[written..], style: inferred_style }],
+    width: :fill,
+  )
 }
 
 pub fn evidence_panel(app: App) {

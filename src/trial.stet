@@ -29,7 +29,9 @@ pub fn of(before: Collection, change: Change) -> Trial {
   Trial { redated: redated(before, after), collection: after, row }
 }
 
-fn misshapen(shape: Misshapen) -> Refusal { Refusal { summary: "Refused: {shape.message}." } }
+fn misshapen(shape: Misshapen) -> Refusal {
+  Refusal { summary: "That can't be done: {shape.message}." }
+}
 
 // Returns the letters that are in both, and whose ranges differ.
 pub fn redated(before: Collection, after: Collection) -> List<Subject> {

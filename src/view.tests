@@ -8,18 +8,18 @@ with Fs, Disk, FileInfo, FileControl = FakeDisk.new()
 
 const letterbook = "> Letterbook\n  3 March 1774\n  March\n  10 March 1774\nTuesday"
 
-type Desk { app: App, session: ui.Session }
+type Desk { screen: Screen, session: ui.Session }
 
 fn desk_with(sketch: Str) -> Desk {
   io.save("a.json", json.encode(outline_of(sketch)))
-  Desk { app: App.open("a.json"), session: ui.Session.new((80, 24)) }
+  Desk { screen: Screen.new(App.open("a.json")), session: ui.Session.new((80, 24)) }
 }
 
 // Returns the text on the screen after these keys.
 fn Desk.press(edit self, keys: Str) -> Text {
-  Desk { app, session } = edit self
+  Desk { screen, session } = edit self
   session.send_keys(keys, uses_alt: false)
-  session.render((edit provider) => with ui.View = edit provider { show(edit app) }).text()
+  session.render((edit provider) => with ui.View = edit provider { screen.show() }).text()
 }
 
 test "the screen shows each letter's date, and the evidence for the selected one" {
@@ -28,4 +28,46 @@ test "the screen shows each letter's date, and the evidence for the selected one
   expect screen.contains("March [3–10 Mar 1774]") and screen.contains("Tuesday [date unknown]")
   expect screen.contains("Not before [Thu 3 Mar 1774]: it comes after #1")
   expect desk.press("kkkk").contains("This bundle is in order")
+}
+
+test "letters are entered in a bundle, and ordering it dates them" {
+  var desk = desk_with("")
+  expect desk.press("").contains("no letters yet")
+  screen =
+    desk.press("bCopies\raFirst\t3 March 1774\raSecond\tTuesday\raThird\x1b[B10 March 1774\r")
+  expect screen.contains("any order: Copies") and screen.contains("Tuesday [date unknown]")
+
+  ordered = desk.press("kkko")
+  expect ordered.contains("in order: Copies") and ordered.contains("* Tuesday [Tue 8 Mar 1774]")
+  expect desk.press("o").contains("Tuesday [date unknown]")
+}
+
+test "a reply goes under its letter, and n adds a letter outside every bundle" {
+  var desk = desk_with(letterbook)
+  screen = desk.press("jrAnswer\rnLoose\r")
+  expect screen.contains("    ↳ #5 Answer") and screen.contains("[not before 3 Mar 1774]")
+  expect screen.contains("│#6 Loose")
+}
+
+test "a letter that conflicts is refused, and its form stays open" {
+  var desk = desk_with(letterbook)
+  refused = desk.press("jjjaLate\t2 March 1774\r")
+  expect refused.contains("#3 and #5 would conflict") and refused.contains("#5 Late. Dated")
+  expect desk.press("\r").contains("New letter #5, after #3")
+  expect desk.press("\t\x01" + "1\r").contains("12 March 1774") and desk.screen.form is none
+}
+
+test "a date that can't be read is kept, with her reading in brackets" {
+  var desk = desk_with("")
+  screen = desk.press("a\tXmas 1773\t\r")
+  expect screen.contains(`"Xmas" isn't a weekday`)
+  expect desk.session.focused_name() == "Date as written"
+  expect desk.press("\t\t\t\t\t\t25 Dec 1773\r").contains("Xmas 1773 [Sat 25 Dec 1773]")
+}
+
+test "Esc drops a correction, and Enter keeps it" {
+  var desk = desk_with(letterbook)
+  expect desk.press("jje\t 5th\x1b").contains("March [3–10 Mar 1774]")
+  expect desk.press("e\t 5th\r").contains("March 5th [Sat 5 Mar 1774]")
+  expect desk.press("kk\r 2\r").contains("in order: Letterbook 2")
 }

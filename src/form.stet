@@ -1,0 +1,115 @@
+// The forms that the archivist fills in, and the change that each one asks for.
+import ./clues { Field }
+import ./evidence
+import ./outline { Change, Letter, Limits, Outline, Place }
+import ./trial { Refusal }
+
+pub type Purpose = new_letter(Place) | letter(Size) | new_bundle(Place) | bundle(Size)
+
+pub data Entry { label: Text, value: Text, hint: Text = "" }
+
+// `problem` is why it was last turned down.
+pub data Form { purpose: Purpose, title: Text, entries: List<Entry>, problem: Text = "" }
+
+pub fn new_letter(outline: Outline, place: Place) -> Form {
+  var letter = Letter {}
+  where_to = match place {
+    :at_end => "on its own"
+    :before(row) => "before {evidence.item_name(outline.rows[row].item)}"
+    :after(row) => "after {evidence.item_name(outline.rows[row].item)}"
+    :inside(row) => match outline.rows[row].item {
+      :bundle(name) => "in \"{name}\""
+      :letter(answered) => {
+        // A reply usually goes back the way that the letter came.
+        (letter.sent_from, letter.sent_to) = (answered.sent_to, answered.sent_from)
+        "in reply to #{answered.number}"
+      }
+    }
+  }
+
+  Form {
+    purpose: :new_letter(place),
+    title: "New letter #{outline.last_number + 1}, {where_to}",
+    entries: letter_entries(letter),
+  }
+}
+
+pub fn new_bundle(place: Place) -> Form {
+  Form {
+    purpose: :new_bundle(place),
+    title: "New bundle",
+    entries: [Entry { label: "Name", value: "" }],
+  }
+}
+
+pub fn for_row(outline: Outline, row: Size) -> Form {
+  match outline.rows[row].item {
+    :letter(letter) => Form {
+      purpose: :letter(row),
+      title: "Correct letter #{letter.number}",
+      entries: letter_entries(letter.value),
+    }
+    :bundle(name) => Form {
+      purpose: :bundle(row),
+      title: "Rename bundle",
+      entries: [Entry { label: "Name", value: name }],
+    }
+  }
+}
+
+fn letter_entries(letter: Letter) -> List<Entry> {
+  [
+    Entry { label: "Description", value: letter.title, hint: "who wrote to whom, and about what" },
+    Entry {
+      label: Field.written.title,
+      value: letter.written,
+      hint: "Tuesday, March, 5th March 1774, or nothing",
+    },
+    Entry { label: "Sent from", value: letter.sent_from, hint: "a place, for the mail time" },
+    Entry { label: "Sent to", value: letter.sent_to, hint: "a place, for the mail time" },
+    Entry {
+      label: Field.not_before.title,
+      value: letter.limits.not_before,
+      hint: "the date of an event that it mentions",
+    },
+    Entry {
+      label: Field.not_after.title,
+      value: letter.limits.not_after,
+      hint: "the date of a docket or a postmark",
+    },
+    Entry { label: "Because", value: letter.because, hint: "your evidence for those limits" },
+    Entry {
+      label: Field.read_as.title,
+      value: letter.read_as,
+      hint: "only for a date such as Christmas Eve",
+    },
+  ]
+}
+
+fn Form.letter(self) -> Letter {
+  [title, written, sent_from, sent_to, not_before, not_after, because, read_as] =
+    @entries.map(entry => entry.value) else panic("it's a letter's form")
+  Letter {
+    title,
+    written,
+    read_as,
+    sent_from,
+    sent_to,
+    limits: Limits { not_before, not_after },
+    because,
+  }
+}
+
+fn Form.name(self) -> Text {
+  if @entries[0].value.is_blank() { fail Refusal { summary: "A bundle needs a name." } }
+  @entries[0].value
+}
+
+pub fn Form.change(self) -> Change {
+  match @purpose {
+    :new_letter(place) => :add_letter(place, @letter())
+    :letter(row) => :correct(row, @letter())
+    :new_bundle(place) => :add_bundle(place, @name())
+    :bundle(row) => :rename(row, @name())
+  }
+}
