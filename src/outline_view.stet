@@ -8,16 +8,21 @@ import ./evidence
 import ./network { Subject }
 
 const inferred_style = Style { color: :yellow }
+const carried_style = Style { color: :cyan, bold: true, underline: true }
 
 // A long exchange of replies would otherwise run off the screen.
 const max_indent = 8
 
 pub const lower_panel_height: ui.Length = :percent(40)
 
-pub fn rows(edit app: App) {
+pub fn rows(edit app: App, carried: Size?) {
   ui.panel("Outline", height: :fill, () => {
     selected = ui.list("outline", app.row_count(), app.selected, at => ui.row(gap: 1, () => {
-      ui.label(row_text(app, at), width: :fill)
+      ui.label(
+        row_text(app, at),
+        style: if at == carried { carried_style } else { Style {} },
+        width: :fill,
+      )
       ui.column(width: :percent(50), () => {
         if app.collection.subject(at) is some(subject) {
           ui.row(() => {
@@ -32,6 +37,8 @@ pub fn rows(edit app: App) {
     }))
 
     app.select(selected)
+    if ui.is_pressed(:char('j')) { app.select(selected + 1) }
+    if ui.is_pressed(:char('k')) { app.select(selected - 1) }
   })
 }
 

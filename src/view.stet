@@ -3,13 +3,25 @@ import extra/term_ui as ui
 import extra/tui { Style }
 import ./app { App }
 import ./dialogs
+import ./evidence
 import ./form { Form }
 import ./outline { Change, Place }
 import ./outline_view
+import ./placing { Nudge }
 import ./trial { Refusal }
 
+type Mode = browsing | carrying(Carry)
+
+// A row that has been picked up, and the ways to put it down at `target`.
+data Carry { row: Size, target: Size, options: List<placing.Option> = [] }
+
 // A form or a refusal is drawn over the rest, and takes every key.
-pub type Screen { app: App, form: Form? = none, refusal: Frozen<Refusal>? = none }
+pub type Screen {
+  app: App,
+  mode: Mode = :browsing,
+  form: Form? = none,
+  refusal: Frozen<Refusal>? = none,
+}
 
 const welcome = """
   There are no letters yet.
@@ -26,7 +38,11 @@ pub fn Screen.show(edit self) {
     bold: true,
   })
 
-  @browse()
+  match @mode {
+    :browsing => @browse()
+    :carrying(carry) => @carry(carry)
+  }
+
   if @refusal is some(refusal) {
     if dialogs.explain(refusal.value) { @refusal = none }
   } else {
@@ -40,13 +56,13 @@ fn Screen.browse(edit self) {
   if @app.row_count() == 0 {
     ui.panel("Outline", height: :fill, padding: (1, 1), () => ui.text(welcome))
   } else {
-    outline_view.rows(edit @app)
+    outline_view.rows(edit @app, carried: none)
     outline_view.evidence_panel(@app)
     @row_keys()
   }
 
   ui.label(@app.notice)
-  dialogs.hint("a add  r reply  b bundle  e edit  o order  q quit")
+  dialogs.hint("a add  r reply  b bundle  e edit  m move  o order\nq quit")
   if is_typed('a') {
     @form = form.new_letter(@app.collection.outline, @place_to_add())
   }
@@ -68,14 +84,59 @@ fn Screen.place_to_add(self) -> Place {
 // The keys that act on the selected row.
 fn Screen.row_keys(edit self) {
   row = @app.selected
-  if is_typed('j') { @app.select(row + 1) }
-  if is_typed('k') { @app.select(row - 1) }
   if is_typed('r') {
     @form = form.new_letter(@app.collection.outline, :inside(row))
   }
 
   if is_typed('e') or ui.is_pressed(:enter) { @form = form.for_row(@app.collection.outline, row) }
   if is_typed('o') { _ = @attempt(:toggle_order(row)) }
+  if is_typed('m') { @mode = :carrying(Carry { row, target: row }) }
+  for nudge in Nudge.all {
+    if is_typed(nudge.key) {
+      match nudge.place(@app.collection.outline, row) {
+        some(place) => _ = @attempt(:move(row, place))
+        none => @app.notice = nudge.obstacle
+      }
+    }
+  }
+}
+
+// Nothing changes until the row is put down, so it can pass places where it would be refused.
+fn Screen.carry(edit self, take carry: Carry) {
+  outline_view.rows(edit @app, carried: carry.row)
+  if carry.target != @app.selected {
+    carry.target = @app.selected
+    carry.options = placing.options(@app.collection.value, carry.row, carry.target)
+    @mode = :carrying(carry)
+  }
+
+  name = evidence.item_name(@app.collection.outline.rows[carry.row].item)
+  ui.panel("Where does {name} go?", height: outline_view.lower_panel_height, () => {
+    if carry.options.is_empty() { ui.text("Select the row that it goes beside or under.") }
+    for option in carry.options {
+      ui.row(gap: 2, () => {
+        ui.label("{option.key}", style: Style { bold: true })
+        ui.text(
+          "{option.label}: {option.effect}",
+          style: if option.is_refused { ui.theme().error } else { Style {} },
+          width: :fill,
+        )
+      })
+    }
+  })
+
+  ui.label("")
+  dialogs.hint(
+    "↑↓ choose a row  b before it  a after it  r as its reply, or inside it\nEsc leave it where it was"
+  )
+  for option in carry.options {
+    if is_typed(option.key) and @attempt(:move(carry.row, option.place)) { @mode = :browsing }
+  }
+
+  if ui.is_pressed(:escape) {
+    @app.select(carry.row)
+    @mode = :browsing
+  }
 }
 
 // Returns whether the change was made.

@@ -71,3 +71,39 @@ test "Esc drops a correction, and Enter keeps it" {
   expect desk.press("e\t 5th\r").contains("March 5th [Sat 5 Mar 1774]")
   expect desk.press("kk\r 2\r").contains("in order: Letterbook 2")
 }
+
+test "a letter that's picked up shows what each place would do, and narrows its neighbor" {
+  var desk = desk_with(letterbook)
+  choices = desk.press("jjjjmkkk")
+  expect choices.contains("before #1: Tuesday [not after 1 Mar 1774]; no other date changes")
+  expect choices.contains("after #1: Tuesday [Tue 8 Mar 1774]; new dates for #2")
+  expect choices.contains("reply to #1: Tuesday [not before 8 Mar 1774]")
+
+  placed = desk.press("a")
+  expect placed.contains("* Tuesday [Tue 8 Mar 1774]")
+    and placed.contains("* March [8–10 Mar 1774]")
+  expect desk.screen.mode is :browsing and desk.screen.app.selected == 2
+}
+
+test "a placement with no possible day is refused, and the letter can still go elsewhere" {
+  var desk = desk_with("> A\n  2 March 1774\n  7 March 1774\nTuesday")
+  expect desk.press("jjjmk").contains("before #2: #1, #3 and #2 would conflict")
+  expect desk.press("b").contains("Nothing has changed.")
+  expect desk.press("\ra").contains("Tuesday [not before 8 Mar 1774]")
+}
+
+test "Esc puts a letter back" {
+  var desk = desk_with(letterbook)
+  before = desk.press("jj")
+  expect desk.press("makk\x1b") == before
+}
+
+test "a row can be nudged up, down, in and out" {
+  var desk = desk_with(letterbook)
+  expect desk.press("jjjj>").contains("Tuesday [not before 15 Mar 1774]")
+  expect desk.press("KK").contains("March [8–10 Mar 1774]")
+  expect desk.press("J").contains("March [3–8 Mar 1774]")
+  expect desk.press(">").contains("↳ #4")
+  expect desk.press("<<").contains("Tuesday [date unknown]")
+  expect desk.press("<").contains("It isn't nested.")
+}
