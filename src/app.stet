@@ -1,8 +1,10 @@
 // The state of a session, and what the archivist can do to it. It knows nothing of the screen.
 import ./collection { Collection }
-import ./outline { Change, Number }
+import ./outline { Change, Number, Outline }
 import ./storage { File }
 import ./trial { Refusal, Trial }
+
+data Version { outline: Frozen<Outline>, selected: Size }
 
 // The state is copied for each key, so whatever is large is frozen.
 pub type App {
@@ -12,6 +14,8 @@ pub type App {
   // The letters whose ranges the last change altered.
   pub readonly redated: Frozen<Set<Number>> = Frozen.of(Set()),
   pub notice: Text = "",
+  past: List<Version> = [],
+  future: List<Version> = [],
 }
 
 pub fn App.open(path: Path) -> App {
@@ -28,11 +32,47 @@ pub fn App.select(edit self, row: Int) { @selected = max(min(row, @row_count() -
 pub fn App.change(edit self, change: Change) {
   claim if fails { identical(@collection, old @collection) }
 
-  @adopt(trial.of(@collection.value, change))
+  was = @version()
+  @adopt(trial.of(@collection.value, change), "Saved.")
+  @past.push(was)
+  @future.clear()
+}
+
+pub fn App.undo(edit self) {
+  version = @past.last() else {
+    @notice = "There's nothing to undo."
+    return
+  }
+
+  @future.push(@restore(version, "Undone."))
+  _ = @past.pop()
+}
+
+pub fn App.redo(edit self) {
+  version = @future.last() else {
+    @notice = "There's nothing to redo."
+    return
+  }
+
+  @past.push(@restore(version, "Redone."))
+  _ = @future.pop()
+}
+
+fn App.version(self) -> Version {
+  Version { outline: Frozen.of(@collection.outline), selected: @selected }
+}
+
+// Returns the version that it replaced.
+fn App.restore(edit self, version: Version, verdict: Str) -> Version {
+  was = @version()
+  collection = Collection.of(version.outline.value) catch _ { panic("it was accepted before") }
+  redated = trial.redated(@collection.value, collection)
+  @adopt(Trial { collection, row: version.selected, redated }, verdict)
+  was
 }
 
 // The save comes first, so the screen never shows work that the file doesn't hold.
-fn App.adopt(edit self, take next: Trial) {
+fn App.adopt(edit self, take next: Trial, verdict: Str) {
   claim if fails { identical(@collection, old @collection) }
   claim if succeeds { File.save(collection: @collection.value) returned _ }
 
@@ -43,9 +83,9 @@ fn App.adopt(edit self, take next: Trial) {
 
   @redated = Frozen.of(Set.of(next.redated.map(subject => subject.letter.number)))
   @notice = if next.redated.is_empty() {
-    "Saved."
+    verdict
   } else {
-    "Saved. * marks new dates for {trial.few_numbers(next.redated)}."
+    "{verdict} * marks new dates for {trial.few_numbers(next.redated)}."
   }
 
   @collection = Frozen.of(take next.collection)

@@ -50,3 +50,31 @@ test "a change that can't be saved isn't made, and can be tried again" {
   app.change(:toggle_order(0))
   expect not app.collection.outline.rows[0].is_ordered and is_saved(app)
 }
+
+test "undo and redo are saved too, and a new change ends what could be redone" {
+  var app = letterbook()
+  first = copy app.collection.outline
+  app.change(:move(4, :after(1)))
+  second = copy app.collection.outline
+  app.undo()
+  expect app.collection.outline == first and is_saved(app) and app.notice.starts_with("Undone. *")
+  app.redo()
+  expect app.collection.outline == second and is_saved(app)
+
+  app.undo()
+  app.change(:toggle_order(0))
+  app.redo()
+  expect app.notice == "There's nothing to redo."
+}
+
+test "an undo that can't be saved can be tried again" {
+  var app = letterbook()
+  app.change(:remove(4))
+  Fs.free_bytes = 0
+  expect app.undo() fails Refusal { .. }
+  Fs.free_bytes = 1 << 20
+  app.undo()
+  expect app.row_count() == 5 and is_saved(app)
+  app.undo()
+  expect app.notice == "There's nothing to undo."
+}

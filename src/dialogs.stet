@@ -57,3 +57,15 @@ pub fn explain(refusal: Refusal) -> Bool {
 
   is_dismissed
 }
+
+pub fn confirm_deletion(name: Str) -> Answer {
+  var answer = Answer.waiting
+  ui.dialog("delete", "Delete", () => {
+    ui.text("Delete {name}?")
+    hint("y delete   n or Esc keep")
+    if ui.is_pressed(:char('y')) { answer = :accepted }
+    if ui.is_pressed(:char('n')) or ui.is_pressed(:escape) { answer = :canceled }
+  })
+
+  answer
+}

@@ -10,7 +10,7 @@ import ./outline_view
 import ./placing { Nudge }
 import ./trial { Refusal }
 
-type Mode = browsing | carrying(Carry)
+type Mode = browsing | carrying(Carry) | deleting
 
 // A row that has been picked up, and the ways to put it down at `target`.
 data Carry { row: Size, target: Size, options: List<placing.Option> = [] }
@@ -39,12 +39,14 @@ pub fn Screen.show(edit self) {
   })
 
   match @mode {
-    :browsing => @browse()
+    :browsing | :deleting => @browse()
     :carrying(carry) => @carry(carry)
   }
 
   if @refusal is some(refusal) {
     if dialogs.explain(refusal.value) { @refusal = none }
+  } else if @mode is :deleting {
+    @confirm_deletion()
   } else {
     @show_form()
   }
@@ -62,13 +64,21 @@ fn Screen.browse(edit self) {
   }
 
   ui.label(@app.notice)
-  dialogs.hint("a add  r reply  b bundle  e edit  m move  o order\nq quit")
+  dialogs.hint("a add  r reply  b bundle  e edit  m move  o order  d delete  u undo\nq quit")
   if is_typed('a') {
     @form = form.new_letter(@app.collection.outline, @place_to_add())
   }
 
   if is_typed('n') { @form = form.new_letter(@app.collection.outline, :at_end) }
   if is_typed('b') { @form = form.new_bundle(:at_end) }
+  if is_typed('u') {
+    @app.undo() catch refusal { @refuse(refusal) }
+  }
+
+  if is_typed('U') {
+    @app.redo() catch refusal { @refuse(refusal) }
+  }
+
   if is_typed('q') { ui.quit() }
 }
 
@@ -91,6 +101,7 @@ fn Screen.row_keys(edit self) {
   if is_typed('e') or ui.is_pressed(:enter) { @form = form.for_row(@app.collection.outline, row) }
   if is_typed('o') { _ = @attempt(:toggle_order(row)) }
   if is_typed('m') { @mode = :carrying(Carry { row, target: row }) }
+  if is_typed('d') or ui.is_pressed(:delete) { @mode = :deleting }
   for nudge in Nudge.all {
     if is_typed(nudge.key) {
       match nudge.place(@app.collection.outline, row) {
@@ -137,6 +148,18 @@ fn Screen.carry(edit self, take carry: Carry) {
     @app.select(carry.row)
     @mode = :browsing
   }
+}
+
+fn Screen.confirm_deletion(edit self) {
+  match dialogs.confirm_deletion(
+    evidence.item_name(@app.collection.outline.rows[@app.selected].item)
+  ) {
+    :waiting => return
+    :canceled => {}
+    :accepted => _ = @attempt(:remove(@app.selected))
+  }
+
+  @mode = :browsing
 }
 
 // Returns whether the change was made.

@@ -107,3 +107,18 @@ test "a row can be nudged up, down, in and out" {
   expect desk.press("<<").contains("Tuesday [date unknown]")
   expect desk.press("<").contains("It isn't nested.")
 }
+
+test "deleting asks first, and can be undone" {
+  var desk = desk_with(letterbook)
+  expect desk.press("jjjd").contains("Delete #3?")
+  expect desk.press("n").contains("March [3–10 Mar 1774]")
+  expect desk.press("dy").contains("March [not before 3 Mar 1774]")
+  expect desk.press("u").contains("March [3–10 Mar 1774]")
+  expect desk.press("U").contains("March [not before 3 Mar 1774]")
+  expect desk.press("\x1b[Hdy").contains("have to be moved or deleted")
+}
+
+test "the last row can be deleted" {
+  var desk = desk_with("March")
+  expect desk.press("dy").contains("no letters yet")
+}
