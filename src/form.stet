@@ -1,10 +1,17 @@
 // The forms that the archivist fills in, and the change that each one asks for.
 import ./clues { Field }
 import ./evidence
-import ./outline { Change, Letter, Limits, Outline, Place }
+import ./outline { Change, Letter, Limits, Outline, Place, Route }
+import ./solver { Gap }
 import ./trial { Refusal }
 
-pub type Purpose = new_letter(Place) | letter(Size) | new_bundle(Place) | bundle(Size)
+pub type Purpose =
+  | new_letter(Place)
+  | letter(Size)
+  | new_bundle(Place)
+  | bundle(Size)
+  | route(Route)
+  | collection
 
 pub data Entry { label: Text, value: Text, hint: Text = "" }
 
@@ -57,6 +64,40 @@ pub fn for_row(outline: Outline, row: Size) -> Form {
   }
 }
 
+pub fn for_route(route: Route) -> Form {
+  Form {
+    purpose: :route(route),
+    title: "Mail from {evidence.route_name(route.from, route.to)}",
+    entries: [
+      Entry {
+        label: "Least days",
+        value: if route.days == 0 { "" } else { "{route.days}" },
+        hint: "0",
+      },
+    ],
+  }
+}
+
+pub fn for_collection(outline: Outline) -> Form {
+  Form {
+    purpose: :collection,
+    title: "The whole collection",
+    entries: [
+      Entry { label: "Title", value: outline.title },
+      Entry {
+        label: Field.not_before.title,
+        value: outline.limits.not_before,
+        hint: "no letter is earlier, as in 1771",
+      },
+      Entry {
+        label: Field.not_after.title,
+        value: outline.limits.not_after,
+        hint: "no letter is later, as in June 1774",
+      },
+    ],
+  }
+}
+
 fn letter_entries(letter: Letter) -> List<Entry> {
   [
     Entry { label: "Description", value: letter.title, hint: "who wrote to whom, and about what" },
@@ -105,11 +146,23 @@ fn Form.name(self) -> Text {
   @entries[0].value
 }
 
+fn Form.days(self) -> Gap {
+  typed = @entries[0].value.trim()
+  if typed.is_empty() { return 0 }
+  if typed.to_int() is some(number) and Gap.of(number) is some(days) { return days }
+  fail Refusal { summary: "Give a whole number of days, from 0 to {solver.max_gap.with_commas()}." }
+}
+
 pub fn Form.change(self) -> Change {
   match @purpose {
     :new_letter(place) => :add_letter(place, @letter())
     :letter(row) => :correct(row, @letter())
     :new_bundle(place) => :add_bundle(place, @name())
     :bundle(row) => :rename(row, @name())
+    :route(route) => :set_route(Route { ..route, days: @days() })
+    :collection => :describe(@entries[0].value, Limits {
+      not_before: @entries[1].value,
+      not_after: @entries[2].value,
+    })
   }
 }

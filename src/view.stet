@@ -5,12 +5,13 @@ import ./app { App }
 import ./dialogs
 import ./evidence
 import ./form { Form }
+import ./mail_view
 import ./outline { Change, Place }
 import ./outline_view
 import ./placing { Nudge }
 import ./trial { Refusal }
 
-type Mode = browsing | carrying(Carry) | deleting
+type Mode = browsing | carrying(Carry) | deleting | mail(mail_view.Table)
 
 // A row that has been picked up, and the ways to put it down at `target`.
 data Carry { row: Size, target: Size, options: List<placing.Option> = [] }
@@ -41,6 +42,7 @@ pub fn Screen.show(edit self) {
   match @mode {
     :browsing | :deleting => @browse()
     :carrying(carry) => @carry(carry)
+    :mail(_) => @show_mail()
   }
 
   if @refusal is some(refusal) {
@@ -64,13 +66,17 @@ fn Screen.browse(edit self) {
   }
 
   ui.label(@app.notice)
-  dialogs.hint("a add  r reply  b bundle  e edit  m move  o order  d delete  u undo\nq quit")
+  dialogs.hint(
+    "a add  r reply  b bundle  e edit  m move  o order  d delete  u undo\nt mail times  c collection  q quit"
+  )
   if is_typed('a') {
     @form = form.new_letter(@app.collection.outline, @place_to_add())
   }
 
   if is_typed('n') { @form = form.new_letter(@app.collection.outline, :at_end) }
   if is_typed('b') { @form = form.new_bundle(:at_end) }
+  if is_typed('c') { @form = form.for_collection(@app.collection.outline) }
+  if is_typed('t') { @mode = :mail(mail_view.Table.new(@app.collection.outline)) }
   if is_typed('u') {
     @app.undo() catch refusal { @refuse(refusal) }
   }
@@ -150,6 +156,17 @@ fn Screen.carry(edit self, take carry: Carry) {
   }
 }
 
+fn Screen.show_mail(edit self) {
+  :mail(routes) = edit @mode else return
+  if routes.show() is some(route) { @form = form.for_route(route) }
+  ui.label(@app.notice)
+  @close_keys()
+}
+
+fn Screen.close_keys(edit self) {
+  if ui.is_pressed(:escape) or is_typed('q') { @mode = :browsing }
+}
+
 fn Screen.confirm_deletion(edit self) {
   match dialogs.confirm_deletion(
     evidence.item_name(@app.collection.outline.rows[@app.selected].item)
@@ -192,4 +209,5 @@ fn Screen.show_form(edit self) {
   }
 
   @form = none
+  if edit @mode is :mail(routes) { routes.refresh(@app.collection.outline) }
 }

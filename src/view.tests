@@ -122,3 +122,22 @@ test "the last row can be deleted" {
   var desk = desk_with("March")
   expect desk.press("dy").contains("no letters yet")
 }
+
+test "a mail time holds back a reply, and one that's too long is refused" {
+  var desk = desk_with("")
+  _ = desk.press("a\t3 March 1774\tBoston\tLondon\rr\tApril 1774\r")
+  routes = desk.press("t")
+  expect routes.contains("0 days  Boston to London") and routes.contains("0 days  London to Boston")
+  expect desk.press("\r" + each("-1", "x", "99999999999999999999") + "\r")
+    .contains("Give a whole number")
+  expect desk.press("\x1559\r").contains("#1 and #2 would conflict")
+  expect desk.press("\r\x1535\r").contains("35 days  Boston to London")
+  expect desk.press("\x1b").contains("* April 1774 [7–30 Apr 1774]")
+}
+
+test "the collection's limits apply to every letter" {
+  var desk = desk_with("March")
+  screen = desk.press("cPapers\t1774\t1774\r")
+  expect screen.starts_with("Papers") and screen.contains("March [1–31 Mar 1774]")
+  expect desk.press("c\t\x15April 1774\r").contains("#1 would have no possible day")
+}
