@@ -69,3 +69,14 @@ pub fn confirm_deletion(name: Str) -> Answer {
 
   answer
 }
+
+pub fn ask_query(edit query: Text, last_query: Str) -> Answer {
+  var answer = Answer.waiting
+  ui.dialog("find", "Find", () => {
+    if ui.text_input("query", edit query, placeholder: last_query) { answer = :accepted }
+    hint("Words, or #12   Enter find next   Esc cancel")
+    if ui.is_pressed(:escape) { answer = :canceled }
+  })
+
+  answer
+}

@@ -5,23 +5,34 @@ import ./app { App }
 import ./dialogs
 import ./evidence
 import ./form { Form }
+import ./listing
 import ./mail_view
 import ./outline { Change, Place }
 import ./outline_view
+import ./pages
 import ./placing { Nudge }
+import ./search
 import ./trial { Refusal }
 
-type Mode = browsing | carrying(Carry) | deleting | mail(mail_view.Table)
+type Mode =
+  | browsing
+  | carrying(Carry)
+  | deleting
+  | mail(mail_view.Table)
+  | listing(order: Frozen<List<Size>>)
+  | help
 
 // A row that has been picked up, and the ways to put it down at `target`.
 data Carry { row: Size, target: Size, options: List<placing.Option> = [] }
 
-// A form or a refusal is drawn over the rest, and takes every key.
+// A form, a refusal or a query is drawn over the rest, and takes every key.
 pub type Screen {
   app: App,
   mode: Mode = :browsing,
   form: Form? = none,
   refusal: Frozen<Refusal>? = none,
+  query: Text? = none,
+  last_query: Text = "",
 }
 
 const welcome = """
@@ -43,6 +54,14 @@ pub fn Screen.show(edit self) {
     :browsing | :deleting => @browse()
     :carrying(carry) => @carry(carry)
     :mail(_) => @show_mail()
+    :listing(order) => {
+      pages.show_listing(@app.collection.value, order.value)
+      @close_keys()
+    }
+    :help => {
+      pages.show_help()
+      @close_keys()
+    }
   }
 
   if @refusal is some(refusal) {
@@ -51,6 +70,7 @@ pub fn Screen.show(edit self) {
     @confirm_deletion()
   } else {
     @show_form()
+    @show_query()
   }
 }
 
@@ -67,7 +87,7 @@ fn Screen.browse(edit self) {
 
   ui.label(@app.notice)
   dialogs.hint(
-    "a add  r reply  b bundle  e edit  m move  o order  d delete  u undo\nt mail times  c collection  q quit"
+    "a add  r reply  b bundle  e edit  m move  o order  d delete  u undo\nt mail times  c collection  l listing  / find  ? all keys  q quit"
   )
   if is_typed('a') {
     @form = form.new_letter(@app.collection.outline, @place_to_add())
@@ -77,6 +97,11 @@ fn Screen.browse(edit self) {
   if is_typed('b') { @form = form.new_bundle(:at_end) }
   if is_typed('c') { @form = form.for_collection(@app.collection.outline) }
   if is_typed('t') { @mode = :mail(mail_view.Table.new(@app.collection.outline)) }
+  if is_typed('l') {
+    @mode = :listing(Frozen.of(listing.order(@app.collection.value)))
+  }
+
+  if is_typed('?') { @mode = :help }
   if is_typed('u') {
     @app.undo() catch refusal { @refuse(refusal) }
   }
@@ -100,13 +125,17 @@ fn Screen.place_to_add(self) -> Place {
 // The keys that act on the selected row.
 fn Screen.row_keys(edit self) {
   row = @app.selected
+  if is_typed('/') { @query = "" }
   if is_typed('r') {
     @form = form.new_letter(@app.collection.outline, :inside(row))
   }
 
   if is_typed('e') or ui.is_pressed(:enter) { @form = form.for_row(@app.collection.outline, row) }
   if is_typed('o') { _ = @attempt(:toggle_order(row)) }
-  if is_typed('m') { @mode = :carrying(Carry { row, target: row }) }
+  if is_typed('m') {
+    (@mode, @app.notice) = (:carrying(Carry { row, target: row }), "")
+  }
+
   if is_typed('d') or ui.is_pressed(:delete) { @mode = :deleting }
   for nudge in Nudge.all {
     if is_typed(nudge.key) {
@@ -142,10 +171,11 @@ fn Screen.carry(edit self, take carry: Carry) {
     }
   })
 
-  ui.label("")
+  ui.label(@app.notice)
   dialogs.hint(
-    "↑↓ choose a row  b before it  a after it  r as its reply, or inside it\nEsc leave it where it was"
+    "↑↓ choose a row  b before it  a after it  r as its reply, or inside it\n/ find  Esc leave it where it was"
   )
+  if is_typed('/') { @query = "" }
   for option in carry.options {
     if is_typed(option.key) and @attempt(:move(carry.row, option.place)) { @mode = :browsing }
   }
@@ -210,4 +240,21 @@ fn Screen.show_form(edit self) {
 
   @form = none
   if edit @mode is :mail(routes) { routes.refresh(@app.collection.outline) }
+}
+
+// An empty query repeats the last one.
+fn Screen.show_query(edit self) {
+  edit query = @query else return
+  match dialogs.ask_query(edit query, @last_query) {
+    :waiting => return
+    :canceled => {}
+    :accepted => {
+      if not query.is_blank() { @last_query = query }
+      found = search.next(@app.collection.outline, @app.selected, @last_query)
+      @app.select(found else @app.selected)
+      @app.notice = if found is none { "Nothing matches \"{@last_query}\"." } else { "" }
+    }
+  }
+
+  @query = none
 }

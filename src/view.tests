@@ -141,3 +141,20 @@ test "the collection's limits apply to every letter" {
   expect screen.starts_with("Papers") and screen.contains("March [1–31 Mar 1774]")
   expect desk.press("c\t\x15April 1774\r").contains("#1 would have no possible day")
 }
+
+test "the listing and the help open and close" {
+  var desk = desk_with(letterbook)
+  page = desk.press("l")
+  expect page.contains("#2  March [3–10 Mar 1774]") and page.contains("are inferred")
+  expect desk.press("\x1b[F").contains("#4  Tuesday [date unknown]")
+  expect desk.press("\x1b?").contains("Quit. Every change has been saved already.")
+  expect desk.press("q").contains("Outline") and not desk.session.has_quit()
+}
+
+test "a search selects the next match, even while a letter is carried" {
+  var desk = desk_with(letterbook)
+  _ = desk.press("/1774\r/\r")
+  expect desk.screen.app.selected == 3
+  expect desk.press("/June\r").contains(`Nothing matches "June"`)
+  expect desk.press("/tues\rm/#1\ra").contains("Tuesday [Tue 8 Mar 1774]")
+}
