@@ -2,7 +2,7 @@
 import json
 import extra/tui
 import server/scenarios {
-  CommandResult, HostProcess, becomes_true, read_file, run_command, start_command,
+  CommandResult, HostProcess, becomes_true, power_loss, read_file, run_command, start_command, wait,
 }
 import ./outline { outline_of }
 
@@ -63,5 +63,60 @@ test "it says so if there's no terminal" with scenarios {
   with_letters(() => {
     result = run_command("a.json")
     expect result.exit_code == 1 and result.stderr.contains("can't use the terminal")
+  })
+}
+
+test "work is there when the file is opened again, even after a kill" with scenarios {
+  with_letters(() => {
+    first = start_command("new.json", has_terminal: true)
+    press(first, "", "no letters yet")
+    press(first, "a\t3 March 1774\rr\tTuesday\r", "Tuesday [not before 8 Mar 1774]")
+    first.signal(:kill)
+    press(start_command("new.json", has_terminal: true), "", "Tuesday [not before 8 Mar 1774]")
+  })
+}
+
+test "of two copies that change one file at once, only one does, and the other says so"
+    with scenarios {
+  with_letters(() => {
+    copies = [opened(), opened()]
+    copies[0].type_text("nAnn's\r")
+    copies[1].type_text("nBo's\r")
+    expect becomes_true(
+      5s,
+      () => copies.any(each => screen(each).contains("Saved."))
+        and copies.any(each => screen(each).contains("couldn't be saved")),
+    )
+    saved = run_command("a.json --list").stdout
+    expect saved.contains("Ann's") == screen(copies[0]).contains("Saved.")
+    expect saved.contains("Bo's") == screen(copies[1]).contains("Saved.")
+  })
+}
+
+test "whatever fails during a save, the file is whole, and has what was called saved"
+    with scenarios {
+  with_letters(() => {
+    var was_saved = false
+    simulate(() => {
+      process = start_command("a.json", has_terminal: true)
+      wait(1s)
+      process.type_text("nNew\r")
+      wait(1m)
+      was_saved = screen(process).contains("Saved.")
+      process.signal(:kill)
+    })
+
+    power_loss()
+    result = run_command("a.json --list")
+    expect result.exit_code == 0 and result.stdout.contains("Tuesday [Tue 8 Mar 1774]")
+    expect result.stdout.contains("New.") or not was_saved
+  })
+}
+
+test "a signal ends it" with scenarios {
+  with_letters(() => {
+    process = opened()
+    process.signal(:term)
+    expect process.wait_for_exit(10s) == 143 and process.terminal_output().contains("\x1b[?1049l")
   })
 }

@@ -1,6 +1,7 @@
 // A Session runs the view with no terminal.
 import io
 import json
+import random
 import system { FakeDisk }
 import ./outline { outline_of }
 
@@ -157,4 +158,25 @@ test "a search selects the next match, even while a letter is carried" {
   expect desk.screen.app.selected == 3
   expect desk.press("/June\r").contains(`Nothing matches "June"`)
   expect desk.press("/tues\rm/#1\ra").contains("Tuesday [Tue 8 Mar 1774]")
+}
+
+const strokes: List<Text> = [
+  "a", "b", "c", "dy", "e", "j", "j", "k", "k", "l", "m", "mj", "mk", "n", "o", "r", "t", "u", "U",
+  "J", "K", "<", ">", "/", "?", "\r", "\r", "\r", "\x1b", "\x1b", "\t", "\x1b[B", "\x1b[F",
+  "a\tTuesday\r", "r\t5 March 1774\r", "bB\r", "t\r3\r",
+]
+
+test "whatever keys are pressed, at any size, the file holds what's shown" (seed: u64) {
+  var desk = desk_with(letterbook), rng = random.new(seed)
+  desk.session.resize(
+    if rng.below(3) == 0 { (1 + rng.below(40), 1 + rng.below(12)) } else { (80, 24) }
+  )
+  for _ in 0..40 {
+    _ = desk.press(strokes[rng.below(strokes.size)])
+    app = desk.screen.app
+    expect App.open("a.json").collection.outline == app.collection.outline
+    expect app.selected < max(app.row_count(), 1)
+  }
+
+  _ = listing.text(desk.screen.app.collection.value)
 }
