@@ -29,6 +29,8 @@ fn main() {
   terminal = Exec.stream(child, :input) else panic("it has no terminal")
   var screen = tui.Pane.new(80, 24, 0)
   wait_for(terminal, edit screen, "no letters yet")
+  terminal.add("bCopies\roa\t3 March 1774\ra\t10 March 1774\rn\tTuesday\rmkb".bytes)
+  wait_for(terminal, edit screen, "* Tuesday [Tue 8 Mar 1774]")
   terminal.add("q".bytes)
 
   // Read to the end, since it can't end while the terminal's buffer is full.

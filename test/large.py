@@ -1,0 +1,100 @@
+#!/usr/bin/env python3
+"""Runs collections of 20,000 letters through the built program, $PROGRAM, and checks their dates
+against Python's calendar."""
+import datetime
+import fcntl
+import json
+import os
+import pty
+import re
+import select
+import struct
+import subprocess
+import termios
+import time
+
+PROGRAM = os.environ["PROGRAM"]
+COUNT = 20_000
+START = datetime.date(1760, 1, 1)
+
+
+def day(offset):
+    return START + datetime.timedelta(offset)
+
+
+def in_full(date):
+    return f"{date.day} {date:%B %Y}"
+
+
+def inferred(date):
+    return f"[{date:%a} {date.day} {date:%b %Y}]"
+
+
+def letter(number, depth, written):
+    return {"depth": depth, "item": {"letter": {"number": number, "written": written}}}
+
+
+def save(name, rows, routes=()):
+    with open(name, "w") as file:
+        json.dump({"last_number": COUNT, "routes": list(routes), "rows": rows}, file)
+
+
+def listed_dates(name):
+    started = time.time()
+    listing = subprocess.run([PROGRAM, name, "--list"], check=True, capture_output=True).stdout
+    print(f"{name} was listed in {time.time() - started:.2f} s")
+    return re.findall(r"^#\d+  (.*)$", listing.decode(), re.MULTILINE)
+
+
+def check_pinned(name, writings):
+    """Only the first and last letters have full dates, but they leave one day for each letter."""
+    middle = [f"{writings[at]} {inferred(day(at))}".strip() for at in range(1, COUNT - 1)]
+    assert listed_dates(name) == [writings[0], *middle, writings[-1]]
+
+
+def between_full_dates(writing):
+    middle = [writing(day(at)) for at in range(1, COUNT - 1)]
+    return [in_full(START), *middle, in_full(day(COUNT - 1))]
+
+
+def type_into(name, steps):
+    """Types each step's keys, and waits until its text has been drawn."""
+    keyboard, terminal = pty.openpty()
+    fcntl.ioctl(terminal, termios.TIOCSWINSZ, struct.pack("4H", 24, 80, 0, 0))
+    program = subprocess.Popen([PROGRAM, name], stdin=terminal, stdout=terminal)
+    try:
+        for keys, text in steps:
+            started, drawn = time.time(), b""
+            os.write(keyboard, keys.encode())
+            while text.encode() not in drawn:
+                assert select.select([keyboard], [], [], 60)[0], (keys, drawn)
+                drawn += os.read(keyboard, 65536)
+            print(f"{keys!r} took {time.time() - started:.2f} s")
+    finally:
+        program.kill()
+        program.wait()
+
+
+# One bundle in order, with a letter each day that gives only its weekday.
+weekdays = between_full_dates(lambda date: f"{date:%A}")
+bundle = {"is_ordered": True, "item": {"bundle": "Letterbook"}}
+save("bundle.json", [bundle] + [letter(at + 1, 1, text) for at, text in enumerate(weekdays)])
+check_pinned("bundle.json", weekdays)
+
+# One exchange of undated replies, each a day in the mail.
+undated = between_full_dates(lambda date: "")
+replies = [letter(at + 1, at, text) for at, text in enumerate(undated)]
+save("replies.json", replies, [{"from": "", "to": "", "days": 1}])
+check_pinned("replies.json", undated)
+
+# Swapping two letters in the bundle costs a week, so every letter is in the conflict.
+type_into("bundle.json", [
+    ("", "Letterbook"),
+    ("jjJ", "Refused"),
+    ("\x1bm", "Where"),
+    ("j", "reply"),
+    ("r", "Saved"),
+    ("u", "Undone"),
+    ("l\x1b[F", "#20000"),
+])
+check_pinned("bundle.json", weekdays)
