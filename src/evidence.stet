@@ -4,7 +4,7 @@ import ./clues { Side }
 import ./collection { Collection, Conflict, Limit, Tie }
 import ./dates
 import ./network { Subject }
-import ./outline { Item, Letter, Limits, Outline }
+import ./outline { Item, Letter, Limits, Outline, Place }
 
 // With more possible days than this, they're described and not listed.
 const max_listed_days = 6
@@ -17,6 +17,18 @@ pub fn item_name(item: Item) -> Text {
   match item {
     :letter(letter) => "#{letter.number}"
     :bundle(title) => "\"{title}\""
+  }
+}
+
+// A place beside a reply makes another reply, which is evidence, so its name says that.
+pub fn place_name(outline: Outline, place: Place) -> Text {
+  reply = outline.answered_at(place).map(answered => "in reply to #{answered.number}")
+  also = if reply is some(text) { ", {text}" } else { "" }
+  match place {
+    :at_end => "on its own"
+    :before(row) => "before {item_name(outline.rows[row].item)}{also}"
+    :after(row) => "after {item_name(outline.rows[row].item)}{also}"
+    :inside(row) => reply else "in {item_name(outline.rows[row].item)}"
   }
 }
 
@@ -115,7 +127,7 @@ fn source_phrase(outline: Outline, subject: Subject, side: Side) -> Text {
       "the limit entered for #{letter.number} ({limit_words(letter.limits, side)}{because})"
     }
     :collection_limit => "the collection's limit ({limit_words(outline.limits, side)})"
-    :nothing => "the end of the calendar"
+    :nothing => "the calendar's own limit"
   }
 }
 
@@ -142,15 +154,15 @@ fn tie_clause(subject: Subject, side: Side, tie: Tie) -> Text {
   }
 }
 
-pub fn route_name(from: Str, to: Str) -> Text { "{place_name(from)} to {place_name(to)}" }
+pub fn route_name(from: Str, to: Str) -> Text { "{town_name(from)} to {town_name(to)}" }
 
-fn place_name(place: Str) -> Str {
+fn town_name(place: Str) -> Str {
   if place.is_blank() { "(no place)" } else { place }
 }
 
 fn mail_clause(sent: Letter, days: Int) -> Text {
   if days == 0 { return "" }
-  ", the mail from {route_name(sent.sent_from, sent.sent_to)} took at least {days.with_noun("day", "days")}"
+  ", allowing {days.with_noun("day", "days")} for the mail from {route_name(sent.sent_from, sent.sent_to)}"
 }
 
 // Says where a limit that came through other letters began.

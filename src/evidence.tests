@@ -39,14 +39,14 @@ test "a reply's evidence gives the mail time" {
 
   _ = outline.apply(:set_route(Route { from: "Boston", to: "London", days: 28 }))
   expect lines_for(outline, 1)[1..] == [
-    "Not before [Tue 29 Mar 1774]: it answers #1 (not before [Tue 1 Mar 1774]), the mail from Boston to London took at least 28 days. That rests on the date written on #1.",
+    "Not before [Tue 29 Mar 1774]: it answers #1 (not before [Tue 1 Mar 1774]), allowing 28 days for the mail from Boston to London. That rests on the date written on #1.",
     "Nothing says how late it is.",
   ]
 
   _ = outline.apply(:correct(1, Letter { written: "2 April 1774" }))
   expect lines_for(outline, 0)[1..] == [
     "Not before [Tue 1 Mar 1774], from the date written on #1.",
-    "Not after [Sat 5 Mar 1774]: it's answered by #2 (2 April 1774), the mail from Boston to London took at least 28 days.",
+    "Not after [Sat 5 Mar 1774]: it's answered by #2 (2 April 1774), allowing 28 days for the mail from Boston to London.",
   ]
 }
 
@@ -85,4 +85,11 @@ test "a conflict is explained a letter at a time" {
   _ = outline.apply(:describe("", Limits { not_after: "1775" }))
   expect refusal(outline)
     == ["#1 would have no possible day.", `#1. Dated "1776". The collection is not after 1775.`]
+}
+
+test "a place beside a reply is named as a reply" {
+  outline = outline_of("+ A\n  -\n    -")
+  places: [Place; 5] = [:inside(0), :before(1), :inside(1), :after(2), :at_end]
+  expect places.map(place => place_name(outline, place))
+    == [`in "A"`, "before #1", "in reply to #1", "after #2, in reply to #1", "on its own"]
 }

@@ -20,23 +20,15 @@ pub data Form { purpose: Purpose, title: Text, entries: List<Entry>, problem: Te
 
 pub fn new_letter(outline: Outline, place: Place) -> Form {
   var letter = Letter {}
-  where_to = match place {
-    :at_end => "on its own"
-    :before(row) => "before {evidence.item_name(outline.rows[row].item)}"
-    :after(row) => "after {evidence.item_name(outline.rows[row].item)}"
-    :inside(row) => match outline.rows[row].item {
-      :bundle(name) => "in \"{name}\""
-      :letter(answered) => {
-        // A reply usually goes back the way that the letter came.
-        (letter.sent_from, letter.sent_to) = (answered.sent_to, answered.sent_from)
-        "in reply to #{answered.number}"
-      }
-    }
+
+  // A reply usually goes back the way that the letter came.
+  if outline.answered_at(place) is some(answered) {
+    (letter.sent_from, letter.sent_to) = (answered.sent_to, answered.sent_from)
   }
 
   Form {
     purpose: :new_letter(place),
-    title: "New letter #{outline.last_number + 1}, {where_to}",
+    title: "New letter #{outline.last_number + 1}, {evidence.place_name(outline, place)}",
     entries: letter_entries(letter),
   }
 }

@@ -95,6 +95,17 @@ pub fn Outline.next_sibling(self, row: Size) -> Size? {
   if @rows.get(end)?.depth == @rows[row].depth { end } else { none }
 }
 
+// Returns the letter that a row in this place would answer.
+pub fn Outline.answered_at(self, place: Place) -> Frozen<Letter>? {
+  parent = match place {
+    :before(row) | :after(row) => try @parent_of(row)
+    :inside(row) => row
+    :at_end => return none
+  }
+
+  if @rows[parent].item is :letter(letter) { letter } else { none }
+}
+
 // Makes a change, and returns the position of the row that it added, changed or moved.
 pub fn Outline.apply(edit self, change: Change) -> Size? {
   // Every letter is kept word for word, unless it's the one that she corrects or removes.

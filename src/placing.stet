@@ -11,17 +11,15 @@ pub data Option { key: Char, place: Place, label: Text, effect: Text, is_refused
 pub fn options(collection: Collection, carried: Size, target: Size) -> List<Option> {
   if carried <= target < collection.outline.end_of(carried) { return [] }
 
-  item = collection.outline.rows[target].item
-  name = evidence.item_name(item)
-  inside = if item is :letter(_) { "reply to {name}" } else { "inside {name}" }
   [
-    option(collection, carried, 'b', :before(target), "before {name}"),
-    option(collection, carried, 'a', :after(target), "after {name}"),
-    option(collection, carried, 'r', :inside(target), inside),
+    option(collection, carried, 'b', :before(target)),
+    option(collection, carried, 'a', :after(target)),
+    option(collection, carried, 'r', :inside(target)),
   ]
 }
 
-fn option(collection: Collection, carried: Size, key: Char, place: Place, label: Str) -> Option {
+fn option(collection: Collection, carried: Size, key: Char, place: Place) -> Option {
+  label = evidence.place_name(collection.outline, place)
   tried = trial.of(collection, :move(carried, place)) catch refusal {
     return Option { key, place, label, effect: refusal.summary, is_refused: true }
   }
