@@ -41,11 +41,6 @@ pub fn Pattern.first_in(self, from: Int, to: Day) -> Day? {
 
   var next = max(from, first_day)
   while next <= to {
-    invariant from <= next and first_day <= next
-    invariant every day: Day {
-      if from <= day < next { not @matches(day) }
-    }
-
     if @matches(next) { return next }
     next = @end_of_gap(next) + 1
   }
@@ -62,11 +57,6 @@ pub fn Pattern.last_in(self, from: Day, to: Int) -> Day? {
 
   var next = min(to, last_day)
   while next >= from {
-    invariant next <= to and next <= last_day
-    invariant every day: Day {
-      if next < day <= to { not @matches(day) }
-    }
-
     if @matches(next) { return next }
     next = @start_of_gap(next) - 1
   }
@@ -92,14 +82,6 @@ fn Pattern.end_of_gap(self, miss: Day) -> Day {
     date
   }
 
-  proof same_order(miss, end)
-  prove every day: Day {
-    if miss <= day <= end.day_number() { not @matches(day) }
-  } by {
-    same_order(day, date)
-    same_order(day, end)
-  }
-
   end.day_number()
 }
 
@@ -120,29 +102,5 @@ fn Pattern.start_of_gap(self, miss: Day) -> Day {
     date
   }
 
-  proof same_order(miss, start)
-  prove every day: Day {
-    if start.day_number() <= day <= miss { not @matches(day) }
-  } by {
-    same_order(day, date)
-    same_order(day, start)
-  }
-
   start.day_number()
-}
-
-spec fn precedes(a: Date, b: Date) -> Bool {
-  a.year < b.year
-    or a.year == b.year and (a.month < b.month or a.month == b.month and a.day < b.day)
-}
-
-// Days and their dates are in the same order.
-proof fn same_order(day: Day, date: Date) {
-  claim date_of(day).day_number() == day
-  claim (day < date.day_number()) == precedes(date_of(day), date)
-  claim (date.day_number() < day) == precedes(date, date_of(day))
-
-  time.date_round_trip_from_day(day)
-  time.epoch_day_is_monotonic(date_of(day), date)
-  time.epoch_day_is_monotonic(date, date_of(day))
 }

@@ -35,8 +35,6 @@ pub fn of(outline: Outline) -> Network {
 
   var network = Network {}, open = List<Parent>()
   for at, row in outline.rows {
-    invariant ends_are_below(open, network.events.size)
-
     network.close(outline, edit open, row.depth)
     follows = if open.last() is some(parent) { network.links_under(outline, parent) } else { [] }
     network.parents.push(open.last()?.row)

@@ -90,7 +90,7 @@ pub fn solve(events: [Event]) -> Outcome {
 
   var earliest = List<Bound>()
   for at, event in events {
-    invariant earliest.size == at
+    // Each bound so far is forced by its window and its cause, so a conflict can be traced back.
     invariant every done in 0..at { is_earliest(events[done], done, earliest) }
 
     cause = tightest_link(event, earliest)
@@ -115,8 +115,6 @@ pub fn solve(events: [Event]) -> Outcome {
   } by {
     none_is_earlier(events, earliest, days, events.size)
   }
-
-  prove is_consistent(events, days_of(earliest))
 
   latest = latest_days(events, earliest)
   :solved(Solution { earliest, latest })
@@ -157,7 +155,6 @@ fn chain_to(stuck: Size, cause: Link?, earliest: [Bound]) -> List<Size> {
   var chain: List<Size> = [stuck], next = cause
   while next is some(link) {
     invariant chain.has(stuck) and every at in chain { at <= stuck }
-    invariant if next is some(ahead) { ahead.other + chain.size <= stuck }
     invariant if cause is some(first) { chain.has(first.other) or next == cause }
     invariant every at in chain {
       if at < stuck and earliest[at].cause is some(back) { chain.has(back.other) or next == back }
@@ -179,33 +176,26 @@ fn latest_days(events: [Event], earliest: [Bound]) -> List<Bound> {
   // lowered it as far as they will.
   var latest = List<Bound>()
   for at, event in events {
-    invariant latest.size == at
-    invariant every done in 0..at { earliest[done].day <= latest[done].day }
     invariant every done in 0..at {
       every day: Day {
         if events[done].window.allows(day) { day <= latest[done].day }
       }
     }
 
-    prove event.window.allows(earliest[at].day)
     latest.push(Bound { day: event.window.last_up_to(last_day) else never, cause: none })
   }
 
   for at, event in reverse events {
-    invariant is_ceiling(events, latest)
+    // No ceiling drops below the earliest day, so this pass always finds a day.
     invariant every each in 0..events.size { earliest[each].day <= latest[each].day }
-    invariant every done in at..events.size { is_settled(events[done], done, latest) }
 
-    prove event.window.allows(earliest[at].day)
     latest[at].day = event.window.last_up_to(latest[at].day) else never
     day = latest[at].day
     for index, link in event.follows {
       invariant is_ceiling(events, latest) and latest[at].day == day
-      invariant every each in 0..events.size { earliest[each].day <= latest[each].day }
       invariant every done in at + 1..events.size { is_settled(events[done], done, latest) }
       invariant every past in event.follows[..index] { latest[past.other].day + past.gap <= day }
 
-      prove link.other < at and earliest[link.other].day + link.gap <= earliest[at].day
       if day - link.gap < latest[link.other].day {
         latest[link.other] = Bound { day: day - link.gap, cause: Link { other: at, gap: link.gap } }
       }

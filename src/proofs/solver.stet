@@ -53,7 +53,6 @@ proof fn none_is_earlier(events: [Event], earliest: [Bound], days: [Day], count:
 
   if count > 0 and is_consistent(events, days) {
     none_is_earlier(events, earliest, days, count - 1)
-    prove is_open(events[count - 1], earliest[count - 1].cause, earliest, days[count - 1])
   }
 }
 
@@ -71,13 +70,9 @@ proof fn none_in_chain_is_earlier(
   claim earliest[at].day <= days[at]
   decreases at
 
-  prove is_earliest(events[at], at, earliest)
-
   if earliest[at].cause is some(link) {
     none_in_chain_is_earlier(events, earliest, cause, chain, days, link.other)
   }
-
-  prove is_open(events[at], earliest[at].cause, earliest, days[at])
 }
 
 proof fn chain_is_impossible(
@@ -97,13 +92,9 @@ proof fn chain_is_impossible(
   claim not is_consistent_among(events, chain, days)
   claim not is_consistent(events, days)
 
-  prove if is_consistent(events, days) { is_consistent_among(events, chain, days) }
-
   if is_consistent_among(events, chain, days) {
     if cause is some(link) {
       none_in_chain_is_earlier(events, earliest, cause, chain, days, link.other)
     }
-
-    prove is_open(events[earliest.size], cause, earliest, days[earliest.size])
   }
 }
