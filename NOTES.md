@@ -3,12 +3,25 @@
 ## Open questions
 - **Does "orders the bundles" mean the letters in a bundle, or one bundle against another?** Both are allowed. A bundle can be marked as in order, and may hold bundles as well as letters.
 - **Does a reply share its bundle's order?** We assume not. A reply follows the letter that it answers, but may be later than the next letter in the bundle. So a letter can't be both a reply and a step in a bundle's order.
-- **Are any of the letters dated in the Old Style?** Dates and weekdays are taken as Gregorian, with the year beginning on 1 January.
+- **Are any of the letters dated in the Old Style?** Dates and weekdays are taken as Gregorian, with the year beginning on 1 January. An Old Style date has to be entered with a mark that the program can't read, as in "5 March 1705/6" or "5 March 1706 O.S.", and converted under Read as.
 
 ## Rules that must always hold
-1. A date written on a letter is never altered. Only the archivist's own correction of that letter changes it.
+1. A date written on a letter is never altered. Only the archivist's own correction of that letter, or undoing that, changes it.
 2. An inferred date is always in square brackets, and a written one never is.
 3. The range shown for a letter includes every day that's consistent with the evidence.
 4. A change that leaves any letter without a possible day is refused, and the conflicting letters are named. No other change is refused as a conflict.
 5. A reply is never dated before the letter that it answers could have arrived.
 6. No work is lost: what the screen shows is what the file holds.
+
+## Other rules
+- Letters in order may share a day. A reply may be written on the day that the letter arrived.
+- A mail time is for one direction, from the answered letter's Sent from to its Sent to. Capitals don't matter. A route with no time counts as 0 days.
+- The top level of the outline is never in order. A letter's replies can be marked as in order, as a bundle can. A bundle can't be a reply.
+- A word in a date that isn't understood is never skipped. A year has four digits, and of the all-number forms only 1774-03-05 is read.
+- A limit needs a year, and is taken at its widest: "not after March 1774" allows 31 March.
+- A side of a range that no evidence limits is left open, as in [not before 8 Mar 1774]. The calendar runs from the year 0 to 9999.
+- The listing is in order of earliest possible day. Letters with only a latest day come first, and those with no limits come last.
+- A letter keeps its number. A deleted letter's number isn't used again.
+- A row with replies or contents can't be deleted until they've been moved or deleted.
+- A change that can't be saved isn't made. If something else has written the file, changes are refused until it's opened again.
+- Undo goes back as far as the start of the session.
