@@ -43,7 +43,8 @@ A date may have any of a weekday, a day, a month and a year, as in `Tuesday`, `F
 ## What's only tested
 
 - Working out those limits and ties from the outline: replies, mail times and bundles. Random outlines are compared with a model that tries every dating, and the letters that a refusal names are checked the same way.
-- Reading a date's words, wording a range and its evidence, the listing, and the screen.
+- Reading a date's words, which days they stand for, and whether they give a full date. The proofs take those as they come.
+- Wording a range and its evidence, the listing, the screen, and undo.
 - That the file is whole after a crash or a full disk, and that two copies of the program don't overwrite each other.
 - Size. A collection of 20,000 letters is listed or changed in about a fifth of a second.
 

@@ -31,6 +31,7 @@ pub fn App.select(edit self, row: Int) { @selected = max(min(row, @row_count() -
 // Makes a change and saves it, or fails with a Refusal.
 pub fn App.change(edit self, change: Change) {
   claim if fails { identical(@collection, old @collection) }
+  claim if succeeds { File.save(collection: @collection.value) returned _ }
 
   was = @version()
   @adopt(trial.of(@collection.value, change), "Saved.")

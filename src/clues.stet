@@ -46,14 +46,14 @@ pub fn BadField.message(self) -> Text {
 }
 
 pub fn read(letter: Letter, collection: Span) -> Clues {
+  // A written date never looks like an inference, and one that can be read is never overridden.
+  claim if succeeds { not letter.written.has('[') and not letter.written.has(']') }
+  claim if succeeds and wording.read(letter.written) returns shown { result.pattern == shown }
+
   Clues { pattern: pattern_of(letter), own: span_of(letter.limits, letter.number), collection }
 }
 
 fn pattern_of(letter: Letter) -> Pattern {
-  // A written date never looks like an inference, and one that can be read is never overridden.
-  claim if succeeds { not letter.written.has('[') and not letter.written.has(']') }
-  claim if succeeds and wording.read(letter.written) returns shown { result == shown }
-
   number = letter.number
   if letter.written.has('[') or letter.written.has(']') {
     fail BadField { letter: number, field: :written, fault: :has_brackets }
