@@ -2,6 +2,9 @@
 // Nothing that's inferred is kept here, so an inference can't overwrite what a letter shows.
 import json { Json }
 import unicode
+import ./rules/changes
+import ./rules/mail
+import ./rules/nesting
 import ./solver { Gap }
 
 pub type Number = Int where it >= 1
@@ -75,6 +78,7 @@ pub fn route_key(from: Str, to: Str) -> (Text, Text) {
 pub fn Outline.end_of(self, row: Size) -> Size {
   require row < @rows.size
   claim row < result <= @rows.size
+  claim result == nesting.branch_end(@rows, row)
 
   var end = row + 1
   while end < @rows.size and @rows[end].depth > @rows[row].depth { end += 1 }
@@ -82,6 +86,8 @@ pub fn Outline.end_of(self, row: Size) -> Size {
 }
 
 pub fn Outline.parent_of(self, row: Size) -> Size? {
+  claim result == nesting.parent(@rows, row)
+
   @rows[..row].find_last_where(above => above.depth < @rows[row].depth)
 }
 
@@ -114,6 +120,36 @@ pub fn Outline.apply(edit self, change: Change) -> Size? {
       if row.item is :letter(_) and not rewrites(change, at) { has_item(@rows, row.item) }
     }
   }
+
+  // It does just what she asked, and no other evidence is lost.
+  claim fails == changes.is_impossible(old @rows, change)
+  claim if succeeds {
+    landed = result else 0
+    changes.keeps_rows(old @rows, @rows, change, landed)
+      and changes.keeps_parents(old @rows, @rows, change, landed)
+      and changes.adds_only_hers(old @rows, @rows, change, landed, old @last_number + 1)
+      and changes.lands_as_asked(old @rows, @rows, change, landed)
+  }
+
+  // A mail time replaces the one for its own route, and every other route keeps its time.
+  claim if change is :set_route(route) {
+    @routes == (old @routes).filter(each => not mail.is_route(each, route.from, route.to)) + [route]
+  } else {
+    @routes == old @routes
+  }
+
+  claim every from: Text, to: Text {
+    mail.least_days(@routes, from, to)
+      == if change is :set_route(route) and mail.is_route(route, from, to) {
+        route.days
+      } else {
+        mail.least_days(old @routes, from, to)
+      }
+  }
+
+  claim @last_number == old @last_number + if change is :add_letter(_, _) { 1 } else { 0 }
+  claim (@title, @limits)
+    == if change is :describe(title, limits) { (title, limits) } else { (old @title, old @limits) }
 
   match change {
     :add_letter(place, letter) => {
@@ -173,8 +209,6 @@ fn Outline.slot(self, place: Place) -> (Size, Size) {
 }
 
 fn Outline.insert(edit self, place: Place, take item: Item) -> Size {
-  claim every row in old @rows { has_item(@rows, row.item) }
-
   (at, depth) = @slot(place)
   @rows.insert(at, Row { depth, item })
   at
@@ -182,9 +216,12 @@ fn Outline.insert(edit self, place: Place, take item: Item) -> Size {
 
 // Moves a row, and all that's nested under it.
 fn Outline.move(edit self, row: Size, place: Place) -> Size {
-  claim if succeeds {
-    every each in old @rows { has_item(@rows, each.item) }
-  }
+  spec change = Change.move(row, place)
+  claim fails == changes.is_impossible(old @rows, change)
+  claim @rows.size == old @rows.size
+  claim if succeeds { changes.keeps_rows(old @rows, @rows, change, result) }
+  claim if succeeds { changes.keeps_parents(old @rows, @rows, change, result) }
+  claim if succeeds { changes.lands_as_asked(old @rows, @rows, change, result) }
 
   end = @end_of(row)
   if place is :before(anchor) | :after(anchor) | :inside(anchor) and row <= anchor < end {

@@ -56,6 +56,14 @@ test "a letter moves with its replies" {
   expect sketch_after(:move(0, :inside(4))) fails :bundle_as_reply
 }
 
+test "a move keeps the in-order marks, of the rows that it carries and of the rest" {
+  var outline = outline_of("> A\n  a\n    b\n  > B\n  + C\n> D\n  c")
+  _ = outline.apply(:toggle_order(1))
+  expect outline.apply(:move(0, :inside(5))) == 2
+  expect outline.rows.map(row => row.is_ordered) == [true, false, true, true, false, true, false]
+  expect outline.rows.map(row => row.depth) == [0, 1, 1, 2, 3, 2, 2]
+}
+
 test "a correction keeps the letter's number" {
   expect sketch_after(:correct(3, Letter { written: "x" })) == "A .a1 ..b2 .x3 d4"
 }
@@ -74,6 +82,14 @@ test "a route has one time in each direction" {
   _ = outline.apply(:set_route(Route { from: "London", to: "Boston", days: 40 }))
   _ = outline.apply(:set_route(Route { from: "boston ", to: "LONDON", days: 25 }))
   expect outline.routes.map(route => route.days) == [40, 25]
+}
+
+test "setting a mail time keeps the others from that place, and to it" {
+  var outline = Outline.new()
+  _ = outline.apply(:set_route(Route { from: "Boston", to: "London", days: 30 }))
+  _ = outline.apply(:set_route(Route { from: "Salem", to: "York", days: 4 }))
+  _ = outline.apply(:set_route(Route { from: "Boston", to: "York", days: 5 }))
+  expect outline.routes.map(route => route.days) == [30, 4, 5]
 }
 
 test "rows know their neighbors" {
