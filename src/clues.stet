@@ -1,6 +1,7 @@
 // What one letter's own evidence says of its date, before its neighbors are counted.
 import ./calendar { Day, Pattern, first_day, last_day }
 import ./outline { Letter, Limits, Number }
+import ./rules/own_date
 import ./solver { Window }
 import ./wording
 
@@ -45,10 +46,25 @@ pub fn BadField.message(self) -> Text {
   "{@field.title}: {reason}."
 }
 
+// Whether the span has just the days that the limits allow.
+pub spec fn spans(span: Span, limits: Limits) -> Bool {
+  every day: Day {
+    (span.from <= day <= span.to) == own_date.is_within(limits, day)
+  }
+}
+
+// Whether these are the letter's clues. It has a reading just when its words can't be read.
+pub spec fn are_from(clues: Clues, letter: Letter) -> Bool {
+  clues.pattern == own_date.pattern(letter)
+    and spans(clues.own, letter.limits)
+    and letter.read_as.is_blank() == (own_date.reading(letter.written) is not none)
+}
+
 pub fn read(letter: Letter, collection: Span) -> Clues {
   // A written date never looks like an inference, and one that can be read is never overridden.
   claim if succeeds { not letter.written.has('[') and not letter.written.has(']') }
   claim if succeeds and wording.read(letter.written) returns shown { result.pattern == shown }
+  claim if succeeds { are_from(result, letter) and result.collection == collection }
 
   Clues { pattern: pattern_of(letter), own: span_of(letter.limits, letter.number), collection }
 }
@@ -76,6 +92,11 @@ fn pattern_of(letter: Letter) -> Pattern {
 
 // A limit such as "March 1774" is taken at its widest.
 pub fn span_of(limits: Limits, letter: Number?) -> Span {
+  claim if succeeds { spans(result, limits) }
+  claim if fails BadField { fault: :before_start, .. } {
+    every day: Day { not own_date.is_within(limits, day) }
+  }
+
   from = limit_of(limits.not_before, letter, :not_before).first_in(first_day, last_day)
   to = limit_of(limits.not_after, letter, :not_after).last_in(first_day, last_day)
   (some(first), some(last)) = (from, to) else panic("a date that was read has a possible day")

@@ -3,10 +3,13 @@ import time { Date }
 import ./calendar { Day, date_of }
 import ./collection { Collection }
 import ./network { Subject }
+import ./rules/own_date
 import ./wording
 
 // Whether the letter's own words give its day, with no reading or inference.
 pub fn is_dated_in_full(subject: Subject) -> Bool {
+  claim result == own_date.is_written_in_full(subject.letter.value)
+
   subject.letter.read_as.is_blank() and subject.clues.pattern.is_full_date()
 }
 
@@ -14,7 +17,7 @@ pub fn is_dated_in_full(subject: Subject) -> Bool {
 pub fn shown(collection: Collection, subject: Subject) -> Text {
   // The written words come first, unchanged, and all that's added to them is in brackets.
   claim result.starts_with(subject.letter.written)
-  claim if is_dated_in_full(subject) {
+  claim if own_date.is_written_in_full(subject.letter.value) {
     result == subject.letter.written
   } else {
     is_bracketed(result.bytes[subject.letter.written.size..])

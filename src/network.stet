@@ -7,7 +7,12 @@ import ./outline { Letter, Outline, route_key }
 import ./solver { Event, Gap, Link }
 
 // The letter that an event stands for.
-pub data Subject { row: Size, letter: Frozen<Letter>, clues: Clues }
+pub type Subject {
+  pub readonly row: Size,
+  pub readonly letter: Frozen<Letter>,
+  pub readonly clues: Clues,
+}
+  claim clues.are_from(@clues, @letter.value)
 
 pub type Network {
   pub readonly events: List<Event> = [],
