@@ -239,11 +239,25 @@ fn Outline.move(edit self, row: Size, place: Place) -> Size {
 
 // Fails unless the rows form an outline. A file may have been edited by hand.
 pub fn Outline.check_shape(self) {
+  claim if succeeds { nesting.is_well_nested(@rows) }
+  claim if fails :too_deep or fails :bundle_as_reply { not nesting.is_well_nested(@rows) }
+
   var numbers = Set<Number>(), routes = Set<(Text, Text)>()
   var is_letter_at_depth = List<Bool>()
-  for row in @rows {
+  spec var path = List<Size>()
+  for at, row in @rows {
+    invariant every done in 0..at { nesting.is_well_placed(@rows, done) }
+    invariant is_letter_at_depth.size == path.size
+      and path.size == if at == 0 { 0 } else { @rows[at - 1].depth + 1 }
+    invariant every depth, open in path {
+      nesting.is_open(@rows, open, depth, at)
+        and is_letter_at_depth[depth] == nesting.is_letter(@rows, open)
+    }
+
     if row.depth > is_letter_at_depth.size { fail Misshapen.too_deep }
     is_letter_at_depth.truncate(row.depth)
+    prove nesting.parent(@rows, at) == if row.depth == 0 { none } else { path[row.depth - 1] }
+    spec path = path[..row.depth] + [at]
     match row.item {
       :letter(letter) => if letter.number > @last_number or not numbers.add(letter.number) {
         fail Misshapen.number_reused

@@ -38,3 +38,29 @@ pub spec fn branch_end(rows: [Row], row: Int) -> Int {
   found = rows[row + 1..].find_where(below => below.depth <= rows[row].depth)
   if found is some(count) { row + 1 + count } else { rows.size }
 }
+
+pub spec fn is_letter(rows: [Row], row: Int) -> Bool {
+  0 <= row < rows.size and rows[row].item is :letter(_)
+}
+
+pub spec fn is_bundle(rows: [Row], row: Int) -> Bool {
+  0 <= row < rows.size and rows[row].item is :bundle(_)
+}
+
+// The row is at most one level below the one above it, and if it's a reply, it's a letter.
+pub spec fn is_well_placed(rows: [Row], row: Int) -> Bool {
+  0 <= row < rows.size
+    and rows[row].depth <= (if row == 0 { 0 } else { rows[row - 1].depth + 1 })
+    and if parent(rows, row) is some(above) and is_letter(rows, above) { is_letter(rows, row) }
+}
+
+pub spec fn is_well_nested(rows: [Row]) -> Bool {
+  every row in 0..rows.size { is_well_placed(rows, row) }
+}
+
+// Whether `row` is at this depth, and every row after it, up to `end`, is nested under it.
+pub spec fn is_open(rows: [Row], row: Int, depth: Int, end: Int) -> Bool {
+  0 <= row < end <= rows.size
+    and rows[row].depth == depth
+    and every under in row + 1..end { rows[under].depth > depth }
+}
