@@ -2,9 +2,15 @@
 //
 // A letter is one event. A bundle is two, its start and its end, with its contents between them, so
 // that ordering two bundles takes one link and not one for each pair of their letters.
-import ./clues { Clues }
-import ./outline { Letter, Outline, route_key }
-import ./solver { Event, Gap, Link }
+import ./calendar { Day }
+import ./clues { Clues, Span }
+import ./outline { Letter, Outline, Route, Row, route_key }
+import ./rules/mail
+import ./rules/nesting
+import ./rules/own_date
+import ./solver { Event, Gap, Link, Window }
+
+part proofs/network
 
 // The letter that an event stands for.
 pub type Subject {
@@ -16,9 +22,10 @@ pub type Subject {
 
 pub type Network {
   pub readonly events: List<Event> = [],
-  pub readonly subjects: List<Subject?> = [],  // for each event, and none for a bundle's
-  pub readonly starts: List<Size> = [],        // each row's first event
-  pub readonly parents: List<Size?> = [],      // each row's parent row
+  pub readonly subjects: List<Subject?> = [],     // for each event, and none for a bundle's
+  pub readonly starts: List<Size> = [],           // each row's first event
+  pub readonly parents: List<Size?> = [],         // each row's parent row
+  marks: ProofOnly<List<Mark>> = proof_only([]),  // for each event
 }
   claim solver.links_point_back(@events)
   claim every start in @starts { start < @events.size }
@@ -27,31 +34,35 @@ pub type Network {
 // theirs, and `ends` has the last event of each so far.
 data Parent { row: Size, wait: Gap, ends: List<Size> = [] }
 
-spec fn ends_are_below(open: [Parent], count: Int) -> Bool {
-  every parent in open {
-    every end in parent.ends { end < count }
-  }
-}
-
 pub fn of(outline: Outline) -> Network {
+  claim if succeeds { is_of(result, outline) }
+
   outline.check_shape()
   span = clues.span_of(outline.limits, none)
-  mail_days = Map.of(outline.routes, route => (route_key(route.from, route.to), route.days))
+  mail_days = mail_times(outline.routes)
 
   var network = Network {}, open = List<Parent>()
   for at, row in outline.rows {
+    invariant network.starts.size == at
+      and open.size == if at == 0 { 0 } else { outline.rows[at - 1].depth + 1 }
+    invariant is_begun(network, outline)
+    invariant are_open(network, outline, open)
+
     network.close(outline, edit open, row.depth)
+    prove nesting.parent(outline.rows, at)
+      == if row.depth == 0 { none } else { open[row.depth - 1].row }
     follows = if open.last() is some(parent) { network.links_under(outline, parent) } else { [] }
+    prove starts_row(outline, network.marks, network.starts, at, follows)
     network.parents.push(open.last()?.row)
-    start = network.events.size
     match row.item {
       :bundle(_) => {
-        network.add(Event { follows }, none)
+        network.start(outline, Event { follows }, none)
         open.push(Parent { row: at, wait: 0 })
       }
       :letter(letter) => {
         own = clues.read(letter.value, span)
-        network.add(
+        network.start(
+          outline,
           Event { window: own.window(), follows },
           Subject { row: at, letter, clues: own },
         )
@@ -61,20 +72,72 @@ pub fn of(outline: Outline) -> Network {
         open.push(Parent { row: at, wait })
       }
     }
-
-    network.starts.push(start)
   }
 
   network.close(outline, edit open, 0)
   network
 }
 
-fn Network.add(edit self, take event: Event, take subject: Subject?) {
-  proved require every link in event.follows { link.other < @events.size }
-  claim @events.size == old @events.size + 1 and @starts == old @starts
+fn mail_times(routes: [Route]) -> Map<(Text, Text), Gap> {
+  claim every from: Text, to: Text {
+    if route_key(from, to) returns key {
+      (result.get(key) else 0) == mail.least_days(routes, from, to)
+    }
+  }
 
+  var times = Map<(Text, Text), Gap>()
+  for at, route in routes {
+    invariant every from: Text, to: Text {
+      if route_key(from, to) returns key {
+        (times.get(key) else 0) == mail.least_days(routes[..at], from, to)
+      }
+    }
+
+    // This step saves a long search.
+    prove every from: Text, to: Text {
+      mail.least_days(routes[..at + 1], from, to)
+        == if mail.is_route(route, from, to) {
+          route.days
+        } else {
+          mail.least_days(routes[..at], from, to)
+        }
+    }
+
+    times[route_key(route.from, route.to)] = route.days
+  }
+
+  times
+}
+
+// Adds the first event of the next row.
+fn Network.start(edit self, outline: Outline, take event: Event, take subject: Subject?) {
+  proved require is_begun(self, outline)
+  proved require is_subject_right(outline, @starts.size, event.window, subject)
+  proved require starts_row(outline, @marks, @starts, @starts.size, event.follows)
+  claim is_begun(self, outline)
+  claim @starts == old @starts + [old @events.size]
+  claim @marks == old @marks + [Mark { row: old @starts.size, is_end: subject is not none }]
+
+  @marks = proof_only(@marks + [Mark { row: @starts.size, is_end: subject is not none }])
+  @starts.push(@events.size)
   @events.push(event)
   @subjects.push(subject)
+}
+
+// Adds the last event of a bundle.
+fn Network.end(edit self, outline: Outline, bundle: Parent) {
+  proved require is_begun(self, outline)
+    and bundle.row < @starts.size
+    and nesting.is_bundle(outline.rows, bundle.row)
+  proved require has_ends(outline.rows, @marks, bundle, outline.rows.size)
+  claim is_begun(self, outline) and @starts == old @starts
+  claim @marks == old @marks + [Mark { row: bundle.row, is_end: true }]
+
+  follows = (bundle.ends + [@starts[bundle.row]]).map(other => Link { other, gap: 0 })
+  prove ends_bundle(outline.rows, @marks, @starts, bundle.row, follows)
+  @marks = proof_only(@marks + [Mark { row: bundle.row, is_end: true }])
+  @events.push(Event { follows })
+  @subjects.push(none)
 }
 
 // Returns what the next row under this parent has to follow.
@@ -90,15 +153,19 @@ fn Network.links_under(self, outline: Outline, parent: Parent) -> List<Link> {
 // Finishes the open rows that are this deep or deeper. A letter ends where it starts, since its
 // replies may be later than the letter after it.
 fn Network.close(edit self, outline: Outline, edit open: List<Parent>, depth: Size) {
-  proved require ends_are_below(open, @events.size)
-  claim ends_are_below(open, @events.size)
+  proved require is_begun(self, outline) and are_open(self, outline, open)
+  proved require @starts.size == outline.rows.size or outline.rows[@starts.size].depth == depth
+  claim is_begun(self, outline) and are_open(self, outline, open)
+  claim @starts == old @starts and open.size == min(depth, old open.size)
 
   while open.size > depth and open.pop() is some(done) {
-    invariant ends_are_below(open, @events.size)
+    invariant @starts == old @starts and min(depth, old open.size) <= open.size <= old open.size
+    invariant is_begun(self, outline)
+    invariant are_open(self, outline, open)
 
     var end = @starts[done.row]
     if outline.rows[done.row].item is :bundle(_) {
-      @add(Event { follows: (done.ends + [end]).map(other => Link { other, gap: 0 }) }, none)
+      @end(outline, done)
       end = @events.size - 1
     }
 
