@@ -3,6 +3,9 @@ import ./calendar { Day }
 import ./clues { Side }
 import ./network { Network, Subject }
 import ./outline { Item, Outline }
+import ./rules/dating
+import ./rules/mail
+import ./rules/nesting
 import ./solver { Bound, Gap, Link, Solution }
 
 pub type Collection {
@@ -15,6 +18,7 @@ pub type Collection {
 }
   // So an outline with a conflict can't be shown or saved.
   claim solver.solves(@network.events, @solution)
+  claim network.is_of(@network, @outline)
 
 pub data Range { earliest: Day, latest: Day }
 
@@ -122,8 +126,41 @@ pub fn Collection.range(self, row: Size) -> Range {
     }
   }
 
+  // Both of its ends are possible.
+  claim any days: List<Day?> {
+    dating.is_possible(@outline, days) and days[row] == result.earliest
+  }
+
+  claim any days: List<Day?> {
+    dating.is_possible(@outline, days) and days[row] == result.latest
+  }
+
   event = @network.starts[row]
+  proof network.links_are_enough(@network, @outline, solver.days_of(@solution.earliest))
+  proof network.links_are_enough(@network, @outline, solver.days_of(@solution.latest))
   Range { earliest: @solution.earliest[event].day, latest: @solution.latest[event].day }
+}
+
+// A reply is never dated before the letter that it answers could have arrived. Nor is that letter
+// dated too late to arrive.
+pub proof fn reply_waits_for_the_mail(collection: Collection, row: Size, reply: Size) {
+  require nesting.parent(collection.outline.rows, reply) == row
+  claim if collection.outline.rows[row].item is :letter(letter) {
+    days = mail.least_days(collection.outline.routes, letter.sent_from, letter.sent_to)
+    collection.range(row).earliest + days <= collection.range(reply).earliest
+      and collection.range(row).latest + days <= collection.range(reply).latest
+  }
+
+  network.links_are_enough(
+    collection.network,
+    collection.outline,
+    solver.days_of(collection.solution.earliest),
+  )
+  network.links_are_enough(
+    collection.network,
+    collection.outline,
+    solver.days_of(collection.solution.latest),
+  )
 }
 
 // Returns the letter's first `count` possible days. Every day in its range that its own clues allow

@@ -5,12 +5,13 @@
 import ./calendar { Day }
 import ./clues { Clues, Span }
 import ./outline { Letter, Outline, Route, Row, route_key }
+import ./rules/dating
 import ./rules/mail
 import ./rules/nesting
 import ./rules/own_date
 import ./solver { Event, Gap, Link, Window }
 
-part proofs/network
+part proofs/network, proofs/ties
 
 // The letter that an event stands for.
 pub type Subject {
@@ -46,7 +47,7 @@ pub fn of(outline: Outline) -> Network {
     invariant network.starts.size == at
       and open.size == if at == 0 { 0 } else { outline.rows[at - 1].depth + 1 }
     invariant is_begun(network, outline)
-    invariant are_open(network, outline, open)
+    invariant are_open(outline, network.marks, at, open)
 
     network.close(outline, edit open, row.depth)
     prove nesting.parent(outline.rows, at)
@@ -54,11 +55,10 @@ pub fn of(outline: Outline) -> Network {
     follows = if open.last() is some(parent) { network.links_under(outline, parent) } else { [] }
     prove starts_row(outline, network.marks, network.starts, at, follows)
     network.parents.push(open.last()?.row)
+    spec marks = network.marks
+    var wait: Gap = 0
     match row.item {
-      :bundle(_) => {
-        network.start(outline, Event { follows }, none)
-        open.push(Parent { row: at, wait: 0 })
-      }
+      :bundle(_) => network.start(outline, Event { follows }, none)
       :letter(letter) => {
         own = clues.read(letter.value, span)
         network.start(
@@ -69,9 +69,11 @@ pub fn of(outline: Outline) -> Network {
 
         // Where she has given no time, the mail may have come the same day.
         wait = mail_days.get(route_key(letter.sent_from, letter.sent_to)) else 0
-        open.push(Parent { row: at, wait })
       }
     }
+
+    proof opens_row(outline, marks, network.marks, open, Parent { row: at, wait })
+    open.push(Parent { row: at, wait })
   }
 
   network.close(outline, edit open, 0)
@@ -153,22 +155,26 @@ fn Network.links_under(self, outline: Outline, parent: Parent) -> List<Link> {
 // Finishes the open rows that are this deep or deeper. A letter ends where it starts, since its
 // replies may be later than the letter after it.
 fn Network.close(edit self, outline: Outline, edit open: List<Parent>, depth: Size) {
-  proved require is_begun(self, outline) and are_open(self, outline, open)
+  proved require is_begun(self, outline) and are_open(outline, @marks, @starts.size, open)
   proved require @starts.size == outline.rows.size or outline.rows[@starts.size].depth == depth
-  claim is_begun(self, outline) and are_open(self, outline, open)
+  claim is_begun(self, outline) and are_open(outline, @marks, @starts.size, open)
   claim @starts == old @starts and open.size == min(depth, old open.size)
 
   while open.size > depth and open.pop() is some(done) {
     invariant @starts == old @starts and min(depth, old open.size) <= open.size <= old open.size
     invariant is_begun(self, outline)
-    invariant are_open(self, outline, open)
+    invariant are_open(outline, @marks, @starts.size, open)
 
+    spec marks = @marks
+    proof is_finished(outline, marks, @starts.size, open, done)
     var end = @starts[done.row]
     if outline.rows[done.row].item is :bundle(_) {
       @end(outline, done)
       end = @events.size - 1
     }
 
+    spec outer = open
     if edit open.last() is some(parent) { parent.ends.push(end) }
+    proof closes_row(outline, marks, @marks, @starts.size, outer, done, end, open)
   }
 }

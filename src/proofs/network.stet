@@ -71,7 +71,7 @@ spec fn starts_row(
   if not (above < starts.size
       and links.size > 0
       and links[0].other == starts[above]
-      and links[0].gap == wait_under(outline, above)) {
+      and links[0].gap == dating.mail_time(outline, above)) {
     return false
   }
 
@@ -102,16 +102,6 @@ spec fn ends_bundle(rows: [Row], marks: [Mark], starts: [Size], row: Int, links:
     }
 }
 
-spec fn wait_under(outline: Outline, row: Int) -> Int {
-  opaque
-
-  if 0 <= row < outline.rows.size and outline.rows[row].item is :letter(letter) {
-    mail.least_days(outline.routes, letter.sent_from, letter.sent_to)
-  } else {
-    0
-  }
-}
-
 // Whether the event ends a row that's directly under `above`.
 spec fn is_end_under(rows: [Row], marks: [Mark], above: Int, event: Int) -> Bool {
   0 <= event < marks.size
@@ -128,6 +118,8 @@ spec fn is_last_end(rows: [Row], marks: [Mark], above: Int, limit: Int, event: I
 
 // Whether `parent.ends` has the end of each row before `limit` that's directly under it.
 spec fn has_ends(rows: [Row], marks: [Mark], parent: Parent, limit: Int) -> Bool {
+  opaque
+
   (every end in parent.ends { is_end_under(rows, marks, parent.row, end) })
     and (if parent.ends.last() is some(end) { is_last_end(rows, marks, parent.row, limit, end) })
     and every inner in 0..limit {
@@ -138,19 +130,98 @@ spec fn has_ends(rows: [Row], marks: [Mark], parent: Parent, limit: Int) -> Bool
 }
 
 // Whether `open` has one row for each depth, that all the rows since are nested under.
-spec fn are_open(network: Network, outline: Outline, open: [Parent]) -> Bool {
-  added = network.starts.size
+spec fn are_open(outline: Outline, marks: [Mark], added: Int, open: [Parent]) -> Bool {
   every depth, parent in open {
     nesting.is_open(outline.rows, parent.row, depth, added)
       and (if depth > 0 {
         nesting.parent(outline.rows, parent.row) == open[depth - 1].row
       })
-      and parent.wait == wait_under(outline, parent.row)
+      and parent.wait == dating.mail_time(outline, parent.row)
       and has_ends(
         outline.rows,
-        network.marks,
+        marks,
         parent,
         if depth + 1 < open.size { open[depth + 1].row } else { added },
       )
+  }
+}
+
+proof fn keeps_ends(rows: [Row], was: [Mark], now: [Mark], parent: Parent, limit: Int) {
+  require was.is_prefix_of(now)
+  claim if has_ends(rows, was, parent, limit) { has_ends(rows, now, parent, limit) }
+}
+
+proof fn opens_row(outline: Outline, was: [Mark], now: [Mark], open: [Parent], next: Parent) {
+  require was.is_prefix_of(now) and are_open(outline, was, next.row, open)
+  require next.row < outline.rows.size and outline.rows[next.row].depth == open.size
+  require next.wait == dating.mail_time(outline, next.row) and next.ends.size == 0
+  claim are_open(outline, now, next.row + 1, open + [next])
+
+  prove has_ends(outline.rows, now, next, next.row + 1)
+  prove every depth, parent in open {
+    has_ends(
+      outline.rows,
+      now,
+      parent,
+      if depth + 1 < open.size { open[depth + 1].row } else { next.row },
+    )
+  } by {
+    keeps_ends(
+      outline.rows,
+      was,
+      now,
+      parent,
+      if depth + 1 < open.size { open[depth + 1].row } else { next.row },
+    )
+  }
+}
+
+// No later row is under an open one, once the next row is no deeper than it.
+proof fn is_finished(outline: Outline, marks: [Mark], added: Int, open: [Parent], done: Parent) {
+  require are_open(outline, marks, added, open + [done]) and 0 <= added <= outline.rows.size
+  require added == outline.rows.size or outline.rows[added].depth <= open.size
+  claim nesting.is_open(outline.rows, done.row, open.size, added)
+  claim has_ends(outline.rows, marks, done, outline.rows.size)
+
+  prove (open + [done])[open.size] == done
+  prove has_ends(outline.rows, marks, done, added)
+  prove every later in added..outline.rows.size { nesting.parent(outline.rows, later) != done.row }
+}
+
+proof fn closes_row(
+  outline: Outline,
+  was: [Mark],
+  now: [Mark],
+  added: Int,
+  outer: [Parent],
+  done: Parent,
+  end: Size,
+  open: [Parent],
+) {
+  require was.is_prefix_of(now) and are_open(outline, was, added, outer + [done])
+  require end < now.size and now[end] == Mark { row: done.row, is_end: true }
+  require open.size == outer.size and every depth, parent in open {
+    if depth + 1 < open.size {
+      parent == outer[depth]
+    } else {
+      parent.row == outer[depth].row
+        and parent.wait == outer[depth].wait
+        and parent.ends == outer[depth].ends + [end]
+    }
+  }
+
+  claim are_open(outline, now, added, open)
+
+  spec all = outer + [done]
+  prove all[outer.size] == done
+  prove every depth, parent in outer {
+    parent == all[depth] and has_ends(outline.rows, now, parent, all[depth + 1].row)
+  } by {
+    keeps_ends(outline.rows, was, now, parent, all[depth + 1].row)
+  }
+
+  if outer.last() is some(parent) {
+    prove every later in done.row + 1..added { nesting.parent(outline.rows, later) != parent.row }
+    prove has_ends(outline.rows, now, open[open.size - 1], added)
   }
 }

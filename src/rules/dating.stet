@@ -1,0 +1,64 @@
+// What it means for dates to agree with all the evidence. These terms are only for claims, and
+// speak of the outline alone, with no events or links.
+//
+// A dating has a day for each row. A letter that's given none is left out of the count.
+import /src/calendar { Day }
+import /src/outline { Outline, Row }
+import ./mail
+import ./nesting { is_bundle, is_letter, parent }
+import ./own_date
+
+// Whether the letters that have days keep every rule, among themselves.
+pub spec fn agrees(outline: Outline, days: [Day?]) -> Bool {
+  days.size == outline.rows.size and every row in 0..days.size {
+    if outline.rows[row].item is :letter(letter) and days[row] is some(day) {
+      own_date.allows(letter.value, outline.limits, day) and every other in 0..days.size {
+        if is_letter(outline.rows, other) and days[other] is some(earlier) {
+          (if parent(outline.rows, row) == other { earlier + mail_time(outline, other) <= day })
+            and if comes_before(outline.rows, other, row) { earlier <= day }
+        }
+      }
+    }
+  }
+}
+
+// Whether every letter has a day, and they all agree with the evidence.
+pub spec fn is_possible(outline: Outline, days: [Day?]) -> Bool {
+  agrees(outline, days) and every row in 0..days.size {
+    if is_letter(outline.rows, row) { days[row] is not none }
+  }
+}
+
+// The least time that the letter in this row took to arrive. It's 0 for a bundle.
+pub spec fn mail_time(outline: Outline, row: Int) -> Int {
+  opaque
+
+  claim result >= 0 and if is_bundle(outline.rows, row) { result == 0 }
+
+  if 0 <= row < outline.rows.size and outline.rows[row].item is :letter(letter) {
+    mail.least_days(outline.routes, letter.sent_from, letter.sent_to)
+  } else {
+    0
+  }
+}
+
+// Whether an order that she's sure of puts the letter before the row, or before a bundle that the
+// row is in. A reply doesn't share the order of the letter that it answers.
+pub spec fn comes_before(rows: [Row], letter: Int, row: Int) -> Bool {
+  decreases row
+
+  above = parent(rows, row) else return false
+  (rows[above].is_ordered and any earlier in 0..row {
+    parent(rows, earlier) == above and is_filed_in(rows, letter, earlier)
+  }) or (is_bundle(rows, above) and comes_before(rows, letter, above))
+}
+
+// Whether the letter is this row, or is in this bundle or one that's inside it, and isn't a reply.
+pub spec fn is_filed_in(rows: [Row], letter: Int, row: Int) -> Bool {
+  decreases rows.size - row
+
+  if not is_bundle(rows, row) { return letter == row }
+  any inner in row + 1..rows.size {
+    parent(rows, inner) == row and is_filed_in(rows, letter, inner)
+  }
+}
