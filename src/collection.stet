@@ -39,15 +39,54 @@ pub fn Conflict.letters(self) -> List<Subject> { @steps.map(step => step.subject
 // Fails with a Conflict, a clues.BadField or an outline.Misshapen.
 pub fn Collection.of(take outline: Outline) -> Collection {
   claim if succeeds { result.outline == outline }
+  claim if succeeds {
+    any days: List<Day?> { dating.is_possible(outline, days) }
+  }
+
+  // An outline is only refused as a conflict if there's no way to date it.
+  claim if fails Conflict(_) {
+    every days: List<Day?> { not dating.is_possible(outline, days) }
+  }
+
+  // The letters that are named can't all be dated, even with the others left out.
+  claim if fails Conflict(conflict) {
+    every days: List<Day?> {
+      if dating.agrees(outline, days) {
+        any named in conflict.letters() { is_in(outline, named) and days[named.row] is none }
+      }
+    }
+  }
 
   graph = network.of(outline)
   solution = match solver.solve(graph.events) {
     :solved(found) => found
-    :conflict(conflict) => fail conflict_of(outline, graph, conflict)
+    :conflict(conflict) => {
+      prove every days: List<Day?> { not dating.is_possible(outline, days) } by {
+        network.links_are_needed(graph, outline, days)
+      }
+
+      prove every days: List<Day?> {
+        if conflict.chain.all(event => network.is_counted(graph, days, event)) {
+          not dating.agrees(outline, days)
+        }
+      } by {
+        if dating.agrees(outline, days) {
+          network.links_are_needed_among(graph, outline, days, conflict.chain)
+        }
+      }
+
+      fail conflict_of(outline, graph, conflict)
+    }
   }
+
+  proof network.links_are_enough(graph, outline, solver.days_of(solution.earliest))
 
   (earliest_origins, latest_origins) = origins(solution)
   Collection { outline, network: graph, solution, earliest_origins, latest_origins }
+}
+
+spec fn is_in(outline: Outline, subject: Subject) -> Bool {
+  subject.row < outline.rows.size and outline.rows[subject.row].item == :letter(subject.letter)
 }
 
 pub fn Collection.empty() -> Collection {
@@ -68,8 +107,21 @@ fn origins(solution: Solution) -> (List<Size>, List<Size>) {
 }
 
 fn conflict_of(outline: Outline, graph: Network, conflict: solver.Conflict) -> Conflict {
+  proved require conflict.chain.last() == conflict.earliest.size
+  claim every event in conflict.chain {
+    event < graph.subjects.size
+      and if graph.subjects[event] is some(subject) { result.letters().has(subject) }
+  }
+
   var steps = List<Limit>()
-  for event in conflict.chain[..conflict.chain.size - 1] {
+  for at, event in conflict.chain[..conflict.chain.size - 1] {
+    invariant every done in conflict.chain[..at] {
+      done < graph.subjects.size
+        and if graph.subjects[done] is some(subject) {
+          any step in steps { step.subject == subject }
+        }
+    }
+
     if graph.subjects[event] is some(subject) {
       bound = conflict.earliest[event]
       tie = tie_of(outline, graph, conflict.earliest, subject.row, bound.cause)
@@ -120,10 +172,12 @@ pub fn Collection.subject(self, row: Size) -> read Subject? {
 
 pub fn Collection.range(self, row: Size) -> Range {
   // However the letters are dated, if that agrees with the evidence, this one is in its range.
-  claim every days: List<Day> {
-    if solver.is_consistent(@network.events, days) {
-      result.earliest <= days[@network.starts[row]] <= result.latest
+  claim every days: List<Day?> {
+    if dating.is_possible(@outline, days) and nesting.is_letter(@outline.rows, row) {
+      days[row] is some(day) and result.earliest <= day <= result.latest
     }
+  } by {
+    network.links_are_needed(@network, @outline, days)
   }
 
   // Both of its ends are possible.

@@ -2,7 +2,7 @@
 //
 // A letter is one event. A bundle is two, its start and its end, with its contents between them, so
 // that ordering two bundles takes one link and not one for each pair of their letters.
-import ./calendar { Day }
+import ./calendar { Day, first_day }
 import ./clues { Clues, Span }
 import ./outline { Letter, Outline, Route, Row, route_key }
 import ./rules/dating

@@ -88,6 +88,8 @@ pub fn solve(events: [Event]) -> Outcome {
     every days: List<Day> { not is_consistent_among(events, conflict.chain, days) }
   }
 
+  claim if result is :conflict(conflict) { conflict.chain.last() == conflict.earliest.size }
+
   var earliest = List<Bound>()
   for at, event in events {
     // Each bound so far is forced by its window and its cause, so a conflict can be traced back.
@@ -151,6 +153,7 @@ fn chain_to(stuck: Size, cause: Link?, earliest: [Bound]) -> List<Size> {
   }
 
   claim is_closed(result, cause, earliest)
+  claim result.last() == stuck
 
   var chain: List<Size> = [stuck], next = cause
   while next is some(link) {

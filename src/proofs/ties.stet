@@ -60,3 +60,186 @@ proof fn has_link_back(network: Network, outline: Outline, letter: Int, event: I
   require leads_to(network, outline, letter, event) and network.starts[letter] != event
   claim any link in network.events[event].follows { leads_to(network, outline, letter, link.other) }
 }
+
+// Puts each event on the latest day of any letter that leads to it.
+pub spec fn event_days(network: Network, outline: Outline, days: [Day?]) -> [Day] {
+  opaque
+
+  claim result.size == network.events.size
+  claim every event, day in result {
+    day == latest_leading(network, outline, days, event, days.size)
+  }
+
+  range_list(0, network.events.size)
+    .map(event => latest_leading(network, outline, days, event, days.size))
+}
+
+// The latest such day among the first `count` rows, or the calendar's first if there's none.
+spec fn latest_leading(
+  network: Network,
+  outline: Outline,
+  days: [Day?],
+  event: Int,
+  count: Int,
+) -> Day {
+  opaque
+
+  claim every letter in 0..count {
+    if leading_day(network, outline, days, letter, event) is some(day) { day <= result }
+  }
+
+  claim result == first_day
+    or any letter in 0..count { leading_day(network, outline, days, letter, event) == result }
+
+  if count <= 0 { return first_day }
+  rest = latest_leading(network, outline, days, event, count - 1)
+  if leading_day(network, outline, days, count - 1, event) is some(day) and day > rest {
+    day
+  } else {
+    rest
+  }
+}
+
+spec fn leading_day(
+  network: Network,
+  outline: Outline,
+  days: [Day?],
+  letter: Int,
+  event: Int,
+) -> Day? {
+  if 0 <= letter < days.size
+      and nesting.is_letter(outline.rows, letter)
+      and leads_to(network, outline, letter, event) {
+    days[letter]
+  } else {
+    none
+  }
+}
+
+// Whether the event is a bundle's, or that of a letter that has a day.
+pub spec fn is_counted(network: Network, days: [Day?], event: Int) -> Bool {
+  0 <= event < network.subjects.size
+    and if network.subjects[event] is some(subject) {
+      subject.row < days.size and days[subject.row] is not none
+    }
+}
+
+// No tie is invented: a dating that agrees with the outline satisfies all the links.
+pub proof fn links_are_needed(network: Network, outline: Outline, days: [Day?]) {
+  require is_of(network, outline) and dating.is_possible(outline, days)
+  claim solver.is_consistent(network.events, event_days(network, outline, days))
+  claim every row, start in network.starts {
+    if nesting.is_letter(outline.rows, row) {
+      days[row] == event_days(network, outline, days)[start]
+    }
+  }
+
+  prove every event in 0..network.events.size { is_counted(network, days, event) }
+  prove every event in 0..network.events.size { keeps_own_day(network, outline, days, event) } by {
+    has_own_day(network, outline, days, event)
+  }
+
+  prove every event in 0..network.events.size {
+    every link in network.events[event].follows { keeps_link(network, outline, days, event, link) }
+  } by {
+    link_is_needed(network, outline, days, event, link)
+  }
+}
+
+// The same holds among some of the events, if the letters among them have days.
+pub proof fn links_are_needed_among(
+  network: Network,
+  outline: Outline,
+  days: [Day?],
+  named: [Size],
+) {
+  require is_of(network, outline) and dating.agrees(outline, days)
+  require every event in named { is_counted(network, days, event) }
+  claim solver.is_consistent_among(network.events, named, event_days(network, outline, days))
+
+  prove every event in named { keeps_own_day(network, outline, days, event) } by {
+    has_own_day(network, outline, days, event)
+  }
+
+  prove every event in named {
+    every link in network.events[event].follows {
+      if named.has(link.other) { keeps_link(network, outline, days, event, link) }
+    }
+  } by {
+    link_is_needed(network, outline, days, event, link)
+  }
+}
+
+spec fn keeps_own_day(network: Network, outline: Outline, days: [Day?], event: Int) -> Bool {
+  0 <= event < network.events.size
+    and event < network.subjects.size
+    and network.events[event].window.allows(event_days(network, outline, days)[event])
+    and if network.subjects[event] is some(subject) {
+      subject.row < days.size and days[subject.row] == event_days(network, outline, days)[event]
+    }
+}
+
+spec fn keeps_link(
+  network: Network,
+  outline: Outline,
+  days: [Day?],
+  event: Int,
+  link: Link,
+) -> Bool {
+  link.other < event < network.events.size
+    and event_days(network, outline, days)[link.other] + link.gap
+      <= event_days(network, outline, days)[event]
+}
+
+proof fn has_own_day(network: Network, outline: Outline, days: [Day?], event: Int) {
+  require is_of(network, outline)
+    and dating.agrees(outline, days)
+    and is_counted(network, days, event)
+  claim keeps_own_day(network, outline, days, event)
+
+  if network.subjects[event] is some(subject) {
+    prove leading_day(network, outline, days, subject.row, event) == days[subject.row]
+  }
+}
+
+proof fn link_is_needed(network: Network, outline: Outline, days: [Day?], event: Int, link: Link) {
+  require is_of(network, outline) and dating.agrees(outline, days)
+  require is_counted(network, days, event) and is_counted(network, days, link.other)
+  require network.events[event].follows.has(link)
+  claim keeps_link(network, outline, days, event, link)
+
+  if is_mail(network, outline, event, link) {
+    has_own_day(network, outline, days, event)
+    has_own_day(network, outline, days, link.other)
+  } else {
+    prove every letter in 0..days.size {
+      if leading_day(network, outline, days, letter, link.other) is some(day) {
+        leading_day(network, outline, days, letter, event) == day
+      }
+    } by {
+      link_leads_on(network, outline, letter, event, link)
+    }
+
+    link_leads_on(network, outline, 0, event, link)
+  }
+}
+
+// Whether the link is from a reply to the letter that it answers.
+spec fn is_mail(network: Network, outline: Outline, event: Int, link: Link) -> Bool {
+  0 <= event < network.marks.size
+    and link.other < network.marks.size
+    and nesting.is_letter(outline.rows, network.marks[link.other].row)
+    and nesting.is_letter(outline.rows, network.marks[event].row)
+    and nesting.parent(outline.rows, network.marks[event].row) == network.marks[link.other].row
+    and link.gap == dating.mail_time(outline, network.marks[link.other].row)
+}
+
+// Any other link takes no time, and passes on every letter that leads to it.
+proof fn link_leads_on(network: Network, outline: Outline, letter: Int, event: Int, link: Link) {
+  require is_of(network, outline) and 0 <= event < network.events.size
+  require network.events[event].follows.has(link) and not is_mail(network, outline, event, link)
+  claim link.gap == 0
+  claim if leads_to(network, outline, letter, link.other) {
+    leads_to(network, outline, letter, event)
+  }
+}
