@@ -6,6 +6,7 @@ import ./outline { Item, Outline }
 import ./rules/dating
 import ./rules/mail
 import ./rules/nesting
+import ./rules/own_date
 import ./solver { Bound, Gap, Link, Solution }
 
 pub type Collection {
@@ -220,9 +221,25 @@ pub proof fn reply_waits_for_the_mail(collection: Collection, row: Size, reply: 
 // Returns the letter's first `count` possible days. Every day in its range that its own clues allow
 // is possible, with the rows above it at their earliest and those below at their latest.
 pub fn Collection.possible_days(self, subject: Subject, count: Size) -> List<Day> {
+  // If there are fewer, none is left out.
+  claim if result.size < count {
+    every day: Day {
+      result.has(day)
+        == (@range(subject.row).earliest <= day <= @range(subject.row).latest
+          and own_date.pattern(subject.letter.value).matches(day))
+    }
+  }
+
   range = @range(subject.row)
   var days = List<Day>(), from: Int = range.earliest
   while days.size < count and subject.clues.pattern.first_in(from, range.latest) is some(day) {
+    invariant range.earliest <= from and every each: Day {
+      days.has(each)
+        == (range.earliest <= each < from
+          and each <= range.latest
+          and subject.clues.pattern.matches(each))
+    }
+
     days.push(day)
     from = day + 1
   }
@@ -231,6 +248,10 @@ pub fn Collection.possible_days(self, subject: Subject, count: Size) -> List<Day
 }
 
 pub fn Collection.limit(self, subject: Subject, side: Side) -> Limit {
+  claim result.side == side
+    and result.day
+      == if side is :earliest { @range(subject.row).earliest } else { @range(subject.row).latest }
+
   bounds = if side is :earliest { @solution.earliest[..] } else { @solution.latest[..] }
   bound = bounds[@network.starts[subject.row]]
   Limit {

@@ -4,6 +4,7 @@ import ./calendar { Day, date_of }
 import ./collection { Collection }
 import ./network { Subject }
 import ./rules/own_date
+import ./rules/range_words
 import ./wording
 
 // Whether the letter's own words give its day, with no reading or inference.
@@ -23,6 +24,11 @@ pub fn shown(collection: Collection, subject: Subject) -> Text {
     is_bracketed(result.bytes[subject.letter.written.size..])
   }
 
+  // What's in the brackets is the letter's whole range.
+  claim if not own_date.is_written_in_full(subject.letter.value) {
+    gives_range(collection, subject, in_brackets(result.bytes[subject.letter.written.size..]))
+  }
+
   written = subject.letter.written
   if is_dated_in_full(subject) { return written }
   inferred = range_text(collection, subject)
@@ -33,7 +39,23 @@ spec fn is_bracketed(added: [u8]) -> Bool {
   (added.starts_with("[") or added.starts_with(" [")) and added.ends_with("]")
 }
 
+spec fn in_brackets(added: [u8]) -> [u8] {
+  start = if added.starts_with(" ") { 2 } else { 1 }
+  if start < added.size { added[start..added.size - 1] } else { [] }
+}
+
+spec fn gives_range(collection: Collection, subject: Subject, words: [u8]) -> Bool {
+  range = collection.range(subject.row)
+  range_words.give(
+    words,
+    if collection.is_limited(subject, :earliest) { range.earliest } else { none },
+    if collection.is_limited(subject, :latest) { range.latest } else { none },
+  )
+}
+
 fn range_text(collection: Collection, subject: Subject) -> Text {
+  claim gives_range(collection, subject, result)
+
   range = collection.range(subject.row)
   (first, last) = (date_of(range.earliest), date_of(range.latest))
   match (collection.is_limited(subject, :earliest), collection.is_limited(subject, :latest)) {
@@ -47,11 +69,21 @@ fn range_text(collection: Collection, subject: Subject) -> Text {
   }
 }
 
-fn day_and_month(date: Date) -> Text { "{date.day} {time.month_names[date.month - 1][..3]}" }
+fn day_and_month(date: Date) -> Text {
+  claim result == range_words.without_year(date)
 
-fn short(date: Date) -> Text { "{day_and_month(date)} {date.year}" }
+  "{date.day} {time.month_names[date.month - 1][..3]}"
+}
+
+fn short(date: Date) -> Text {
+  claim result == range_words.in_full(date)
+
+  "{day_and_month(date)} {date.year}"
+}
 
 pub fn with_weekday(day: Day) -> Text {
+  claim result == range_words.with_weekday(day)
+
   date = date_of(day)
   "{wording.weekday_names[date.weekday() - 1][..3]} {short(date)}"
 }

@@ -16,6 +16,12 @@ test "a range says no more than once what its ends share" {
   expect between("1773", "March", "1774") == "March [1 Mar 1773 – 31 Mar 1774]"
 }
 
+test "a range that crosses years gives both, even if its ends share a month or a day" {
+  expect between("1771", "March", "1774") == "March [1 Mar 1771 – 31 Mar 1774]"
+  expect between("1674", "5 March", "1774") == "5 March [5 Mar 1674 – 5 Mar 1774]"
+  expect between("31 Dec 1773", "-", "1 Jan 1774") == "[31 Dec 1773 – 1 Jan 1774]"
+}
+
 test "a side that nothing limits is left open" {
   expect between("3 March 1774", "Tuesday", "March") == "Tuesday [not before 8 Mar 1774]"
   expect between("March", "n.d.", "3 March 1774") == "n.d. [not after 3 Mar 1774]"
