@@ -4,6 +4,7 @@ import random
 import ./calendar { on }
 import ./collection { Collection, Conflict }
 import ./outline { Change, Letter, Limits, Misshapen, Outline, Place, Route, Row }
+import ./solver { Gap }
 
 const max_letters = 6
 
@@ -15,10 +16,14 @@ const writings: List<(Text, List<Int>)> = [
   ("Friday", [4]),
   ("the 2nd", [2]),
   ("6 March 1774", [6]),
+  ("St David's Day", [1]),
 ]
 
+// There are only two places here.
+const towns: [Str; 4] = ["Boston", "BOSTON", "Salem", "salem"]
+
 // The letter in row `later` was written at least `gap` days after the one in row `earlier`.
-data Rule { earlier: Size, later: Size, gap: Int }
+pub data Rule { earlier: Size, later: Size, gap: Int }
 
 fn parent(rows: [Row], row: Size) -> Size? {
   rows[..row].find_last_where(above => above.depth == rows[row].depth - 1)
@@ -33,14 +38,15 @@ fn holders(rows: [Row], row: Size) -> List<Size> {
   }
 }
 
-fn rules_of(outline: Outline, letters: [Size]) -> List<Rule> {
+pub fn rules_of(outline: Outline, letters: [Size]) -> List<Rule> {
   rows = outline.rows
   var rules = List<Rule>()
   for earlier in letters {
     for later in letters {
       if parent(rows, later) == earlier and rows[earlier].item is :letter(answered) {
         route = outline.routes.first_where(
-          each => each.from == answered.sent_from and each.to == answered.sent_to
+          each => each.from.equals_no_case_ascii(answered.sent_from)
+            and each.to.equals_no_case_ascii(answered.sent_to)
         )
         rules.push(Rule { earlier, later, gap: route?.days else 0 })
       }
@@ -100,7 +106,7 @@ fn possible(outline: Outline, letters: [Size]) -> List<Set<Int>>? {
   }
 }
 
-fn letter_rows(outline: Outline) -> List<Size> {
+pub fn letter_rows(outline: Outline) -> List<Size> {
   var found = List<Size>()
   for at, row in outline.rows {
     if row.item is :letter(_) { found.push(at) }
@@ -109,19 +115,38 @@ fn letter_rows(outline: Outline) -> List<Size> {
   found
 }
 
-fn random_change(outline: Outline, edit rng: random.Rng) -> Change {
-  towns = ["Boston", "Salem"]
-  (from, to) = (towns[rng.below(2)], towns[rng.below(2)])
-  letter = Letter {
-    written: writings[rng.below(writings.size)].0,
-    sent_from: from,
-    sent_to: to,
+fn random_letter(edit rng: random.Rng) -> Letter {
+  written = writings[rng.below(writings.size)].0
+  Letter {
+    written,
+    read_as: if written == "St David's Day" { "1 March" } else { "" },
     limits: Limits {
       not_before: if rng.below(6) == 0 { "3 March 1774" } else { "" },
       not_after: if rng.below(6) == 0 { "5 March 1774" } else { "" },
     },
   }
+}
 
+// Returns the outline after a random change, which may use this letter or this mail time. Returns
+// none if that would leave it misshapen.
+pub fn changed_at_random(
+  outline: Outline,
+  letter: Letter,
+  days: Gap,
+  edit rng: random.Rng,
+) -> Outline? {
+  var changed = copy outline
+  _ = changed.apply(random_change(outline, letter, days, edit rng)) catch Misshapen(_) {
+    return none
+  }
+
+  changed.check_shape() catch :bundle_as_reply { return none }
+  changed
+}
+
+fn random_change(outline: Outline, unsent: Letter, days: Gap, edit rng: random.Rng) -> Change {
+  (from, to) = (towns[rng.below(towns.size)], towns[rng.below(towns.size)])
+  letter = Letter { ..unsent, sent_from: from, sent_to: to }
   if outline.rows.is_empty() { return :add_bundle(:at_end, "A") }
 
   (row, anchor) = (rng.below(outline.rows.size), rng.below(outline.rows.size))
@@ -131,7 +156,7 @@ fn random_change(outline: Outline, edit rng: random.Rng) -> Change {
     0..=3 if letter_rows(outline).size < max_letters => :add_letter(place, letter)
     4 => :add_bundle(place, "B")
     5 | 6 if not outline.rows[row].is_ordered or rng.below(3) == 0 => :toggle_order(row)
-    7 => :set_route(Route { from, to, days: rng.below(4) })
+    7 => :set_route(Route { from, to, days })
     8 if outline.rows[row].item is :letter(_) => :correct(row, letter)
     9 => :remove(row)
     else => :move(row, place)
@@ -162,9 +187,8 @@ test "ranges and refusals are just what trying every dating gives" (seed: u64) {
   var rng = random.new(seed), outline = Outline.new()
   _ = outline.apply(:describe("", Limits { not_before: "March 1774", not_after: "8 March 1774" }))
   for _ in 0..50 {
-    var changed = copy outline
-    _ = changed.apply(random_change(outline, edit rng)) catch Misshapen(_) { continue }
-    changed.check_shape() catch :bundle_as_reply { continue }
+    (letter, days) = (random_letter(edit rng), rng.below(4))
+    changed = changed_at_random(outline, letter, days, edit rng) else continue
     if agrees_with_model(changed) { outline = changed }
   }
 }

@@ -1,0 +1,239 @@
+// Compares the dates that she reads with a model that spans years, and has readings and open sides.
+// The model has a calendar of its own, and reads a range back from its words.
+import random
+import ./collection { Collection, Conflict }
+import ./dates
+import ./model { changed_at_random, letter_rows, rules_of }
+import ./outline { Letter, Limits, Outline }
+
+const months: [Str; 12] = [
+  "Jan", "Feb", "Mar", "Apr", "May", "Jun", "Jul", "Aug", "Sep", "Oct", "Nov", "Dec",
+]
+
+const weekdays: [Str; 7] = ["Mon", "Tue", "Wed", "Thu", "Fri", "Sat", "Sun"]
+
+// In a date that's only partly given, the rest is 0.
+data Parts { year: Int = 0, month: Int = 0, day: Int = 0, weekday: Int = 0 }
+
+// In the model, a day is a position in this list.
+const almanac: List<Parts> = every_day()
+
+// 1 January 1740 was a Friday.
+fn every_day() -> List<Parts> {
+  var days = List<Parts>()
+  for year in 1740..1810 {
+    february = if year % 4 == 0 and year != 1800 { 29 } else { 28 }
+    for index, length in [31, february, 31, 30, 31, 30, 31, 31, 30, 31, 30, 31] {
+      for day in 1..=length {
+        days.push(Parts { year, month: index + 1, day, weekday: (days.size + 4) % 7 + 1 })
+      }
+    }
+  }
+
+  days
+}
+
+data Writing { written: Text, read_as: Text = "", is_full: Bool = false, days: List<Int> }
+
+const writings: List<Writing> = [
+  Writing { written: "", days: fitting(Parts {}) },
+  Writing { written: "n.d.", days: fitting(Parts {}) },
+  Writing { written: "Tuesday", days: fitting(Parts { weekday: 2 }) },
+  Writing { written: "March", days: fitting(Parts { month: 3 }) },
+  Writing { written: "the 31st", days: fitting(Parts { day: 31 }) },
+  Writing { written: "1772", days: fitting(Parts { year: 1772 }) },
+  Writing {
+    written: "Sunday, Feby. 1776",
+    days: fitting(Parts { year: 1776, month: 2, weekday: 7 }),
+  },
+  Writing {
+    written: "Decr. 30th 1773",
+    is_full: true,
+    days: fitting(Parts { year: 1773, month: 12, day: 30 }),
+  },
+  Writing {
+    written: "6 March 1774",
+    is_full: true,
+    days: fitting(Parts { year: 1774, month: 3, day: 6 }),
+  },
+  Writing {
+    written: "Christmas Eve",
+    read_as: "24 December",
+    days: fitting(Parts { month: 12, day: 24 }),
+  },
+  Writing {
+    written: "Lady Day last",
+    read_as: "25 March 1775",
+    days: fitting(Parts { year: 1775, month: 3, day: 25 }),
+  },
+]
+
+const not_before: List<(Text, Int)> = [
+  ("1771", day_of(1771, 1, 1)),
+  ("December 1773", day_of(1773, 12, 1)),
+]
+
+const not_after: List<(Text, Int)> = [
+  ("April 1774", day_of(1774, 4, 30)),
+  ("1776", day_of(1776, 12, 31)),
+]
+
+const mail_times: [Int; 5] = [0, 1, 9, 45, 370]
+
+fn fitting(given: Parts) -> List<Int> {
+  var days = List<Int>()
+  for at, date in almanac {
+    if (given.year == 0 or given.year == date.year)
+        and (given.month == 0 or given.month == date.month)
+        and (given.day == 0 or given.day == date.day)
+        and (given.weekday == 0 or given.weekday == date.weekday) {
+      days.push(at)
+    }
+  }
+
+  days
+}
+
+fn day_of(year: Int, month: Int, day: Int) -> Int {
+  almanac.partition_point(date => (date.year, date.month, date.day) < (year, month, day))
+}
+
+fn writing_of(letter: Letter) -> read Writing {
+  writings.first_where(writing => writing.written == letter.written) else panic("it's listed")
+}
+
+fn letter_at(outline: Outline, row: Size) -> Letter {
+  :letter(letter) = outline.rows[row].item else panic("it's a letter")
+  letter.value
+}
+
+// The days from `from` to `to` that a letter's date allows.
+fn between(letter: Letter, from: Int, to: Int) -> [Int] {
+  days = writing_of(letter).days[..]
+  later = days[days.partition_point(day => day < from)..]
+  later[..later.partition_point(day => day <= to)]
+}
+
+data Ends { first: Int, last: Int }
+
+// Narrows each row's range by one rule at a time, until none narrows any further. Returns none if
+// that leaves one of these letters with no day.
+fn narrowed(outline: Outline, letters: [Size]) -> List<Ends>? {
+  var ends = List.filled(outline.rows.size, Ends { first: 0, last: almanac.size - 1 })
+  for row in letters {
+    for limits in [letter_at(outline, row).limits, outline.limits] {
+      for (words, day) in not_before {
+        if limits.not_before == words { ends[row].first = max(ends[row].first, day) }
+      }
+
+      for (words, day) in not_after {
+        if limits.not_after == words { ends[row].last = min(ends[row].last, day) }
+      }
+    }
+  }
+
+  rules = rules_of(outline, letters)
+  loop {
+    was = copy ends
+    for row in letters {
+      days = between(letter_at(outline, row), ends[row].first, ends[row].last)
+      ends[row] = Ends { first: try days.first(), last: try days.last() }
+    }
+
+    for rule in rules {
+      ends[rule.later].first = max(ends[rule.later].first, ends[rule.earlier].first + rule.gap)
+      ends[rule.earlier].last = min(ends[rule.earlier].last, ends[rule.later].last - rule.gap)
+    }
+
+    if ends == was { return ends }
+  }
+}
+
+// Every year in the evidence is in the 1770s, and six letters can't carry a limit as far as 1760 or
+// 1790. So a range that gets past those is only stopped by the end of the almanac.
+fn open_ended(ends: Ends) -> (Int?, Int?) {
+  (
+    if almanac[ends.first].year < 1760 { none } else { ends.first },
+    if almanac[ends.last].year > 1790 { none } else { ends.last },
+  )
+}
+
+// Reads "Tue 8 Mar 1774", or the start of a range such as "8" or "8 Mar", which takes the rest from
+// the range's end.
+fn read_day(text: Str, end: Parts = Parts {}) -> Int {
+  var words = text.words().list()
+  weekday = weekdays.find(words[0])
+  if weekday is not none { _ = words.remove(0) }
+  year = if words.size > 2 { number(words[2]) } else { end.year }
+  month = if words.size > 1 {
+    (months.find(words[1]) else panic("no such month")) + 1
+  } else {
+    end.month
+  }
+
+  day = day_of(year, month, number(words[0]))
+  expect words.size <= 3 and (weekday is none or weekday == almanac[day].weekday - 1)
+  day
+}
+
+fn number(text: Str) -> Int { text.to_int() else panic("{text} isn't a number") }
+
+fn read_range(text: Str) -> (Int?, Int?) {
+  if text == "date unknown" { return (none, none) }
+  if text.strip_prefix("not before ") is some(day) { return (read_day(day), none) }
+  if text.strip_prefix("not after ") is some(day) { return (none, read_day(day)) }
+
+  (start, end) = text.cut_text("–")
+  last = read_day(end else start)
+  (read_day(start, almanac[last]), last)
+}
+
+fn check_shown(collection: Collection, row: Size, ends: Ends) {
+  subject = collection.subject(row) else panic("it's a letter")
+  (written, shown) = (subject.letter.written, dates.shown(collection, subject))
+  if writing_of(subject.letter.value).is_full {
+    expect shown == written
+  } else {
+    (before, some(inferred)) = shown.cut('[') else panic("{shown} has no brackets")
+    expect before.trim_end() == written and inferred.ends_with("]")
+    expect read_range(inferred.trim_suffix("]")) == open_ended(ends)
+  }
+}
+
+// Returns whether the outline was accepted.
+fn agrees_with_model(outline: Outline) -> Bool {
+  letters = letter_rows(outline)
+  collection = Collection.of(outline) catch Conflict(conflict) {
+    expect narrowed(outline, letters) is none
+    expect narrowed(outline, conflict.letters().map(subject => subject.row)) is none
+    return false
+  }
+
+  ends = narrowed(outline, letters) else panic("a conflict was accepted")
+  for row in letters { check_shown(collection, row, ends[row]) }
+  true
+}
+
+fn random_limits(edit rng: random.Rng) -> Limits {
+  Limits {
+    not_before: not_before.get(rng.below(10))?.0 else "",
+    not_after: not_after.get(rng.below(10))?.0 else "",
+  }
+}
+
+test "what she reads is just what the model gives, over years and with open sides" (seed: u64) {
+  var rng = random.new(seed), outline = Outline.new()
+  _ = outline.apply(:describe("", random_limits(edit rng)))
+  for _ in 0..50 {
+    writing = writings[rng.below(writings.size)]
+    letter = Letter {
+      written: writing.written,
+      read_as: writing.read_as,
+      limits: random_limits(edit rng),
+    }
+
+    days = mail_times[rng.below(mail_times.size)]
+    changed = changed_at_random(outline, letter, days, edit rng) else continue
+    if agrees_with_model(changed) { outline = changed }
+  }
+}
