@@ -81,9 +81,17 @@ fn short(date: Date) -> Text {
   "{day_and_month(date)} {date.year}"
 }
 
-pub fn with_weekday(day: Day) -> Text {
+fn with_weekday(day: Day) -> Text {
   claim result == range_words.with_weekday(day)
 
   date = date_of(day)
   "{wording.weekday_names[date.weekday() - 1][..3]} {short(date)}"
+}
+
+// The only way for other modules to word a day that was worked out, so it's never bare.
+pub fn bracketed(days: [Day]) -> Text {
+  claim result.starts_with("[") and result.ends_with("]")
+  claim if days is [day] { result == "[" + range_words.with_weekday(day) + "]" }
+
+  "[{days.map(day => with_weekday(day)).join(", ")}]"
 }

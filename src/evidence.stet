@@ -5,6 +5,8 @@ import ./collection { Collection, Conflict, Limit, Tie }
 import ./dates
 import ./network { Subject }
 import ./outline { Item, Letter, Limits, Outline, Place }
+import ./rules/own_date
+import ./rules/range_words
 
 // With more possible days than this, they're described and not listed.
 const max_listed_days = 6
@@ -82,13 +84,24 @@ pub fn for_conflict(outline: Outline, conflict: Conflict) -> List<Text> {
 }
 
 fn writing(letter: Letter) -> Text {
+  // The letter's words are in quotes, and her reading is in brackets.
+  claim if not letter.written.is_blank() {
+    quoted = `Dated "`.bytes + letter.written.bytes + `"`
+    result
+      == if letter.read_as.is_blank() {
+        quoted
+      } else {
+        quoted + ", read as [" + letter.read_as + "]"
+      }
+  }
+
   if letter.written.is_blank() { return "No date is written on it" }
   reading = if letter.read_as.is_blank() { "" } else { ", read as [{letter.read_as}]" }
   "Dated \"{letter.written}\"{reading}"
 }
 
 fn bound(side: Side, day: Day) -> Text {
-  "{if side is :earliest { "before" } else { "after" }} [{dates.with_weekday(day)}]"
+  "{if side is :earliest { "before" } else { "after" }} {dates.bracketed([day])}"
 }
 
 fn limit_sentence(outline: Outline, limit: Limit) -> Text {
@@ -135,14 +148,43 @@ fn limit_words(limits: Limits, side: Side) -> Text {
   if side is :earliest { "not before {limits.not_before}" } else { "not after {limits.not_after}" }
 }
 
-fn tie_clause(subject: Subject, side: Side, tie: Tie) -> Text {
+// A neighbor's date is only bare if the letter itself gives it in full.
+spec fn citation(side: Side, tie: Tie) -> [u8] {
+  letter = tie.other.letter.value
+  when = if own_date.is_written_in_full(letter) {
+    letter.written.bytes
+  } else {
+    (if side is :earliest { "not before [" } else { "not after [" }).bytes
+      + range_words.with_weekday(tie.day)
+      + "]"
+  }
+
+  "#".bytes + signed_decimal(letter.number) + " (" + when + ")"
+}
+
+fn cite(side: Side, tie: Tie) -> Text {
+  claim result == citation(side, tie)
+
   when = if dates.is_dated_in_full(tie.other) {
     tie.other.letter.written
   } else {
     "not {bound(side, tie.day)}"
   }
 
-  other = "#{tie.other.letter.number} ({when})"
+  "#{tie.other.letter.number} ({when})"
+}
+
+// Whatever she read a neighbor's date as, the words are the same. So her reading is never quoted as
+// if the letter showed it.
+pub proof fn reading_is_never_quoted(subject: Subject, side: Side, tie: Tie, reread: Subject) {
+  require reread.letter.value == Letter { ..tie.other.letter.value, read_as: reread.letter.read_as }
+  claim tie_clause(subject, side, tie) == tie_clause(subject, side, Tie { ..tie, other: reread })
+}
+
+fn tie_clause(subject: Subject, side: Side, tie: Tie) -> Text {
+  claim result.contains(citation(side, tie))
+
+  other = cite(side, tie)
   match tie.relation {
     :mail(days) if side is :earliest =>
       "it answers {other}{mail_clause(tie.other.letter.value, days)}"
@@ -190,5 +232,5 @@ fn gaps_sentence(collection: Collection, subject: Subject) -> Text? {
     return "In that range, only the days that fit \"{subject.letter.written}\" are possible."
   }
 
-  "Possible days: [{days.map(day => dates.with_weekday(day)).join(", ")}]."
+  "Possible days: {dates.bracketed(days)}."
 }

@@ -66,6 +66,20 @@ test "limits that she entered are quoted" {
   ]
 }
 
+test "a reading is in brackets, even where a neighbor's evidence or a refusal rests on it" {
+  var outline = outline_of("-\n  -")
+  _ = outline.apply(:correct(0, Letter { written: "Lady Day", read_as: "25 March 1774" }))
+  expect lines_for(outline, 0) == [`Dated "Lady Day", read as [25 March 1774].`]
+  expect lines_for(outline, 1)[1]
+    == "Not before [Fri 25 Mar 1774]: it answers #1 (not before [Fri 25 Mar 1774]). That rests on the reading of #1's date."
+
+  _ = outline.apply(:correct(1, Letter { written: "1773" }))
+  expect refusal(outline)[1..] == [
+    `#1. Dated "Lady Day", read as [25 March 1774].`,
+    `#2. Dated "1773". Yet it answers #1 (not before [Fri 25 Mar 1774]).`,
+  ]
+}
+
 test "replies can be in order" {
   var outline = outline_of("-\n  3 March 1774\n  -")
   _ = outline.apply(:toggle_order(0))

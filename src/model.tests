@@ -25,7 +25,7 @@ const towns: [Str; 4] = ["Boston", "BOSTON", "Salem", "salem"]
 // The letter in row `later` was written at least `gap` days after the one in row `earlier`.
 pub data Rule { earlier: Size, later: Size, gap: Int }
 
-fn parent(rows: [Row], row: Size) -> Size? {
+pub fn parent(rows: [Row], row: Size) -> Size? {
   rows[..row].find_last_where(above => above.depth == rows[row].depth - 1)
 }
 

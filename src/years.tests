@@ -1,9 +1,13 @@
-// Compares the dates that she reads with a model that spans years, and has readings and open sides.
-// The model has a calendar of its own, and reads a range back from its words.
+// Compares the dates and the evidence that she reads with a model that spans years, and has
+// readings and open sides. The model has a calendar of its own, and reads each day back from its
+// words.
 import random
 import ./collection { Collection, Conflict }
 import ./dates
-import ./model { changed_at_random, letter_rows, rules_of }
+import ./evidence
+import ./listing
+import ./model { Rule, changed_at_random, letter_rows, rules_of }
+import ./network { Subject }
 import ./outline { Letter, Limits, Outline }
 
 const months: [Str; 12] = [
@@ -188,8 +192,7 @@ fn read_range(text: Str) -> (Int?, Int?) {
   (read_day(start, almanac[last]), last)
 }
 
-fn check_shown(collection: Collection, row: Size, ends: Ends) {
-  subject = collection.subject(row) else panic("it's a letter")
+fn check_shown(collection: Collection, subject: Subject, ends: Ends) {
   (written, shown) = (subject.letter.written, dates.shown(collection, subject))
   if writing_of(subject.letter.value).is_full {
     expect shown == written
@@ -200,17 +203,130 @@ fn check_shown(collection: Collection, row: Size, ends: Ends) {
   }
 }
 
+// Brackets hold only a reading or days that were worked out. Outside them, the only dates are the
+// ones that she entered.
+fn check_brackets(line: Str) {
+  var outside = ""
+  for index, piece in line.split('[').list() {
+    (inside, rest) = piece.cut(']')
+    expect (rest is none) == (index == 0)
+    outside.add(rest else inside)
+    if index > 0 and not writings.any(writing => writing.read_as == inside) {
+      for day in inside.split(',') { _ = read_day(day) }
+    }
+  }
+
+  for writing in writings {
+    outside =
+      outside.replace("ated \"{writing.written}\"", "").replace("fit \"{writing.written}\"", "")
+    if writing.is_full { outside = outside.replace("({writing.written})", "") }
+  }
+
+  for (words, _) in not_before { outside = outside.replace("not before {words}", "") }
+  for (words, _) in not_after { outside = outside.replace("not after {words}", "") }
+  for days in mail_times { outside = outside.replace("allowing {days} day", "") }
+  for word in outside.words() {
+    expect word.starts_with("#") or not word.bytes.any(byte => byte.is_digit())
+    expect not months.any(name => word.contains(name))
+      and not weekdays.any(name => word.contains(name))
+  }
+}
+
+// Returns what's between the two, if the line has the first.
+fn words_between(line: Str, start: Str, end: Str) -> Str? {
+  (_, rest) = line.cut_text(start)
+  (try rest).cut_text(end).0
+}
+
+// Each limit in a letter's evidence is the model's, and so is each list of days.
+fn check_evidence(outline: Outline, row: Size, ends: [Ends], lines: [Text]) {
+  letter = letter_at(outline, row)
+  days = between(letter, ends[row].first, ends[row].last)
+  if writing_of(letter).days.size == 1 {
+    expect lines.size == 1
+    return
+  }
+
+  (first, last) = open_ended(ends[row])
+  expect words_between(lines[1], "Not before [", "]").map(day => read_day(day)) == first
+  expect words_between(lines[2], "Not after [", "]").map(day => read_day(day)) == last
+  for line in lines[1..3] { check_tie(outline, row, ends, line) }
+
+  has_gaps =
+    first is not none and last is not none and days.size <= ends[row].last - ends[row].first
+  expect lines.size == if has_gaps { 4 } else { 3 }
+  if has_gaps and words_between(lines[3], "Possible days: [", "]") is some(listed) {
+    expect listed.split(',').map(day => read_day(day)) == days
+  }
+}
+
+// A neighbor that's cited is tied to the letter in the way that's said, and has the date that's
+// said.
+fn check_tie(outline: Outline, row: Size, ends: [Ends], line: Str) {
+  letters = letter_rows(outline)
+  for (verb, is_earlier, is_mail) in [
+    ("it answers #", true, true),
+    ("it's answered by #", false, true),
+    ("it comes after #", true, false),
+    ("it comes before #", false, false),
+  ] {
+    cited = words_between(line, verb, ")") else continue
+    (digits, some(date)) = cited.cut_text(" (") else panic("{cited} has no date")
+    other = letters.first_where(each => letter_at(outline, each).number == number(digits))
+      else panic("{cited} isn't a letter")
+    (earlier, later) = if is_earlier { (other, row) } else { (row, other) }
+    gap = words_between(line, "allowing ", " ").map(days => number(days)) else 0
+    expect rules_of(outline, letters).has(Rule { earlier, later, gap })
+    expect is_mail == (model.parent(outline.rows, later) == earlier)
+
+    writing = writing_of(letter_at(outline, other))
+    if writing.is_full {
+      expect date == writing.written
+    } else {
+      day = words_between(date, if is_earlier { "not before [" } else { "not after [" }, "]")
+      expect day.map(words => read_day(words))
+        == if is_earlier { ends[other].first } else { ends[other].last }
+    }
+  }
+}
+
+// Each letter is named and has a line, and all but the last can be dated as those lines say.
+fn check_refusal(outline: Outline, conflict: Conflict) {
+  (named, lines) = (conflict.letters(), evidence.for_conflict(outline, conflict))
+  ends = narrowed(outline, named[..named.size - 1].map(subject => subject.row))
+    else panic("more letters were named than it takes")
+  expect lines.size == named.size
+  for index, subject in named {
+    (name, line) = ("#{subject.letter.number}", lines[index])
+    expect evidence.conflict_summary(conflict).split_in(ascii_set(" ,")).has(name)
+    expect line.starts_with("{name}.")
+    if words_between(line, "Not before [", "]") is some(day) {
+      expect read_day(day) == ends[subject.row].first
+    }
+
+    check_tie(outline, subject.row, ends, line)
+    check_brackets(line)
+  }
+}
+
 // Returns whether the outline was accepted.
 fn agrees_with_model(outline: Outline) -> Bool {
   letters = letter_rows(outline)
   collection = Collection.of(outline) catch Conflict(conflict) {
     expect narrowed(outline, letters) is none
     expect narrowed(outline, conflict.letters().map(subject => subject.row)) is none
+    check_refusal(outline, conflict)
     return false
   }
 
   ends = narrowed(outline, letters) else panic("a conflict was accepted")
-  for row in letters { check_shown(collection, row, ends[row]) }
+  for row in letters {
+    subject = collection.subject(row) else panic("it's a letter")
+    check_shown(collection, subject, ends[row])
+    check_evidence(outline, row, ends, evidence.for_letter(collection, subject))
+    for line in listing.details(collection, subject) { check_brackets(line) }
+  }
+
   true
 }
 
