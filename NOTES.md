@@ -24,4 +24,5 @@
 - A letter keeps its number. A deleted letter's number isn't used again.
 - A row with replies or contents can't be deleted until they've been moved or deleted.
 - A change that can't be saved isn't made. If something else has written the file, changes are refused until it's opened again.
+- If the disk reports a fault when the file has already taken a change, the change is shown, with a warning in place of "Saved." that a power cut could still undo it.
 - Undo goes back as far as the start of the session.

@@ -77,13 +77,15 @@ fn App.adopt(edit self, take next: Trial, verdict: Str) {
   claim if fails { identical(@collection, old @collection) }
   claim if succeeds { File.save(collection: @collection.value) returned _ }
 
-  @file.save(next.collection) catch e {
+  saved = @file.save(next.collection) catch e {
     advice = if e.reason is :changed { " Quit and open the file again." } else { "" }
     fail Refusal { summary: "Not done, since it couldn't be saved.", details: ["{e}.{advice}"] }
   }
 
   @redated = Frozen.of(Set.of(next.redated.map(subject => subject.letter.number)))
-  @notice = if next.redated.is_empty() {
+  @notice = if saved is :unconfirmed {
+    "Done, but the disk reported a fault, so a power cut could still undo this."
+  } else if next.redated.is_empty() {
     verdict
   } else {
     "{verdict} * marks new dates for {trial.few_numbers(next.redated)}."

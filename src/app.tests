@@ -78,3 +78,22 @@ test "an undo that can't be saved can be tried again" {
   app.undo()
   expect app.notice == "There's nothing to undo."
 }
+
+test "whichever step of a save fails, the file holds what's shown, and she can try again" {
+  var app = letterbook()
+  Fs.failing_changes = [each(0..12)]
+  is_made = app.change(:toggle_order(0)) succeeds
+  Fs.failing_changes = []
+  expect app.collection.outline.rows[0].is_ordered != is_made and is_saved(app)
+
+  app.change(:remove(4))
+  expect app.row_count() == 4 and is_saved(app)
+}
+
+test "a change that reached the file, but couldn't be synced, is shown with a warning" {
+  var app = letterbook()
+  Fs.syncs_before_failure = 1
+  app.change(:remove(4))
+  expect app.row_count() == 4 and is_saved(app)
+  expect app.notice == "Done, but the disk reported a fault, so a power cut could still undo this."
+}

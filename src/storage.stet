@@ -12,6 +12,9 @@ pub type File { path: Path, seen: Frozen<Snapshot> }
 
 pub data Invalid { reason: Text }
 
+// Either way the file holds the change. If it's unconfirmed, a power cut could still undo it.
+pub type Saved = durable | unconfirmed
+
 // A file that isn't there is an empty collection, and is made at the first save.
 pub fn open(path: Path) -> (File, Collection) {
   seen = file_changes.snapshot(path)
@@ -34,8 +37,22 @@ pub fn decode(saved: [u8]) -> Collection {
 }
 
 // Fails with :changed if anything else has written the file, so that its work isn't overwritten.
-pub fn File.save(edit self, collection: Collection) {
+pub fn File.save(edit self, collection: Collection) -> Saved {
   contents = "{json.pretty(json.encode(collection.outline))}\n".into_bytes()
-  @seen.replace_if_unchanged(@path, contents)
+  saved = @write(contents)
   @seen = Frozen.of(Snapshot { bytes: contents })
+  saved
+}
+
+fn File.write(self, contents: [u8]) -> Saved {
+  @seen.replace_if_unchanged(@path, contents) catch e {
+    // The last step of a save can fail when the file has already been replaced.
+    if e.reason is not :changed and file_changes.snapshot(@path).bytes == contents {
+      return :unconfirmed
+    }
+
+    fail e
+  }
+
+  :durable
 }

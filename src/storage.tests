@@ -9,14 +9,14 @@ test "what's saved reads back word for word" (title: Text, because: Text) {
   _ = outline.apply(:set_route(Route { from: title, to: "Salem", days: 2 }))
   _ = outline.apply(:describe(title, Limits { not_after: "1775" }))
   var file = open("a.json").0
-  file.save(Collection.of(outline))
+  _ = file.save(Collection.of(outline))
   expect open("a.json").1.outline == outline
 }
 
 test "a save doesn't overwrite another's" {
   var first = open("a.json").0, second = open("a.json").0
-  first.save(Collection.of(outline_of("March")))
-  first.save(Collection.of(outline_of("April")))
+  _ = first.save(Collection.of(outline_of("March")))
+  _ = first.save(Collection.of(outline_of("April")))
   expect second.save(Collection.of(outline_of("May"))) fails io.Error { reason: :changed, .. }
   expect open("a.json").1.outline == outline_of("April")
 }
