@@ -17,6 +17,11 @@ pub type App {
   past: List<Version> = [],
   future: List<Version> = [],
 }
+  // Whatever she does, the collection only changes to the one that was just saved.
+  claim every method {
+    identical(@collection, old @collection)
+      or last File.save(collection: @collection.value) returned _
+  }
 
 pub fn App.open(path: Path) -> App {
   (file, collection) = storage.open(path)
@@ -32,6 +37,13 @@ pub fn App.select(edit self, row: Int) { @selected = max(min(row, @row_count() -
 pub fn App.change(edit self, change: Change) {
   claim if fails { identical(@collection, old @collection) }
   claim if succeeds { File.save(collection: @collection.value) returned _ }
+  claim if succeeds {
+    @collection.outline == trial.outline_after(old @collection.outline, change)
+  }
+
+  claim if succeeds {
+    @past == old @past + [(old self).version()] and @future.is_empty()
+  }
 
   was = @version()
   @adopt(trial.of(@collection.value, change), "Saved.")
@@ -40,6 +52,12 @@ pub fn App.change(edit self, change: Change) {
 }
 
 pub fn App.undo(edit self) {
+  claim if succeeds and (old @past).last() is some(version) {
+    @collection.outline == version.outline.value
+      and @past + [version] == old @past
+      and @future == old @future + [(old self).version()]
+  }
+
   version = @past.last() else {
     @notice = "There's nothing to undo."
     return
@@ -50,6 +68,12 @@ pub fn App.undo(edit self) {
 }
 
 pub fn App.redo(edit self) {
+  claim if succeeds and (old @future).last() is some(version) {
+    @collection.outline == version.outline.value
+      and @future + [version] == old @future
+      and @past == old @past + [(old self).version()]
+  }
+
   version = @future.last() else {
     @notice = "There's nothing to redo."
     return

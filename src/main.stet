@@ -12,6 +12,9 @@ import ./listing
 import ./storage
 import ./view
 
+// Nothing is written except by taking up a change, so the file can't get ahead of the screen.
+claim never uses files except [files.read, app.App.adopt]
+
 // Dates undated letters by their place among others. Each change is saved in FILE.
 data Options {
   file: cli.File,

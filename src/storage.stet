@@ -23,6 +23,8 @@ pub fn open(path: Path) -> (File, Collection) {
 }
 
 pub fn decode(saved: [u8]) -> Collection {
+  claim if succeeds { json.decode_saved<Outline>(saved) == result.outline }
+
   Collection.of(json.decode_saved<Outline>(saved)) catch e {
     fail Invalid {
       reason: match e {
@@ -38,6 +40,12 @@ pub fn decode(saved: [u8]) -> Collection {
 
 // Fails with :changed if anything else has written the file, so that its work isn't overwritten.
 pub fn File.save(edit self, collection: Collection) -> Saved {
+  claim if succeeds {
+    any File.write(_, contents) returned saved {
+      saved == result and json.means_as_saved(contents, collection.outline)
+    }
+  }
+
   contents = "{json.pretty(json.encode(collection.outline))}\n".into_bytes()
   saved = @write(contents)
   @seen = Frozen.of(Snapshot { bytes: contents })
@@ -45,6 +53,14 @@ pub fn File.save(edit self, collection: Collection) -> Saved {
 }
 
 fn File.write(self, contents: [u8]) -> Saved {
+  claim if succeeds {
+    match result {
+      :durable => Snapshot.replace_if_unchanged(path: @path, data: contents) returned _
+      :unconfirmed =>
+        last file_changes.snapshot(path: @path) returned found and found.bytes == contents
+    }
+  }
+
   @seen.replace_if_unchanged(@path, contents) catch e {
     // The last step of a save can fail when the file has already been replaced.
     if e.reason is not :changed and file_changes.snapshot(@path).bytes == contents {

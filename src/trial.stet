@@ -4,7 +4,7 @@ import ./clues { BadField, Field }
 import ./collection { Collection, Conflict }
 import ./evidence
 import ./network { Subject }
-import ./outline { Change, Misshapen, Number }
+import ./outline { Change, Misshapen, Number, Outline }
 
 // `row` is where the change took effect, and `redated` has the letters whose ranges it altered.
 pub data Trial { collection: Collection, row: Size?, redated: List<Subject> }
@@ -12,7 +12,18 @@ pub data Trial { collection: Collection, row: Size?, redated: List<Subject> }
 // `details` explains a conflict a letter at a time, and `field` is the entry that's at fault.
 pub data Refusal { summary: Text, details: List<Text> = [], field: Field? = none }
 
+// Returns the outline that a change leads to. Claims use this, since they can't call `apply`.
+pub fn outline_after(outline: Outline, change: Change) -> Outline {
+  var changed = copy outline
+  _ = changed.apply(change)
+  changed
+}
+
 pub fn of(before: Collection, change: Change) -> Trial {
+  claim if succeeds {
+    result.collection.outline == outline_after(before.outline, change)
+  }
+
   var changed = copy before.outline
   row = changed.apply(change) catch shape { fail misshapen(shape) }
   after = Collection.of(changed) catch e {
