@@ -3,7 +3,7 @@ import io
 import json
 import random
 import system { FakeDisk }
-import ./outline { outline_of }
+import ./outline { Letter, Limits, outline_of }
 
 with Fs, Disk, FileInfo, FileControl = FakeDisk.new()
 
@@ -71,6 +71,55 @@ test "Esc drops a correction, and Enter keeps it" {
   expect desk.press("jje\t 5th\x1b").contains("March [3–10 Mar 1774]")
   expect desk.press("e\t 5th\r").contains("March 5th [Sat 5 Mar 1774]")
   expect desk.press("kk\r 2\r").contains("in order: Letterbook 2")
+}
+
+test "correcting a letter's description leaves its date, and all the rest, as they were" (
+  words: Text,
+) {
+  written = "Xmas\t {words}\n".replace("[", "").replace("]", "")
+  letter = Letter {
+    written,
+    read_as: "25 Dec",
+    sent_from: " Boston",
+    sent_to: "{words} ",
+    limits: Limits { not_before: "1771", not_after: "1775" },
+    because: "a docket",
+  }
+
+  var desk = desk_with("")
+  desk.screen.app.change(:add_letter(:at_end, letter))
+  _ = desk.press("eTo Pike\t\t\t\t\t\t\t\r")
+  expect App.open("a.json").collection.outline.rows[0].item
+    == :letter(Frozen.of(Letter { ..letter, title: "To Pike" }))
+}
+
+test "each field of a letter is kept under its own label, just as it was typed" {
+  var desk = desk_with("")
+  _ = desk.press("a")
+  for (label, typed) in [
+    ("Description", "To Pike"),
+    ("Date as written", " XMAS,  eve "),
+    ("Sent from", "Boston"),
+    ("Sent to", "Salem"),
+    ("Not before", "1771"),
+    ("Not after", "1775"),
+    ("Because", "a docket"),
+    ("Read as", "24 Dec"),
+  ] {
+    expect desk.session.focused_name() == label
+    _ = desk.press("{typed}\t")
+  }
+
+  _ = desk.press("\r")
+  expect desk.screen.app.collection.outline.rows[0].item == :letter(Frozen.of(Letter {
+    title: "To Pike",
+    written: " XMAS,  eve ",
+    read_as: "24 Dec",
+    sent_from: "Boston",
+    sent_to: "Salem",
+    limits: Limits { not_before: "1771", not_after: "1775" },
+    because: "a docket",
+  }))
 }
 
 test "a letter that's picked up shows what each place would do, and narrows its neighbor" {

@@ -1,3 +1,5 @@
+import random
+
 test "any parts of a date may be missing" {
   expect read("Tuesday") == Pattern { weekday: 2 }
   expect read("March") == Pattern { month: 3 }
@@ -30,6 +32,48 @@ test "each name and its abbreviation are read" {
   expect ["Jany", "Feby", "Augt", "Septr", "Octr", "Novr", "Decr"].map(
     word => read(word).month else 0
   ) == [1, 2, 8, 9, 10, 11, 12]
+}
+
+test "any of a day's parts, in any order and spelling, are read as just those parts" (
+  day: calendar.Day,
+  seed: u64,
+) {
+  var rng = random.new(seed), words = List<Text>(), expected = Pattern {}
+  date = calendar.date_of(day)
+  if rng.below(2) == 0 {
+    expected.weekday = date.weekday()
+    words.push(spelled(weekday_names[date.weekday() - 1], edit rng))
+  }
+
+  if rng.below(2) == 0 {
+    expected.day = date.day
+    words.push(
+      ["{date.day}", date.day.zero_pad(2), "the {date.day}th", "{date.day}d"][rng.below(4)]
+    )
+  }
+
+  if rng.below(2) == 0 {
+    expected.month = date.month
+    words.push(spelled(time.month_names[date.month - 1], edit rng))
+  }
+
+  if rng.below(2) == 0 {
+    expected.year = date.year
+    words.push(date.year.zero_pad(4))
+  }
+
+  rng.shuffle(edit words)
+  separator = [" ", ", ", ". "][rng.below(3)]
+  expect read(words.join(separator)) == expected
+
+  // A word that isn't understood is never skipped, wherever it comes.
+  words.insert(rng.below(words.size + 1), ["last", "next", "before", "after", "O.S"][rng.below(5)])
+  expect read(words.join(separator)) fails :unknown_word(_)
+}
+
+fn spelled(name: Str, edit rng: random.Rng) -> Text {
+  start = name[..3 + rng.below(name.size - 2)]
+  [start, start.upper_ascii(), start.lower_ascii()][rng.below(3)]
 }
 
 test "words that might change the meaning aren't guessed at" {
