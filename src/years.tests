@@ -309,6 +309,27 @@ fn check_refusal(outline: Outline, conflict: Conflict) {
   }
 }
 
+// The listing has each letter once, with its date, by earliest day. Those with no limits come last.
+fn check_listing(collection: Collection, letters: [Size], ends: [Ends]) {
+  in_order = letters.sorted_by(
+    row => (open_ended(ends[row]) == (none, none), open_ended(ends[row]).0 else 0)
+  )
+  listed = listing.order(collection)
+  expect listed.sorted() == letters
+  expect listed.map(row => open_ended(ends[row]).0) == in_order.map(row => open_ended(ends[row]).0)
+
+  headings = listed.map(row => {
+    subject = collection.subject(row) else panic("it's a letter")
+    "#{subject.letter.number}  {dates.shown(collection, subject)}"
+  })
+
+  expect listing.text(collection)
+      .lines()
+      .filter(line => line.starts_with("#"))
+      .map(line => copy line)
+    == headings
+}
+
 // Returns whether the outline was accepted.
 fn agrees_with_model(outline: Outline) -> Bool {
   letters = letter_rows(outline)
@@ -327,6 +348,7 @@ fn agrees_with_model(outline: Outline) -> Bool {
     for line in listing.details(collection, subject) { check_brackets(line) }
   }
 
+  check_listing(collection, letters, ends)
   true
 }
 
