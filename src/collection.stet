@@ -62,10 +62,6 @@ pub fn Collection.of(take outline: Outline) -> Collection {
   solution = match solver.solve(graph.events) {
     :solved(found) => found
     :conflict(conflict) => {
-      prove every days: List<Day?> { not dating.is_possible(outline, days) } by {
-        network.links_are_needed(graph, outline, days)
-      }
-
       prove every days: List<Day?> {
         if conflict.chain.all(event => network.is_counted(graph, days, event)) {
           not dating.agrees(outline, days)
@@ -191,7 +187,11 @@ pub fn Collection.range(self, row: Size) -> Range {
   }
 
   event = @network.starts[row]
+
+  // The earliest days of all the letters make one possible dating.
   proof network.links_are_enough(@network, @outline, solver.days_of(@solution.earliest))
+
+  // The latest days make another.
   proof network.links_are_enough(@network, @outline, solver.days_of(@solution.latest))
   Range { earliest: @solution.earliest[event].day, latest: @solution.latest[event].day }
 }

@@ -46,12 +46,14 @@ pub fn of(outline: Outline) -> Network {
   for at, row in outline.rows {
     invariant network.starts.size == at
       and open.size == if at == 0 { 0 } else { outline.rows[at - 1].depth + 1 }
+
+    // The events so far are right.
     invariant is_begun(network, outline)
+
+    // `open` is the path down to the last row, each with the ends of the finished rows under it.
     invariant are_open(outline, network.marks, at, open)
 
     network.close(outline, edit open, row.depth)
-    prove nesting.parent(outline.rows, at)
-      == if row.depth == 0 { none } else { open[row.depth - 1].row }
     follows = if open.last() is some(parent) { network.links_under(outline, parent) } else { [] }
     prove starts_row(outline, network.marks, network.starts, at, follows)
     network.parents.push(open.last()?.row)
@@ -161,9 +163,7 @@ fn Network.close(edit self, outline: Outline, edit open: List<Parent>, depth: Si
   claim @starts == old @starts and open.size == min(depth, old open.size)
 
   while open.size > depth and open.pop() is some(done) {
-    invariant @starts == old @starts and min(depth, old open.size) <= open.size <= old open.size
     invariant is_begun(self, outline)
-    invariant are_open(outline, @marks, @starts.size, open)
 
     spec marks = @marks
     proof is_finished(outline, marks, @starts.size, open, done)

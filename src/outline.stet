@@ -246,7 +246,6 @@ pub fn Outline.check_shape(self) {
   var is_letter_at_depth = List<Bool>()
   spec var path = List<Size>()
   for at, row in @rows {
-    invariant every done in 0..at { nesting.is_well_placed(@rows, done) }
     invariant is_letter_at_depth.size == path.size
       and path.size == if at == 0 { 0 } else { @rows[at - 1].depth + 1 }
     invariant every depth, open in path {
@@ -256,7 +255,6 @@ pub fn Outline.check_shape(self) {
 
     if row.depth > is_letter_at_depth.size { fail Misshapen.too_deep }
     is_letter_at_depth.truncate(row.depth)
-    prove nesting.parent(@rows, at) == if row.depth == 0 { none } else { path[row.depth - 1] }
     spec path = path[..row.depth] + [at]
     match row.item {
       :letter(letter) => if letter.number > @last_number or not numbers.add(letter.number) {

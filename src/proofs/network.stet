@@ -157,7 +157,6 @@ proof fn opens_row(outline: Outline, was: [Mark], now: [Mark], open: [Parent], n
   require next.wait == dating.mail_time(outline, next.row) and next.ends.size == 0
   claim are_open(outline, now, next.row + 1, open + [next])
 
-  prove has_ends(outline.rows, now, next, next.row + 1)
   prove every depth, parent in open {
     has_ends(
       outline.rows,
@@ -182,10 +181,6 @@ proof fn is_finished(outline: Outline, marks: [Mark], added: Int, open: [Parent]
   require added == outline.rows.size or outline.rows[added].depth <= open.size
   claim nesting.is_open(outline.rows, done.row, open.size, added)
   claim has_ends(outline.rows, marks, done, outline.rows.size)
-
-  prove (open + [done])[open.size] == done
-  prove has_ends(outline.rows, marks, done, added)
-  prove every later in added..outline.rows.size { nesting.parent(outline.rows, later) != done.row }
 }
 
 proof fn closes_row(
@@ -213,15 +208,9 @@ proof fn closes_row(
   claim are_open(outline, now, added, open)
 
   spec all = outer + [done]
-  prove all[outer.size] == done
   prove every depth, parent in outer {
     parent == all[depth] and has_ends(outline.rows, now, parent, all[depth + 1].row)
   } by {
     keeps_ends(outline.rows, was, now, parent, all[depth + 1].row)
-  }
-
-  if outer.last() is some(parent) {
-    prove every later in done.row + 1..added { nesting.parent(outline.rows, later) != parent.row }
-    prove has_ends(outline.rows, now, open[open.size - 1], added)
   }
 }

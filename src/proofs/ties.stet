@@ -134,7 +134,6 @@ pub proof fn links_are_needed(network: Network, outline: Outline, days: [Day?]) 
     }
   }
 
-  prove every event in 0..network.events.size { is_counted(network, days, event) }
   prove every event in 0..network.events.size { keeps_own_day(network, outline, days, event) } by {
     has_own_day(network, outline, days, event)
   }
@@ -156,10 +155,6 @@ pub proof fn links_are_needed_among(
   require is_of(network, outline) and dating.agrees(outline, days)
   require every event in named { is_counted(network, days, event) }
   claim solver.is_consistent_among(network.events, named, event_days(network, outline, days))
-
-  prove every event in named { keeps_own_day(network, outline, days, event) } by {
-    has_own_day(network, outline, days, event)
-  }
 
   prove every event in named {
     every link in network.events[event].follows {
@@ -219,8 +214,6 @@ proof fn link_is_needed(network: Network, outline: Outline, days: [Day?], event:
     } by {
       link_leads_on(network, outline, letter, event, link)
     }
-
-    link_leads_on(network, outline, 0, event, link)
   }
 }
 
