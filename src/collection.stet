@@ -164,6 +164,12 @@ fn common_holder(graph: Network, a: Size, b: Size) -> Size {
 
 // Returns none for a bundle.
 pub fn Collection.subject(self, row: Size) -> read Subject? {
+  claim if result is some(found) {
+    found.row == row and is_in(@outline, found)
+  } else {
+    nesting.is_bundle(@outline.rows, row)
+  }
+
   @network.subjects[@network.starts[row]]
 }
 

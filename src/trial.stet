@@ -24,6 +24,11 @@ pub fn of(before: Collection, change: Change) -> Trial {
     result.collection.outline == outline_after(before.outline, change)
   }
 
+  // It's only refused for what's wrong with the change, or with the outline that it leads to.
+  claim if outline_after(before.outline, change) returns next and Collection.of(next) returns _ {
+    succeeds
+  }
+
   var changed = copy before.outline
   row = changed.apply(change) catch shape { fail misshapen(shape) }
   after = Collection.of(changed) catch e {
