@@ -84,6 +84,8 @@ pub fn App.redo(edit self) {
 }
 
 fn App.version(self) -> Version {
+  claim result.outline.value == @collection.outline
+
   Version { outline: Frozen.of(@collection.outline), selected: @selected }
 }
 
@@ -100,6 +102,7 @@ fn App.restore(edit self, version: Version, verdict: Str) -> Version {
 fn App.adopt(edit self, take next: Trial, verdict: Str) {
   claim if fails { identical(@collection, old @collection) }
   claim if succeeds { File.save(collection: @collection.value) returned _ }
+  claim never uses files except [File.save]
 
   saved = @file.save(next.collection) catch e {
     advice = if e.reason is :changed { " Quit and open the file again." } else { "" }
