@@ -4,6 +4,7 @@
 - **Does "orders the bundles" mean the letters in a bundle, or one bundle against another?** Both are allowed. A bundle can be marked as in order, and may hold bundles as well as letters.
 - **Does a reply share its bundle's order?** We assume not. A reply follows the letter that it answers, but may be later than the next letter in the bundle. So a letter can't be both a reply and a step in a bundle's order.
 - **Are any of the letters dated in the Old Style?** Dates and weekdays are taken as Gregorian, with the year beginning on 1 January. An Old Style date has to be entered with a mark that the program can't read, as in "5 March 1705/6" or "5 March 1706 O.S.", and converted under Read as.
+- **Is a limit that she enters an inference?** We assume it's evidence, like a docket. So "not before 16 Dec 1773" is quoted in her words with no brackets, while her reading of a date is always in brackets.
 
 ## Rules that must always hold
 1. A date written on a letter is never altered. Only the archivist's own correction of that letter, or undoing that, changes it.

@@ -34,18 +34,25 @@ A date may have any of a weekday, a day, a month and a year, as in `Tuesday`, `F
 
 ## What's proved
 
-- **Ranges are exact.** Given each letter's own limits and the ties between letters, no possible day is outside a letter's range, and both ends of the range are possible.
-- **Conflicts are real.** A conflict is found exactly when there's no way to date all the letters, and the chain that's found is enough by itself to cause it.
-- **Arranging never alters a letter.** Each change to the outline keeps every letter word for word, except the one that you correct or delete.
-- **Inferences are in brackets.** The text for a letter's date starts with its own words, unchanged, and all that's added is in square brackets. A written date that has brackets in it isn't accepted, and your reading never overrides a date that the program can read.
-- **Saving comes first.** A change is only taken up after its save has succeeded, and one that's refused leaves the collection as it was.
+The proofs start from the outline as you entered it. src/rules says what its evidence means, apart from the code that works with it. They take two things as they come: how a date's words are read, and which spellings are the same place.
+
+- **Ranges are exact.** No day that agrees with the written dates, readings, limits, replies, mail times and ordered bundles is outside a letter's range, and both ends of the range are possible.
+- **The range that you read is the whole range.** Each end that's shown is the range's own, and a year or a month is only left off the first end if the last end shares it. Whether a side is shown or left open is only tested.
+- **A reply waits for the mail.** Its earliest day is at least the mail time after that of the letter it answers, and so is its latest day.
+- **Conflicts are real.** An outline is only accepted if all its letters can be dated, and only refused as a conflict if they can't. The letters that are found to conflict can't all be dated even with the others left out. Putting their names on the screen is only tested.
+- **A change does just what you asked.** A row that's added or moved lands in the place that you gave, with all that's under it. Every other row keeps its words, its number, its in-order mark, its order, and the bundle that it's in or the letter that it answers. Setting one mail time leaves the others as they were. Turning keys and forms into a change is only tested.
+- **Inferences are in brackets.** The text for a letter's date starts with its own words, unchanged. Unless they give the day, month and year, the range follows in square brackets. A written date that has brackets in it isn't accepted, and your reading never overrides a date that the program can read. Where evidence or a refusal cites a neighbor, its date is only bare if that letter gives it in full, and your reading of it is never quoted. The rest of those sentences is only tested.
+- **Saving comes first.** A change, an undo or a redo is only taken up once the file has been given JSON that means the new outline, and nothing else writes a file. A change that's refused leaves the collection as it was. An undo that succeeds restores the outline from before the last change.
 
 ## What's only tested
 
-- Working out those limits and ties from the outline: replies, mail times and bundles. Random outlines are compared with a model that tries every dating, and the letters that a refusal names are checked the same way.
-- Reading a date's words, which days they stand for, and whether they give a full date. The proofs take those as they come.
-- Wording a range and its evidence, the listing, the screen, and undo.
-- That the file is whole after a crash or a full disk, and that two copies of the program don't overwrite each other.
+- Reading a date's words, and which days a weekday, a day, a month and a year stand for.
+- The wording of the evidence and the refusals, the open sides, and the listing. Random outlines that span years are compared with a model, which reads the ranges, limits and cited neighbors back from the words, and checks that only dates you entered are outside brackets. A second model tries every dating of a few letters.
+- That valid entries are accepted, and go on to be saved.
+- The screen, its keys and its forms.
+- That the file is whole after a crash or a full disk, that it holds what's shown whichever step of a save fails, and that two copies of the program don't overwrite each other. If the disk fails during a save and then can't be read either, a change that's called not done may be in the file when it's next opened.
 - Size. A collection of 20,000 letters is listed or changed in about a fifth of a second.
 
-A file is checked each time it's opened, and one that has a conflict or a broken outline isn't opened.
+## What's checked as it runs
+
+A file is checked each time it's opened, and so is the outline after each change. One that has a conflict, an unreadable date, a row that's nested wrongly, a number used twice or two times for one route isn't accepted.
