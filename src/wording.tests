@@ -101,3 +101,8 @@ test "whatever is read has a possible day" (text: Text) {
   pattern = read(text) catch _ { return }
   expect pattern.first_in(calendar.first_day, calendar.last_day) is not none
 }
+
+test "a number or a feast that only looks like a day or a month is left for her to read" {
+  text = each("03.1774", "1774 12", "Tuesday night, 11", "3d day", "12th Night", "May Day 1774")
+  expect read(text) fails
+}
