@@ -106,3 +106,37 @@ test "a number or a feast that only looks like a day or a month is left for her 
   text = each("03.1774", "1774 12", "Tuesday night, 11", "3d day", "12th Night", "May Day 1774")
   expect read(text) fails
 }
+
+const feasts: [(Str, Int, Int); 4] = [
+  ("May Day", 5, 1),
+  ("12th Night", 1, 5),
+  ("12th day", 1, 6),
+  ("Lady Day", 3, 25),
+]
+
+// A reading can't be corrected, so it has to be right whichever custom the writer followed.
+test "words that are read never rule out the day that the writer meant" (day: calendar.Day) {
+  date = calendar.date_of(day)
+  (weekday, year) = (weekday_names[date.weekday() - 1], date.year.zero_pad(4))
+  (dot, hour) = (each(".", " ", ". "), 1 + date.year % 12)
+  for text in [
+    "{date.month}{dot}{year}",
+    "{year}{dot}{date.month.zero_pad(2)}",
+    "{date.day}{dot}{date.month}{dot}{year}",
+    "{date.month}{dot}{date.day}",
+    "{weekday} {date.month}{dot}{year}",
+    "{weekday} night{dot}{hour}",
+    "{weekday}{dot}{hour} this morning",
+    "{date.weekday() % 7 + 1}th day",  // Quakers numbered the days of the week from Sunday.
+    "{date.weekday() % 7 + 1}th day evening{dot}{year}",
+  ] {
+    pattern = read(text) catch _ { continue }
+    expect pattern.matches(day)
+  }
+
+  for (name, month, day_of_feast) in feasts {
+    pattern = read("{name}{dot}{year}") catch _ { continue }
+    expect pattern
+      == Pattern { day: time.Day(day_of_feast), month: time.Month(month), year: date.year }
+  }
+}
