@@ -10,6 +10,7 @@ pub const weekday_names: [Str; 7] = [
 pub type Unreadable =
   | unknown_word(Text)
   | second_value(Text)
+  | ambiguous(Text)
   | wrong_weekday(actual: calendar.Weekday)
   | no_such_day
 
@@ -17,6 +18,7 @@ pub fn Unreadable.message(self) -> Text {
   match self {
     :unknown_word(word) => "\"{word}\" isn't a weekday, a day, a month or a four-digit year"
     :second_value(word) => "\"{word}\" gives a part of the date for the second time"
+    :ambiguous(word) => "\"{word}\" could mean more than one thing here"
     :wrong_weekday(actual) => "that date was a {weekday_names[actual - 1]}"
     :no_such_day => "the calendar has no such day"
   }
@@ -25,9 +27,8 @@ pub fn Unreadable.message(self) -> Text {
 const separators = ascii_set(" ,.")
 const undated: [Str; 5] = ["n.d.", "n.d", "nd", "undated", "no date"]
 
-const fillers: [Str; 9] = [
-  "the", "of", "on", "this", "day", "morning", "afternoon", "evening", "night",
-]
+const fillers: [Str; 5] = ["the", "of", "on", "this", "day"]
+const times_of_day: [Str; 4] = ["morning", "afternoon", "evening", "night"]
 
 const ordinal_endings: [Str; 6] = ["", "st", "nd", "rd", "th", "d"]
 
@@ -48,8 +49,10 @@ table expanded(word: Str) -> Str {
 pub fn read(text: Str) -> Pattern {
   if undated.has(text.trim().lower_ascii()) { return Pattern {} }
 
+  words = text.split_in(separators).filter(word => not word.is_empty())
   var pattern = Pattern {}
-  for word in text.split_in(separators) { add_word(edit pattern, word) }
+  for word in words { add_word(edit pattern, word) }
+  if ambiguous_word(words, pattern) is some(word) { fail Unreadable.ambiguous(word) }
 
   if pattern.first_in(calendar.first_day, calendar.last_day) is none {
     without_weekday = Pattern { ..pattern, weekday: none }
@@ -66,7 +69,7 @@ pub fn read(text: Str) -> Pattern {
 
 fn add_word(edit pattern: Pattern, word: Str) {
   lower = word.lower_ascii()
-  if lower.is_empty() or fillers.has(lower) { return }
+  if fillers.has(lower) or times_of_day.has(lower) { return }
 
   if find_name(weekday_names, lower) is some(index) {
     set_once(edit pattern.weekday, index + 1, word)
@@ -83,6 +86,26 @@ fn add_word(edit pattern: Pattern, word: Str) {
   } else {
     fail Unreadable.unknown_word(word)
   }
+}
+
+// Words that are read can't be overridden by her reading, so they have to be beyond doubt. A day
+// and a month vouch for each other, but either one alone may be something else.
+fn ambiguous_word(words: [Str], pattern: Pattern) -> Str? {
+  if (pattern.day is none) == (pattern.month is none) { return none }
+
+  // "May Day" is a feast, and "3d day" is a Quaker's Tuesday.
+  if words.find_where(word => word.equals_no_case_ascii("day")) is some(at) { return words[at] }
+
+  at = try words.find_where(word => day_of_month(word.lower_ascii()) is not none)
+  is_doubtful = if words[at].parse_digits(10) is none {
+    // "12th Night" is a feast too.
+    words.get(at + 1)?.lower_ascii() == "night"
+  } else {
+    // The number is a month in "03.1774", and an hour in "Tuesday night, 11".
+    pattern.year is not none or words.any(word => times_of_day.has(word.lower_ascii()))
+  }
+
+  if is_doubtful { words[at] } else { none }
 }
 
 fn set_once<T: Owned>(edit part: T?, take value: T, word: Str) {

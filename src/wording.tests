@@ -45,11 +45,10 @@ test "any of a day's parts, in any order and spelling, are read as just those pa
     words.push(spelled(weekday_names[date.weekday() - 1], edit rng))
   }
 
+  day_style = rng.below(4)
   if rng.below(2) == 0 {
     expected.day = date.day
-    words.push(
-      ["{date.day}", date.day.zero_pad(2), "the {date.day}th", "{date.day}d"][rng.below(4)]
-    )
+    words.push(["{date.day}", date.day.zero_pad(2), "the {date.day}th", "{date.day}d"][day_style])
   }
 
   if rng.below(2) == 0 {
@@ -64,7 +63,12 @@ test "any of a day's parts, in any order and spelling, are read as just those pa
 
   rng.shuffle(edit words)
   separator = [" ", ", ", ". "][rng.below(3)]
-  expect read(words.join(separator)) == expected
+  has_bare_number = expected.day is not none and day_style < 2
+  if has_bare_number and expected.month is none and expected.year is not none {
+    expect read(words.join(separator)) fails :ambiguous(_)  // The number may be a month.
+  } else {
+    expect read(words.join(separator)) == expected
+  }
 
   // A word that isn't understood is never skipped, wherever it comes.
   words.insert(rng.below(words.size + 1), ["last", "next", "before", "after", "O.S"][rng.below(5)])
@@ -104,22 +108,23 @@ test "whatever is read has a possible day" (text: Text) {
 
 test "a number or a feast that only looks like a day or a month is left for her to read" {
   text = each("03.1774", "1774 12", "Tuesday night, 11", "3d day", "12th Night", "May Day 1774")
-  expect read(text) fails
+  expect read(text) fails :ambiguous(_)
 }
 
-const feasts: [(Str, Int, Int); 4] = [
-  ("May Day", 5, 1),
-  ("12th Night", 1, 5),
-  ("12th day", 1, 6),
-  ("Lady Day", 3, 25),
-]
+test "the same words are read where there's no doubt" {
+  expect read(each("Tuesday 12", "Tuesday night, the 12th")) == Pattern { weekday: 2, day: 12 }
+  expect read(each("12 May, night", "12th day of May")) == Pattern { day: 12, month: 5 }
+  expect read("this day") == Pattern {}
+}
 
-// A reading can't be corrected, so it has to be right whichever custom the writer followed.
+// She can't override what's read, so it has to be right whichever custom the writer followed.
 test "words that are read never rule out the day that the writer meant" (day: calendar.Day) {
   date = calendar.date_of(day)
   (weekday, year) = (weekday_names[date.weekday() - 1], date.year.zero_pad(4))
   (dot, hour) = (each(".", " ", ". "), 1 + date.year % 12)
   for text in [
+    "{weekday}{dot}{date.day}",
+    "{weekday} night{dot}{date.day}th{dot}{year}",
     "{date.month}{dot}{year}",
     "{year}{dot}{date.month.zero_pad(2)}",
     "{date.day}{dot}{date.month}{dot}{year}",
@@ -134,9 +139,7 @@ test "words that are read never rule out the day that the writer meant" (day: ca
     expect pattern.matches(day)
   }
 
-  for (name, month, day_of_feast) in feasts {
-    pattern = read("{name}{dot}{year}") catch _ { continue }
-    expect pattern
-      == Pattern { day: time.Day(day_of_feast), month: time.Month(month), year: date.year }
+  for feast in ["May Day", "12th Night", "12th day", "Lady Day"] {
+    expect read("{feast}{dot}{year}") fails
   }
 }
