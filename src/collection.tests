@@ -79,3 +79,9 @@ test "a letter's possible days are those in its range that fit its date" {
   expect collection.possible_days(subject, 9) == [on(1774, 3, 8), on(1774, 3, 15), on(1774, 3, 22)]
   expect collection.possible_days(subject, 1) == [on(1774, 3, 8)]
 }
+
+test "letters that only lie between the ones that conflict aren't named" {
+  between = each("-", "March", "Tuesday", "1774")
+  expect conflict_in("> A\n  3 March 1774\n" + "  {between}\n".repeat(150) + "  1 March 1774")
+    == [1, 152]
+}
