@@ -168,7 +168,12 @@ fn agrees_with_model(outline: Outline) -> Bool {
   letters = letter_rows(outline)
   collection = Collection.of(outline) catch Conflict(conflict) {
     expect possible(outline, letters) is none
-    expect possible(outline, conflict.letters().map(subject => subject.row)) is none
+    named = conflict.letters().map(subject => subject.row)
+    expect possible(outline, named) is none
+    for spared in named {
+      expect possible(outline, named.filter(row => row != spared)) is not none
+    }
+
     return false
   }
 

@@ -335,7 +335,12 @@ fn agrees_with_model(outline: Outline) -> Bool {
   letters = letter_rows(outline)
   collection = Collection.of(outline) catch Conflict(conflict) {
     expect narrowed(outline, letters) is none
-    expect narrowed(outline, conflict.letters().map(subject => subject.row)) is none
+    named = conflict.letters().map(subject => subject.row)
+    expect narrowed(outline, named) is none
+    for spared in named {
+      expect narrowed(outline, named.filter(row => row != spared)) is not none
+    }
+
     check_refusal(outline, conflict)
     return false
   }
