@@ -20,6 +20,7 @@
 - The top level of the outline is never in order. A letter's replies can be marked as in order, as a bundle can. A bundle can't be a reply.
 - A word in a date that isn't understood is never skipped. A year has four digits, and the only date that may give its month as a number is one such as 1774-03-05.
 - Words that could mean two things need her reading. Those are a bare number that has a year or a time of day but no month ("03.1774", "Tuesday night, 11"), and names such as "May Day", "12th Night" and "3d day".
+- A refusal names only letters that the conflict needs: without any one of them, the rest could be dated. If there are several conflicts, it names one.
 - A limit needs a year, and is taken at its widest: "not after March 1774" allows 31 March.
 - A side of a range that no evidence limits is left open, as in [not before 8 Mar 1774]. The calendar runs from the year 0 to 9999.
 - The listing is in order of earliest possible day. Letters with only a latest day come first, and those with no limits come last.

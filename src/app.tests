@@ -29,7 +29,7 @@ test "a conflict is refused, and changes nothing" {
   var app = letterbook()
   before = copy app.collection.outline
   expect app.change(:add_letter(:after(1), Letter { written: "April" })) fails Refusal {
-    summary: "#1, #5, #2 and #3 would conflict, leaving no possible day.",
+    summary: "#1, #5 and #3 would conflict, leaving no possible day.",
     ..,
   }
 

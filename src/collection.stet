@@ -1,5 +1,6 @@
 // An outline in which every letter has a possible day, and the range of each.
-import ./calendar { Day }
+import ./blame
+import ./calendar { Day, first_day }
 import ./clues { Side }
 import ./network { Network, Subject }
 import ./outline { Item, Outline }
@@ -25,6 +26,10 @@ pub data Range { earliest: Day, latest: Day }
 
 // How two letters are tied: one answers the other, or both are under an item that's in order.
 pub type Relation = mail(Gap) | order(Item)
+
+pub fn Relation.gap(self) -> Gap {
+  if self is :mail(days) { days } else { 0 }
+}
 
 // A neighbor that limits a letter, and that neighbor's own limit on the same side.
 pub data Tie { other: Subject, day: Day, relation: Relation }
@@ -61,19 +66,7 @@ pub fn Collection.of(take outline: Outline) -> Collection {
   graph = network.of(outline)
   solution = match solver.solve(graph.events) {
     :solved(found) => found
-    :conflict(conflict) => {
-      prove every days: List<Day?> {
-        if conflict.chain.all(event => network.is_counted(graph, days, event)) {
-          not dating.agrees(outline, days)
-        }
-      } by {
-        if dating.agrees(outline, days) {
-          network.links_are_needed_among(graph, outline, days, conflict.chain)
-        }
-      }
-
-      fail conflict_of(outline, graph, conflict)
-    }
+    :conflict(earliest) => fail conflict_of(outline, graph, blame.trace(graph, outline, earliest))
   }
 
   proof network.links_are_enough(graph, outline, solver.days_of(solution.earliest))
@@ -103,35 +96,33 @@ fn origins(solution: Solution) -> (List<Size>, List<Size>) {
   (earliest, latest)
 }
 
-fn conflict_of(outline: Outline, graph: Network, conflict: solver.Conflict) -> Conflict {
-  proved require conflict.chain.last() == conflict.earliest.size
-  claim every event in conflict.chain {
+// Dates the named letters among themselves, so that the explanation rests on no others. `named` has
+// their events, the stuck one first.
+fn conflict_of(outline: Outline, graph: Network, named: [Size]) -> Conflict {
+  claim every event in named {
     event < graph.subjects.size
-      and if graph.subjects[event] is some(subject) { result.letters().has(subject) }
+      and graph.subjects[event] is some(subject)
+      and result.letters().has(subject)
   }
 
   var steps = List<Limit>()
-  for at, event in conflict.chain[..conflict.chain.size - 1] {
-    invariant every done in conflict.chain[..at] {
+  for at, event in reverse named {
+    invariant every done in named[at..] {
       done < graph.subjects.size
-        and if graph.subjects[done] is some(subject) {
-          any step in steps { step.subject == subject }
-        }
+        and graph.subjects[done] is some(subject)
+        and any step in steps { step.subject == subject }
     }
 
-    if graph.subjects[event] is some(subject) {
-      bound = conflict.earliest[event]
-      tie = tie_of(outline, graph, conflict.earliest, subject.row, bound.cause)
-      steps.push(Limit { subject, side: :earliest, day: bound.day, tie })
-    }
+    subject = graph.subjects[event] else panic("a bundle can take any day")
+    tie = steps.last().map(step => tie_to(outline, graph, subject.row, step.subject, step.day))
+    if at == 0 { return Conflict { steps, stuck: subject, tie } }
+
+    floor = if tie is some(back) { back.day + back.relation.gap() } else { first_day }
+    day = graph.events[event].window.first_from(floor) else panic("only the last letter is stuck")
+    steps.push(Limit { subject, side: :earliest, day, tie })
   }
 
-  stuck = graph.subjects[conflict.earliest.size] else panic("a bundle can take any day")
-  Conflict {
-    steps,
-    stuck,
-    tie: tie_of(outline, graph, conflict.earliest, stuck.row, conflict.cause),
-  }
+  panic("a conflict has a letter")
 }
 
 // Follows a cause past the starts and ends of bundles, to the letter behind it.
@@ -139,23 +130,29 @@ fn tie_of(outline: Outline, graph: Network, bounds: [Bound], row: Size, cause: L
   var link = try cause
   loop {
     if graph.subjects[link.other] is some(other) {
-      relation: Relation = if graph.parents[max(row, other.row)] == min(row, other.row) {
-        :mail(link.gap)
-      } else {
-        :order(outline.rows[common_holder(graph, row, other.row)].item)
-      }
-
-      return Tie { other, day: bounds[link.other].day, relation }
+      return tie_to(outline, graph, row, other, bounds[link.other].day)
     }
 
     link = bounds[link.other].cause else panic("a bundle has no limits of its own")
   }
 }
 
+// One of the two letters has to answer the other, or come after it in an order.
+fn tie_to(outline: Outline, graph: Network, row: Size, other: Subject, day: Day) -> Tie {
+  (earlier, later) = (min(row, other.row), max(row, other.row))
+  relation: Relation = if graph.parents[later] == earlier {
+    :mail(graph.wait_of(later))
+  } else {
+    :order(outline.rows[common_holder(graph, earlier, later)].item)
+  }
+
+  Tie { other, day, relation }
+}
+
 // Returns the innermost row that both rows are nested under.
-fn common_holder(graph: Network, a: Size, b: Size) -> Size {
-  var holder = max(a, b)
-  while holder > min(a, b) {
+fn common_holder(graph: Network, earlier: Size, later: Size) -> Size {
+  var holder = later
+  while holder > earlier {
     holder = graph.parents[holder] else panic("tied letters are under one row")
   }
 

@@ -85,3 +85,18 @@ test "letters that only lie between the ones that conflict aren't named" {
   expect conflict_in("> A\n  3 March 1774\n" + "  {between}\n".repeat(150) + "  1 March 1774")
     == [1, 152]
 }
+
+test "a letter that its own limits rule out is named alone" {
+  var outline = outline_of("9 March 1774\n  -")
+  _ = outline.apply(:correct(1, Letter { written: "1773", limits: Limits { not_before: "1774" } }))
+  _ = Collection.of(outline) catch Conflict(conflict) {
+    expect conflict.letters().map(subject => subject.row) == [1]
+    return
+  }
+
+  panic("it was accepted")
+}
+
+test "of several letters that are too late, the nearest is named" {
+  expect conflict_in("> A\n  1 March 1774\n  2 March 1774\n  -\n  1773") == [2, 4]
+}

@@ -119,7 +119,7 @@ fn fit(limit: Limit) -> Text {
   window = limit.subject.clues.window()
   is_earliest = limit.side is :earliest
   reached = if limit.tie is some(tie) {
-    gap = if tie.relation is :mail(days) { days } else { 0 }
+    gap = tie.relation.gap()
     if is_earliest { tie.day + gap } else { tie.day - gap }
   } else if limit.subject.clues.source(limit.side) is :writing {
     limit.day

@@ -82,6 +82,18 @@ pub fn of(outline: Outline) -> Network {
   network
 }
 
+// Returns the least time from a nested row's parent to that row, which is always its first link.
+pub fn Network.wait_of(self, row: Size) -> Gap { @events[@starts[row]].follows[0].gap }
+
+// Whether one of the event's links is to the letter that it answers.
+pub fn Network.is_reply(self, outline: Outline, event: Size, link: Link) -> Bool {
+  claim if is_of(self, outline) and is_mail(self, outline, event, link) { result }
+
+  @subjects[event] is some(reply)
+    and @subjects[link.other] is some(other)
+    and outline.rows[other.row].depth < outline.rows[reply.row].depth
+}
+
 fn mail_times(routes: [Route]) -> Map<(Text, Text), Gap> {
   claim every from: Text, to: Text {
     if route_key(from, to) returns key {

@@ -27,11 +27,8 @@ pub data Bound { day: Day, cause: Link? }
 
 pub data Solution { earliest: List<Bound>, latest: List<Bound> }
 
-// `chain` lists events that can't all be dated, each of which follows the one before. The last is
-// the one that was left with no day, by its window and `cause`. `earliest` covers all before it.
-pub data Conflict { chain: List<Size>, cause: Link?, earliest: List<Bound> }
-
-pub type Outcome = solved(Solution) | conflict(Conflict)
+// A conflict has the earliest days of all the events before the one that was left with no day.
+pub type Outcome = solved(Solution) | conflict(earliest: List<Bound>)
 
 pub fn Window.allows(self, day: Day) -> Bool { @from <= day <= @to and @pattern.matches(day) }
 
@@ -54,15 +51,6 @@ pub spec fn is_consistent(events: [Event], days: [Day]) -> Bool {
   }
 }
 
-// The same, counting only the evidence on the named events and the links between them.
-pub spec fn is_consistent_among(events: [Event], named: [Size], days: [Day]) -> Bool {
-  days.size == events.size and every at in named {
-    at < events.size and events[at].window.allows(days[at]) and every link in events[at].follows {
-      if named.has(link.other) { link.other < at and days[link.other] + link.gap <= days[at] }
-    }
-  }
-}
-
 pub spec fn days_of(bounds: [Bound]) -> [Day] { bounds.map(bound => bound.day) }
 
 // Both ends of every range are possible, and no possible day is outside its range.
@@ -79,32 +67,22 @@ pub spec fn solves(events: [Event], solution: Solution) -> Bool {
 pub fn solve(events: [Event]) -> Outcome {
   proved require links_point_back(events)
   claim if result is :solved(solution) { solves(events, solution) }
-  claim if result is :conflict(_) {
-    every days: List<Day> { not is_consistent(events, days) }
+  claim if result is :conflict(dated) {
+    dated.size < events.size and every days: List<Day> { not is_consistent(events, days) }
   }
-
-  // The events that are named are enough to cause the conflict.
-  claim if result is :conflict(conflict) {
-    every days: List<Day> { not is_consistent_among(events, conflict.chain, days) }
-  }
-
-  claim if result is :conflict(conflict) { conflict.chain.last() == conflict.earliest.size }
 
   var earliest = List<Bound>()
   for at, event in events {
-    // Each bound so far is forced by its window and its cause, so a conflict can be traced back.
+    // Each bound so far is forced by its window and its cause.
     invariant every done in 0..at { is_earliest(events[done], done, earliest) }
 
     cause = tightest_link(event, earliest)
     day = event.window.first_from(floor_of(cause, earliest)) else {
-      chain = chain_to(at, cause, earliest)
-      prove every days: List<Day> {
-        not is_consistent_among(events, chain, days) and not is_consistent(events, days)
-      } by {
-        chain_is_impossible(events, earliest, cause, chain, days)
+      prove every days: List<Day> { not is_consistent(events, days) } by {
+        none_is_earlier(events, earliest, days, at)
       }
 
-      return :conflict(Conflict { chain, cause, earliest })
+      return :conflict(earliest)
     }
 
     earliest.push(Bound { day, cause })
@@ -123,7 +101,7 @@ pub fn solve(events: [Event]) -> Outcome {
 }
 
 // Returns the first day that a link leaves open.
-pub fn floor_of(cause: Link?, earliest: [Bound]) -> Int {
+fn floor_of(cause: Link?, earliest: [Bound]) -> Int {
   proved require if cause is some(link) { link.other < earliest.size }
 
   if cause is some(link) { earliest[link.other].day + link.gap } else { first_day }
@@ -142,32 +120,6 @@ fn tightest_link(event: Event, earliest: [Bound]) -> Link? {
   own = try event.window.first_from(first_day)
   link = try event.follows.max_by(each => earliest[each.other].day + each.gap)
   if earliest[link.other].day + link.gap > own { link } else { none }
-}
-
-// Follows the causes back from an event, and returns the events that it met, the earliest first.
-fn chain_to(stuck: Size, cause: Link?, earliest: [Bound]) -> List<Size> {
-  proved require stuck == earliest.size
-  proved require if cause is some(link) { link.other < stuck }
-  proved require every at, bound in earliest {
-    if bound.cause is some(link) { link.other < at }
-  }
-
-  claim is_closed(result, cause, earliest)
-  claim result.last() == stuck
-
-  var chain: List<Size> = [stuck], next = cause
-  while next is some(link) {
-    invariant chain.has(stuck) and every at in chain { at <= stuck }
-    invariant if cause is some(first) { chain.has(first.other) or next == cause }
-    invariant every at in chain {
-      if at < stuck and earliest[at].cause is some(back) { chain.has(back.other) or next == back }
-    }
-
-    chain.push(link.other)
-    next = earliest[link.other].cause
-  }
-
-  chain.reversed()
 }
 
 fn latest_days(events: [Event], earliest: [Bound]) -> List<Bound> {

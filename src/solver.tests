@@ -21,7 +21,7 @@ test "limits travel both ways, and each bound names its cause" {
   expect solution.latest[1].cause == Link { other: 2, gap: 2 }
 }
 
-test "a conflict names the events that cause it, and no others" {
+test "a conflict has the earliest days up to the event that's stuck" {
   events = [
     dated(1, []),
     dated(2, [Link { other: 0, gap: 0 }]),
@@ -29,7 +29,8 @@ test "a conflict names the events that cause it, and no others" {
     tuesday([Link { other: 1, gap: 0 }, Link { other: 2, gap: 0 }]),
     dated(7, [Link { other: 3, gap: 0 }]),
   ]
-  expect solve(events) is :conflict(conflict) and conflict.chain == [1, 3, 4]
+  expect solve(events) is :conflict(earliest)
+    and earliest.map(bound => bound.day) == [march(1), march(2), first_day, march(8)]
 }
 
 test "an empty window is a conflict by itself" {
@@ -38,7 +39,7 @@ test "an empty window is a conflict by itself" {
     follows: [Link { other: 0, gap: 0 }],
   }
 
-  expect solve([dated(9, []), empty]) is :conflict(conflict) and conflict.chain == [1]
+  expect solve([dated(9, []), empty]) is :conflict(earliest) and earliest.size == 1
 }
 
 test "a gap can't run off the end of the calendar" {

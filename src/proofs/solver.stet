@@ -34,16 +34,6 @@ spec fn is_ceiling(events: [Event], bounds: [Bound]) -> Bool {
   }
 }
 
-// The chain has the event that's stuck, and the cause of each event in it.
-spec fn is_closed(chain: [Size], cause: Link?, earliest: [Bound]) -> Bool {
-  chain.has(earliest.size)
-    and (if cause is some(link) { chain.has(link.other) })
-    and every at in chain {
-      at <= earliest.size
-        and if at < earliest.size and earliest[at].cause is some(link) { chain.has(link.other) }
-    }
-}
-
 proof fn none_is_earlier(events: [Event], earliest: [Bound], days: [Day], count: Int) {
   require 0 <= count <= earliest.size <= events.size
   require every at in 0..earliest.size { is_earliest(events[at], at, earliest) }
@@ -53,48 +43,5 @@ proof fn none_is_earlier(events: [Event], earliest: [Bound], days: [Day], count:
 
   if count > 0 and is_consistent(events, days) {
     none_is_earlier(events, earliest, days, count - 1)
-  }
-}
-
-proof fn none_in_chain_is_earlier(
-  events: [Event],
-  earliest: [Bound],
-  cause: Link?,
-  chain: [Size],
-  days: [Day],
-  at: Size,
-) {
-  require at < earliest.size < events.size and chain.has(at) and is_closed(chain, cause, earliest)
-  require every each in 0..earliest.size { is_earliest(events[each], each, earliest) }
-  require is_consistent_among(events, chain, days)
-  claim earliest[at].day <= days[at]
-  decreases at
-
-  if earliest[at].cause is some(link) {
-    none_in_chain_is_earlier(events, earliest, cause, chain, days, link.other)
-  }
-}
-
-proof fn chain_is_impossible(
-  events: [Event],
-  earliest: [Bound],
-  cause: Link?,
-  chain: [Size],
-  days: [Day],
-) {
-  require earliest.size < events.size and is_closed(chain, cause, earliest)
-  require every at in 0..earliest.size { is_earliest(events[at], at, earliest) }
-  require if cause is some(link) {
-    link.other < earliest.size and events[earliest.size].follows.has(link)
-  }
-
-  require every day: Day { not is_open(events[earliest.size], cause, earliest, day) }
-  claim not is_consistent_among(events, chain, days)
-  claim not is_consistent(events, days)
-
-  if is_consistent_among(events, chain, days) {
-    if cause is some(link) {
-      none_in_chain_is_earlier(events, earliest, cause, chain, days, link.other)
-    }
   }
 }

@@ -145,27 +145,7 @@ pub proof fn links_are_needed(network: Network, outline: Outline, days: [Day?]) 
   }
 }
 
-// The same holds among some of the events, if the letters among them have days.
-pub proof fn links_are_needed_among(
-  network: Network,
-  outline: Outline,
-  days: [Day?],
-  named: [Size],
-) {
-  require is_of(network, outline) and dating.agrees(outline, days)
-  require every event in named { is_counted(network, days, event) }
-  claim solver.is_consistent_among(network.events, named, event_days(network, outline, days))
-
-  prove every event in named {
-    every link in network.events[event].follows {
-      if named.has(link.other) { keeps_link(network, outline, days, event, link) }
-    }
-  } by {
-    link_is_needed(network, outline, days, event, link)
-  }
-}
-
-spec fn keeps_own_day(network: Network, outline: Outline, days: [Day?], event: Int) -> Bool {
+pub spec fn keeps_own_day(network: Network, outline: Outline, days: [Day?], event: Int) -> Bool {
   0 <= event < network.events.size
     and event < network.subjects.size
     and network.events[event].window.allows(event_days(network, outline, days)[event])
@@ -174,7 +154,7 @@ spec fn keeps_own_day(network: Network, outline: Outline, days: [Day?], event: I
     }
 }
 
-spec fn keeps_link(
+pub spec fn keeps_link(
   network: Network,
   outline: Outline,
   days: [Day?],
@@ -186,7 +166,7 @@ spec fn keeps_link(
       <= event_days(network, outline, days)[event]
 }
 
-proof fn has_own_day(network: Network, outline: Outline, days: [Day?], event: Int) {
+pub proof fn has_own_day(network: Network, outline: Outline, days: [Day?], event: Int) {
   require is_of(network, outline)
     and dating.agrees(outline, days)
     and is_counted(network, days, event)
@@ -197,10 +177,20 @@ proof fn has_own_day(network: Network, outline: Outline, days: [Day?], event: In
   }
 }
 
-proof fn link_is_needed(network: Network, outline: Outline, days: [Day?], event: Int, link: Link) {
+// An order holds even if the letters at its ends are left out, but a reply needs them both.
+pub proof fn link_is_needed(
+  network: Network,
+  outline: Outline,
+  days: [Day?],
+  event: Int,
+  link: Link,
+) {
   require is_of(network, outline) and dating.agrees(outline, days)
-  require is_counted(network, days, event) and is_counted(network, days, link.other)
-  require network.events[event].follows.has(link)
+  require 0 <= event < network.events.size and network.events[event].follows.has(link)
+  require if is_mail(network, outline, event, link) {
+    is_counted(network, days, event) and is_counted(network, days, link.other)
+  }
+
   claim keeps_link(network, outline, days, event, link)
 
   if is_mail(network, outline, event, link) {
@@ -218,7 +208,7 @@ proof fn link_is_needed(network: Network, outline: Outline, days: [Day?], event:
 }
 
 // Whether the link is from a reply to the letter that it answers.
-spec fn is_mail(network: Network, outline: Outline, event: Int, link: Link) -> Bool {
+pub spec fn is_mail(network: Network, outline: Outline, event: Int, link: Link) -> Bool {
   0 <= event < network.marks.size
     and link.other < network.marks.size
     and nesting.is_letter(outline.rows, network.marks[link.other].row)
