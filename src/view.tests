@@ -142,6 +142,19 @@ test "a placement with no possible day is refused, and the letter can still go e
   expect desk.press("\ra").contains("Tuesday [not before 8 Mar 1774]")
 }
 
+// A dated letter with a chain of undated replies, and then a loose letter.
+fn exchange(replies: Int, loose: Str) -> Text {
+  var sketch = "3 March 1774\n"
+  for depth in 1..=replies { sketch.add("{"  ".repeat(depth)}-\n") }
+  sketch + loose
+}
+
+test "the preview says that a place is refused, even if the names don't all fit" {
+  var desk = desk_with(exchange(60, "1 March 1774"))
+  screen = desk.press("\x1b[Fmk")
+  expect screen.contains("refused") or screen.contains("would conflict")
+}
+
 test "Esc puts a letter back" {
   var desk = desk_with(letterbook)
   before = desk.press("jj")
