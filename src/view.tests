@@ -155,6 +155,18 @@ test "the preview says that a place is refused, even if the names don't all fit"
   expect screen.contains("refused") or screen.contains("would conflict")
 }
 
+test "a place is marked as refused, in words, just when it would be" (seed: u64) {
+  var rng = random.new(seed)
+  (replies, loose) = (1 + rng.below(80), ["1 March 1774", "Tuesday", "+ B"][rng.below(3)])
+  var desk = desk_with(exchange(replies, loose))
+  desk.session.resize((60 + rng.below(60), 16 + rng.below(24)))
+  key = ["b", "a", "r"][rng.below(3)]
+  screen = desk.press("\x1b[Fm" + "k".repeat(1 + rng.below(2)))
+  line = screen.lines().first_where(each => each.starts_with("│{key}  ")) else panic("it's shown")
+  _ = desk.press(key)
+  expect line.contains("refused") == (desk.screen.refusal is not none)
+}
+
 test "Esc puts a letter back" {
   var desk = desk_with(letterbook)
   before = desk.press("jj")
