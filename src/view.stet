@@ -162,8 +162,10 @@ fn Screen.carry(edit self, take carry: Carry) {
     for option in carry.options {
       ui.row(gap: 2, () => {
         ui.label("{option.key}", style: Style { bold: true })
+
+        // The verdict comes first, since a long list of names is cut short.
         ui.text(
-          "{option.label}: {option.effect}",
+          "{if option.is_refused { "(refused) " } else { "" }}{option.label}: {option.effect}",
           style: if option.is_refused { ui.theme().error } else { Style {} },
           width: :fill,
         )

@@ -151,8 +151,7 @@ fn exchange(replies: Int, loose: Str) -> Text {
 
 test "the preview says that a place is refused, even if the names don't all fit" {
   var desk = desk_with(exchange(60, "1 March 1774"))
-  screen = desk.press("\x1b[Fmk")
-  expect screen.contains("refused") or screen.contains("would conflict")
+  expect desk.press("\x1b[Fmk").contains("(refused) in reply to #61: #1, #2, #3")
 }
 
 test "a place is marked as refused, in words, just when it would be" (seed: u64) {
