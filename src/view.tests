@@ -233,6 +233,16 @@ test "a search selects the next match, even while a letter is carried" {
   expect desk.press("/tues\rm/#1\ra").contains("Tuesday [Tue 8 Mar 1774]")
 }
 
+test "she isn't told that nothing has changed when the file can't be read back" {
+  var desk = desk_with(letterbook)
+  Fs.failing_calls = [each(0..60), 0, 0, 0, 0, 0, 0, 0]
+  screen = desk.press("o")
+  Fs.failing_calls = []
+  if App.open("a.json").collection.outline != desk.screen.app.collection.outline {
+    expect not screen.contains("Nothing has changed")
+  }
+}
+
 const strokes: List<Text> = [
   "a", "b", "c", "dy", "e", "j", "j", "k", "k", "l", "m", "mj", "mk", "n", "o", "r", "t", "u", "U",
   "J", "K", "<", ">", "/", "?", "\r", "\r", "\r", "\x1b", "\x1b", "\t", "\x1b[B", "\x1b[F",
