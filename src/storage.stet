@@ -61,6 +61,12 @@ fn File.write(self, contents: [u8]) -> Saved {
     }
   }
 
+  // A save is only called a failure if it wasn't begun, or the file was then seen to be without it.
+  claim if fails io.Error(problem) {
+    problem.reason is :changed
+      or (last file_changes.snapshot(path: @path) returned found and found.bytes != contents)
+  }
+
   @seen.replace_if_unchanged(@path, contents) catch e {
     // The last step of a save can fail when the file has already been replaced.
     if e.reason is not :changed and file_changes.snapshot(@path).bytes == contents {
