@@ -28,4 +28,5 @@
 - A row with replies or contents can't be deleted until they've been moved or deleted.
 - A change that can't be saved isn't made. If something else has written the file, changes are refused until it's opened again.
 - If the disk reports a fault when the file has already taken a change, the change is shown, with a warning in place of "Saved." that a power cut could still undo it.
+- If a save fails and the file can't be read back either, the change isn't shown, and she's told that the file may have it. That's the one exception to rule 6.
 - Undo goes back as far as the start of the session.

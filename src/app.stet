@@ -1,4 +1,5 @@
 // The state of a session, and what the archivist can do to it. It knows nothing of the screen.
+import io
 import ./collection { Collection }
 import ./outline { Change, Number, Outline }
 import ./storage { File }
@@ -105,8 +106,20 @@ fn App.adopt(edit self, take next: Trial, verdict: Str) {
   claim never uses files except [File.save]
 
   saved = @file.save(next.collection) catch e {
-    advice = if e.reason is :changed { " Quit and open the file again." } else { "" }
-    fail Refusal { summary: "Not done, since it couldn't be saved.", details: ["{e}.{advice}"] }
+    fail match e {
+      io.Error(problem) => {
+        advice = if problem.reason is :changed { " Quit and open the file again." } else { "" }
+        Refusal {
+          summary: "Not done, since it couldn't be saved.",
+          details: ["{problem}.{advice}"],
+        }
+      }
+      storage.InDoubt(doubt) => Refusal {
+        summary: "The save failed, but the file may have taken the change.",
+        details: ["{doubt.cause}. It can't be read back. Quit and open it again to see."],
+        may_be_in_file: true,
+      }
+    }
   }
 
   @redated = Frozen.of(Set.of(next.redated.map(subject => subject.letter.number)))

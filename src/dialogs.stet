@@ -46,7 +46,8 @@ pub fn explain(refusal: Refusal) -> Bool {
   var is_dismissed = false
   ui.dialog("refusal", "Refused", width: width, () => {
     ui.text(refusal.summary, style: Style { ..ui.theme().error, bold: true })
-    hint("Nothing has changed.   Enter or Esc close   PgUp PgDn scroll")
+    outcome = if refusal.may_be_in_file { "It isn't shown here." } else { "Nothing has changed." }
+    hint("{outcome}   Enter or Esc close   PgUp PgDn scroll")
     for line in refusal.details {
       ui.label("")
       ui.text(line)

@@ -15,6 +15,9 @@ pub data Invalid { reason: Text }
 // Either way the file holds the change. If it's unconfirmed, a power cut could still undo it.
 pub type Saved = durable | unconfirmed
 
+// A save failed, and the file couldn't be read to see whether it had taken the change first.
+pub data InDoubt { cause: io.Error }
+
 // A file that isn't there is an empty collection, and is made at the first save.
 pub fn open(path: Path) -> (File, Collection) {
   seen = file_changes.snapshot(path)
@@ -68,11 +71,11 @@ fn File.write(self, contents: [u8]) -> Saved {
   }
 
   @seen.replace_if_unchanged(@path, contents) catch e {
-    // The last step of a save can fail when the file has already been replaced.
-    if e.reason is not :changed and file_changes.snapshot(@path).bytes == contents {
-      return :unconfirmed
-    }
+    if e.reason is :changed { fail e }
 
+    // The last step of a save can fail when the file has already been replaced.
+    found = file_changes.snapshot(@path) catch _ { fail InDoubt { cause: e } }
+    if found.bytes == contents { return :unconfirmed }
     fail e
   }
 

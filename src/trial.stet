@@ -10,7 +10,12 @@ import ./outline { Change, Misshapen, Number, Outline }
 pub data Trial { collection: Collection, row: Size?, redated: List<Subject> }
 
 // `details` explains a conflict a letter at a time, and `field` is the entry that's at fault.
-pub data Refusal { summary: Text, details: List<Text> = [], field: Field? = none }
+pub data Refusal {
+  summary: Text,
+  details: List<Text> = [],
+  field: Field? = none,
+  may_be_in_file: Bool = false,
+}
 
 // Returns the outline that a change leads to. Claims use this, since they can't call `apply`.
 pub fn outline_after(outline: Outline, change: Change) -> Outline {

@@ -240,6 +240,10 @@ test "she isn't told that nothing has changed when the file can't be read back" 
   Fs.failing_calls = []
   if App.open("a.json").collection.outline != desk.screen.app.collection.outline {
     expect not screen.contains("Nothing has changed")
+    expect screen.contains("the file may have taken the change")
+
+    // Nor does her next change overwrite it unseen.
+    expect desk.press("\r\x1b[Fdy").contains("Quit and open the file")
   }
 }
 
