@@ -46,3 +46,12 @@ test "text from a file can't control the terminal" {
   _ = outline.apply(:add_letter(:at_end, Letter { title: "\x1b[2J" }))
   expect not text(Collection.of(outline)).contains("\x1b")
 }
+
+test "letters that have only a latest day are listed by that day" {
+  var outline = Outline.new()
+  for (written, not_after) in [("January", "1790"), ("March", "1771")] {
+    _ = outline.apply(:add_letter(:at_end, Letter { written, limits: Limits { not_after } }))
+  }
+
+  expect order(Collection.of(outline)) == [1, 0]
+}
