@@ -309,14 +309,22 @@ fn check_refusal(outline: Outline, conflict: Conflict) {
   }
 }
 
-// The listing has each letter once, with its date, by earliest day. Those with no limits come last.
+// The listing has each letter once, with its date, by earliest day. Those with only a latest day
+// come first, by that day, and those with no limits come last, as they are in the outline.
 fn check_listing(collection: Collection, letters: [Size], ends: [Ends]) {
-  in_order = letters.sorted_by(
-    row => (open_ended(ends[row]) == (none, none), open_ended(ends[row]).0 else 0)
-  )
+  opens = letters.filter(row => open_ended(ends[row]).0 is none)
   listed = listing.order(collection)
-  expect listed.sorted() == letters
-  expect listed.map(row => open_ended(ends[row]).0) == in_order.map(row => open_ended(ends[row]).0)
+  expect listed
+    == opens.filter(row => open_ended(ends[row]).1 is not none).sorted_by(row => ends[row].last)
+      + letters.filter(row => not opens.has(row)).sorted_by(row => ends[row].first)
+      + opens.filter(row => open_ended(ends[row]).1 is none)
+
+  // A letter that has any limit is never listed after one that has to follow it.
+  for rule in rules_of(collection.outline, letters) {
+    if open_ended(ends[rule.earlier]) != (none, none) {
+      expect listed[..listed.find(rule.later) else panic("it's listed")].has(rule.earlier)
+    }
+  }
 
   headings = listed.map(row => {
     subject = collection.subject(row) else panic("it's a letter")
