@@ -23,7 +23,7 @@
 - A refusal names only letters that the conflict needs: without any one of them, the rest could be dated. If there are several conflicts, it names one.
 - A limit needs a year, and is taken at its widest: "not after March 1774" allows 31 March.
 - A side of a range that no evidence limits is left open, as in [not before 8 Mar 1774]. The calendar runs from the year 0 to 9999.
-- The listing is in order of earliest possible day. Letters with only a latest day come first, and those with no limits come last.
+- The listing is in order of earliest possible day. Letters with only a latest day come first, by that day. Those with no limits come last, as they are in the outline.
 - A letter keeps its number. A deleted letter's number isn't used again.
 - A row with replies or contents can't be deleted until they've been moved or deleted.
 - A change that can't be saved isn't made. If something else has written the file, changes are refused until it's opened again.

@@ -2,7 +2,6 @@
 import printf
 import unicode
 import unicode/wrapping
-import ./clues { Side }
 import ./collection { Collection }
 import ./dates
 import ./evidence
@@ -13,17 +12,23 @@ const indent = "    "
 
 pub const legend = "Dates in [square brackets] are inferred. All others are as written."
 
-// Returns the letters' rows by their earliest days, which keeps every order that she has given.
-// Letters that nothing limits come last.
+// Returns the letters' rows in order of date. That keeps every order that she has given, except
+// that letters which nothing limits come last.
 pub fn order(collection: Collection) -> List<Size> {
   var rows = collection.network.subjects.filter_map(subject => subject?.row)
-  rows.sort_by(row => (is_unknown(collection, row), collection.range(row).earliest))
+  rows.sort_by(row => sort_key(collection, row))
   rows
 }
 
-fn is_unknown(collection: Collection, row: Size) -> Bool {
-  collection.subject(row) is some(subject)
-    and not Side.all.any(side => collection.is_limited(subject, side))
+// A side that's left open only has a day because the calendar ends, so it's never sorted by.
+fn sort_key(collection: Collection, row: Size) -> (Int, Int) {
+  subject = collection.subject(row) else panic("only letters are listed")
+  range = collection.range(row)
+  match (collection.is_limited(subject, :earliest), collection.is_limited(subject, :latest)) {
+    (false, true) => (0, range.latest)
+    (true, _) => (1, range.earliest)
+    (false, false) => (2, 0)
+  }
 }
 
 // Returns the lines that go under a letter's date.
