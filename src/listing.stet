@@ -10,7 +10,7 @@ import ./network { Subject }
 const page_width = 78.0
 const indent = "    "
 
-pub const legend = "Dates in [square brackets] are inferred. All others are as written."
+pub const legend = "Dates in [square brackets] are inferred. Others are as written or entered."
 
 // Returns the letters' rows in order of date. That keeps every order that she has given, except
 // that letters which nothing limits come last.

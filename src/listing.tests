@@ -12,7 +12,7 @@ test "the listing has each letter in order of date, with its evidence" {
 
   expect text(Collection.of(outline)) == """
     Governor's papers
-    Dates in [square brackets] are inferred. All others are as written.
+    Dates in [square brackets] are inferred. Others are as written or entered.
 
     #3  3 March 1774
         In "Letterbook".
