@@ -97,3 +97,11 @@ test "a change that reached the file, but couldn't be synced, is shown with a wa
   expect app.row_count() == 4 and is_saved(app)
   expect app.notice == "Done, but the disk reported a fault, so a power cut could still undo this."
 }
+
+test "the last possible number is refused, in a file or for a new letter" {
+  io.save("a.json", `{"last_number":72057594037927936}`)
+  expect App.open("a.json") fails storage.Invalid { .. }
+  io.save("a.json", `{"last_number":72057594037927935}`)
+  var app = App.open("a.json")
+  expect app.change(:add_letter(:at_end, Letter {})) fails Refusal { .. }
+}
