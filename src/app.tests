@@ -105,3 +105,12 @@ test "the last possible number is refused, in a file or for a new letter" {
   var app = App.open("a.json")
   expect app.change(:add_letter(:at_end, Letter {})) fails Refusal { .. }
 }
+
+test "whatever last_number a file opens with, letters are added or refused" (last_number: Size) {
+  io.save("a.json", "\{\"last_number\":{last_number}}")
+  var app = App.open("a.json") catch storage.Invalid(_) { return }
+  for _ in 0..2 {
+    app.change(:add_letter(:at_end, Letter {})) catch _ {}
+    expect is_saved(app)
+  }
+}
