@@ -64,6 +64,7 @@ pub table Misshapen | message: Str {
   bundle_as_reply   | "a bundle can't be a reply to a letter"
   too_deep          | "a row is nested under nothing"
   number_reused     | "a letter's number is used twice, or is above last_number"
+  numbers_used_up   | "last_number leaves no number for another letter"
   route_repeated    | "a route has two mail times"
 }
 
@@ -241,6 +242,8 @@ fn Outline.move(edit self, row: Size, place: Place) -> Size {
 pub fn Outline.check_shape(self) {
   claim if succeeds { nesting.is_well_nested(@rows) }
   claim if fails :too_deep or fails :bundle_as_reply { not nesting.is_well_nested(@rows) }
+
+  if @last_number == Size.largest() { fail Misshapen.numbers_used_up }
 
   var numbers = Set<Number>(), routes = Set<(Text, Text)>()
   var is_letter_at_depth = List<Bool>()
