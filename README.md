@@ -42,7 +42,7 @@ The proofs start from the outline as you entered it. src/rules says what its evi
 - **Conflicts are real.** An outline is only accepted if all its letters can be dated, and only refused as a conflict if they can't. The letters that are found to conflict can't all be dated even with the others left out. That each of them is needed, and putting their names on the screen, are only tested.
 - **A change does just what you asked.** A row that's added or moved lands in the place that you gave, with all that's under it. Every other row keeps its words, its number, its in-order mark, its order, and the bundle that it's in or the letter that it answers. Setting one mail time leaves the others as they were. Turning keys and forms into a change is only tested.
 - **Inferences are in brackets.** The text for a letter's date starts with its own words, unchanged. Unless they give the day, month and year, the range follows in square brackets. A written date that has brackets in it isn't accepted, and your reading never overrides a date that the program can read. Where evidence or a refusal cites a neighbor, its date is only bare if that letter gives it in full, and your reading of it is never quoted. The rest of those sentences is only tested.
-- **Saving comes first.** A change, an undo or a redo is only taken up once the file has been given JSON that means the new outline, and nothing else writes a file. A write only counts as having failed outright if something else had written the file, or the file was then read and didn't have it. Telling you which is only tested. A change that's refused leaves the collection as it was. An undo that succeeds restores the outline from before the last change.
+- **Saving comes first.** A change, an undo or a redo is only taken up once the file has been given JSON that means the new outline, and nothing else writes a file. A write only counts as having failed outright if something else had written the file, or the file was then read and didn't have it. Telling you which is only tested. A change, an undo or a redo that's refused leaves the collection as it was, and all that can be undone or redone. An undo that succeeds restores the outline from before the last change.
 
 ## What's only tested
 

@@ -34,9 +34,14 @@ pub fn App.row_count(self) -> Size { @collection.outline.rows.size }
 // The selection stops at either end of the outline.
 pub fn App.select(edit self, row: Int) { @selected = max(min(row, @row_count() - 1), 0) }
 
+// Whether the collection is as it was, and so is all that can be undone or redone.
+spec fn is_untouched(now: App, was: App) -> Bool {
+  identical(now.collection, was.collection) and now.past == was.past and now.future == was.future
+}
+
 // Makes a change and saves it, or fails with a Refusal.
 pub fn App.change(edit self, change: Change) {
-  claim if fails { identical(@collection, old @collection) }
+  claim if fails { is_untouched(self, old self) }
   claim if succeeds { File.save(collection: @collection.value) returned _ }
   claim if succeeds {
     @collection.outline == trial.outline_after(old @collection.outline, change)
@@ -53,6 +58,7 @@ pub fn App.change(edit self, change: Change) {
 }
 
 pub fn App.undo(edit self) {
+  claim if fails or (old @past).is_empty() { is_untouched(self, old self) }
   claim if succeeds and (old @past).last() is some(version) {
     @collection.outline == version.outline.value
       and @past + [version] == old @past
@@ -69,6 +75,7 @@ pub fn App.undo(edit self) {
 }
 
 pub fn App.redo(edit self) {
+  claim if fails or (old @future).is_empty() { is_untouched(self, old self) }
   claim if succeeds and (old @future).last() is some(version) {
     @collection.outline == version.outline.value
       and @future + [version] == old @future
