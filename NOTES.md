@@ -5,6 +5,9 @@
 - **Does a reply share its bundle's order?** We assume not. A reply follows the letter that it answers, but may be later than the next letter in the bundle. So a letter can't be both a reply and a step in a bundle's order.
 - **Are any of the letters dated in the Old Style?** Dates and weekdays are taken as Gregorian, with the year beginning on 1 January. An Old Style date has to be entered with a mark that the program can't read, as in "5 March 1705/6" or "5 March 1706 O.S.", and converted under Read as.
 - **Is a limit that she enters an inference?** We assume it's evidence, like a docket. So "not before 16 Dec 1773" is quoted in her words with no brackets, while her reading of a date is always in brackets.
+- **May her reading override a date that the program can read?** We assume not. So a writer's slip, such as last year's number on a January letter, stands, and the letter's true place may be refused. "March 12" is always the 12th, never 1812, and "Tuesday 1030" is in the year 1030. The alternative is to accept a reading for any letter, and show it in brackets after the words.
+- **Should a letter with no limits be listed last, even if its reply has one?** It is now, so the reply comes first. The alternative is to list it just before the first letter that has to follow it.
+- **What if the file is moved or deleted while it's open?** Changes are refused, as if something else had written it, and what's on the screen can't be saved anywhere. The alternative is to write the file again.
 
 ## Rules that must always hold
 1. A date written on a letter is never altered. Only the archivist's own correction of that letter, or undoing that, changes it.

@@ -30,7 +30,7 @@ To get the screen above, press End to select the loose Tuesday letter, `m` to pi
 | `c` | Give the collection a title, and limits for all its letters |
 | `l`, `/`, `?`, `q` | Listing, find, help, quit |
 
-A date may have any of a weekday, a day, a month and a year, as in `Tuesday`, `Feby. 22d` or `March 5, 1774`. For other words, such as `Christmas Eve`, or a weekday that the writer got wrong, enter them as they stand, and put your reading under **Read as**. **Not before** and **Not after** take other evidence, such as an event that the letter mentions or a docket.
+A date may have any of a weekday, a day, a month and a year, as in `Tuesday`, `Feby. 22d` or `March 5, 1774`. For other words, such as `Christmas Eve` or `03.1774`, or a weekday that the writer got wrong, enter them as they stand, and put your reading under **Read as**. **Not before** and **Not after** take other evidence, such as an event that the letter mentions or a docket.
 
 ## What's proved
 
@@ -55,4 +55,4 @@ The proofs start from the outline as you entered it. src/rules says what its evi
 
 ## What's checked as it runs
 
-A file is checked each time it's opened, and so is the outline after each change. One that has a conflict, an unreadable date, a row that's nested wrongly, a number used twice or two times for one route isn't accepted.
+A file is checked each time it's opened, and so is the outline after each change. One that has a conflict, an unreadable date, a row that's nested wrongly, a number used twice or two times for one route isn't accepted. If a file is refused for a date's words, give that letter's `read_as` in a text editor.
