@@ -175,8 +175,6 @@ fn Network.close(edit self, outline: Outline, edit open: List<Parent>, depth: Si
   claim @starts == old @starts and open.size == min(depth, old open.size)
 
   while open.size > depth and open.pop() is some(done) {
-    invariant is_begun(self, outline)
-
     spec marks = @marks
     proof is_finished(outline, marks, @starts.size, open, done)
     var end = @starts[done.row]

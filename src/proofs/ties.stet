@@ -194,6 +194,7 @@ pub proof fn link_is_needed(
   claim keeps_link(network, outline, days, event, link)
 
   if is_mail(network, outline, event, link) {
+    // Both events are on their letters' own days, which allow for the mail.
     has_own_day(network, outline, days, event)
     has_own_day(network, outline, days, link.other)
   } else {
