@@ -1,23 +1,25 @@
 # Notes
 
 ## Open questions
-- **Does "orders the bundles" mean the letters in a bundle, or one bundle against another?** Both are allowed. A bundle can be marked as in order, and may hold bundles as well as letters.
-- **Does a reply share its bundle's order?** We assume not. A reply follows the letter that it answers, but may be later than the next letter in the bundle. So a letter can't be both a reply and a step in a bundle's order.
-- **Are any of the letters dated in the Old Style?** Dates and weekdays are taken as Gregorian, with the year beginning on 1 January. An Old Style date has to be entered with a mark that the program can't read, as in "5 March 1705/6" or "5 March 1706 O.S.", and converted under Read as.
-- **Is a limit that she enters an inference?** We assume it's evidence, like a docket. So "not before 16 Dec 1773" is quoted in her words with no brackets, while her reading of a date is always in brackets.
-- **May her reading override a date that the program can read?** We assume not. So a writer's slip, such as last year's number on a January letter, stands, and the letter's true place may be refused. "March 12" is always the 12th, never 1812, and "Tuesday 1030" is in the year 1030. The alternative is to accept a reading for any letter, and show it in brackets after the words.
 - **Should a letter with no limits be listed last, even if its reply has one?** It is now, so the reply comes first. The alternative is to list it just before the first letter that has to follow it.
 - **What if the file is moved or deleted while it's open?** Changes are refused, as if something else had written it, and what's on the screen can't be saved anywhere. The alternative is to write the file again.
 
 ## Rules that must always hold
 1. A date written on a letter is never altered. Only the archivist's own correction of that letter, or undoing that, changes it.
-2. An inferred date is always in square brackets, and a written one never is.
+2. An inferred date is always in square brackets, and so is any date that comes from her reading. A written one never is.
 3. The range shown for a letter includes every day that's consistent with the evidence.
 4. A change that leaves any letter without a possible day is refused, and the conflicting letters are named. No other change is refused as a conflict.
 5. A reply is never dated before the letter that it answers could have arrived.
 6. No work is lost: what the screen shows is what the file holds.
 
 ## Other rules
+- Both letters and bundles can be put in order: a bundle that's marked as in order may hold bundles as well as letters.
+- A reply doesn't share its bundle's order. It follows the letter that it answers, but may be later than the next letter in the bundle.
+- Dates and weekdays are Gregorian, with the year beginning on 1 January.
+- A limit that she enters is evidence, like a docket, and is quoted in her words without brackets.
+- Any letter that has something under Date as written may have a reading, and no other may. The reading takes the place of the words as evidence, wholly. The range follows the words in brackets, even if they give a full date, and even if the reading agrees with them.
+- Evidence and refusals never offer the words of a letter that has a reading as the reason for a range. They give the reading.
+- Giving, changing or clearing a reading is a change like any other.
 - Letters in order may share a day. A reply may be written on the day that the letter arrived.
 - A mail time is for one direction, from the answered letter's Sent from to its Sent to. Capitals don't matter. A route with no time counts as 0 days.
 - The top level of the outline is never in order. A letter's replies can be marked as in order, as a bundle can. A bundle can't be a reply.
