@@ -30,7 +30,9 @@ To get the screen above, press End to select the loose Tuesday letter, `m` to pi
 | `c` | Give the collection a title, and limits for all its letters |
 | `l`, `/`, `?`, `q` | Listing, find, help, quit |
 
-A date may have any of a weekday, a day, a month and a year, as in `Tuesday`, `Feby. 22d` or `March 5, 1774`. For other words, such as `Christmas Eve` or `03.1774`, or a weekday that the writer got wrong, enter them as they stand, and put your reading under **Read as**. **Not before** and **Not after** take other evidence, such as an event that the letter mentions or a docket.
+A date may have any of a weekday, a day, a month and a year, as in `Tuesday`, `Feby. 22d` or `March 5, 1774`. For other words, such as `Christmas Eve` or `03.1774`, or a slip such as last year's number on a January letter, enter them as they stand, and put your reading under **Read as**. It takes the place of the words as evidence, so give all that you mean: `5 January 1773`, read as `5 January 1774`, is shown as `5 January 1773 [Wed 5 Jan 1774]`. **Not before** and **Not after** take other evidence, such as an event that the letter mentions or a docket.
+
+Dates and weekdays are Gregorian, and the year begins on 1 January. For an Old Style date, enter the words as they stand, and the Gregorian date under **Read as**. Add 10 days up to the end of February 1700, and 11 for the century after, and count a date from 1 January to 24 March in the new year. So `5 March 1705` or `5 March 1705/6` is read as `16 March 1706`.
 
 ## What's proved
 
@@ -41,7 +43,8 @@ The proofs start from the outline as you entered it. src/rules says what its evi
 - **A reply waits for the mail.** Its earliest day is at least the mail time after that of the letter it answers, and so is its latest day.
 - **Conflicts are real.** An outline is only accepted if all its letters can be dated, and only refused as a conflict if they can't. The letters that are found to conflict can't all be dated even with the others left out. That each of them is needed, and putting their names on the screen, are only tested.
 - **A change does just what you asked.** A row that's added or moved lands in the place that you gave, with all that's under it. Every other row keeps its words, its number, its in-order mark, its order, and the bundle that it's in or the letter that it answers. Setting one mail time leaves the others as they were. Turning keys and forms into a change is only tested.
-- **Inferences are in brackets.** The text for a letter's date starts with its own words, unchanged. Unless they give the day, month and year, the range follows in square brackets. A written date that has brackets in it isn't accepted, and your reading never overrides a date that the program can read. Where evidence or a refusal cites a neighbor, its date is only bare if that letter gives it in full, and your reading of it is never quoted. The rest of those sentences is only tested.
+- **Inferences are in brackets.** The text for a letter's date starts with its own words, unchanged. The range follows in square brackets, unless they give the day, month and year and you've given no reading. A written date that has brackets in it isn't accepted. Where evidence or a refusal cites a neighbor, its date is only bare if that letter gives it in full and has no reading, and neither your reading of it nor the words that this overrides are quoted. The rest of those sentences is only tested.
+- **Only your reading overrides a written date.** A letter with no reading is dated by its words. One with a reading is dated by that, and nothing is taken from its words. That a letter's own evidence never gives those words as a reason is only tested.
 - **Saving comes first.** A change, an undo or a redo is only taken up once the file has been given JSON that means the new outline, and nothing else writes a file. A write only counts as having failed outright if something else had written the file, or the file was then read and didn't have it. Telling you which is only tested. A change, an undo or a redo that's refused leaves the collection as it was, and all that can be undone or redone. An undo that succeeds restores the outline from before the last change.
 
 ## What's only tested

@@ -7,7 +7,7 @@ import ./wording
 
 pub data Span { from: Day = first_day, to: Day = last_day }
 
-// `pattern` is from the date on the letter, or her reading of it.
+// `pattern` is from her reading if she has given one, and otherwise from the date on the letter.
 pub data Clues { pattern: Pattern, own: Span, collection: Span }
 
 pub type Side = earliest | latest
@@ -25,7 +25,7 @@ pub table Field | title: Str {
 pub type Fault =
   | unreadable(wording.Unreadable)
   | has_brackets
-  | needs_no_reading
+  | nothing_written
   | needs_year
   | before_start
 
@@ -38,7 +38,7 @@ pub fn BadField.message(self) -> Text {
       "{why.message()}. Keep the letter's words, and say what they mean under Read as"
     :unreadable(why) => why.message()
     :has_brackets => "square brackets are kept for inferred dates"
-    :needs_no_reading => "this is only for a written date that can't be read as it stands"
+    :nothing_written => "this is only for a letter that has a written date"
     :needs_year => "a limit needs a year"
     :before_start => "that's earlier than Not before"
   }
@@ -53,18 +53,28 @@ pub spec fn spans(span: Span, limits: Limits) -> Bool {
   }
 }
 
-// Whether these are the letter's clues. It has a reading just when its words can't be read.
+// Whether these are the letter's clues. If it has no reading, its words can be read.
 pub spec fn are_from(clues: Clues, letter: Letter) -> Bool {
   clues.pattern == own_date.pattern(letter)
     and spans(clues.own, letter.limits)
-    and letter.read_as.is_blank() == (own_date.reading(letter.written) is not none)
+    and if letter.read_as.is_blank() { own_date.reading(letter.written) is not none }
 }
 
 pub fn read(letter: Letter, collection: Span) -> Clues {
-  // A written date never looks like an inference, and one that can be read is never overridden.
+  // A written date never looks like an inference.
   claim if succeeds { not letter.written.has('[') and not letter.written.has(']') }
-  claim if succeeds and wording.read(letter.written) returns shown { result.pattern == shown }
   claim if succeeds { are_from(result, letter) and result.collection == collection }
+
+  // Only her reading overrides the words, and then nothing is taken from them.
+  claim if succeeds and letter.read_as.is_blank() {
+    own_date.reading(letter.written) == result.pattern
+  }
+
+  claim if succeeds and not letter.read_as.is_blank() {
+    own_date.reading(letter.read_as) == result.pattern and not letter.written.is_empty()
+  }
+
+  claim if fails BadField { fault: :nothing_written, .. } { letter.written.is_blank() }
 
   Clues { pattern: pattern_of(letter), own: span_of(letter.limits, letter.number), collection }
 }
@@ -83,11 +93,12 @@ fn pattern_of(letter: Letter) -> Pattern {
     return read_field(letter.read_as, number, :read_as)
   }
 
-  if not letter.read_as.is_blank() {
-    fail BadField { letter: number, field: :read_as, fault: :needs_no_reading }
+  if letter.read_as.is_blank() { return shown }
+  if letter.written.is_blank() {
+    fail BadField { letter: number, field: :read_as, fault: :nothing_written }
   }
 
-  shown
+  read_field(letter.read_as, number, :read_as)
 }
 
 // A limit such as "March 1774" is taken at its widest.

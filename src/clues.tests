@@ -2,7 +2,7 @@ import ./calendar { on }
 
 fn alone(letter: Letter) -> Clues { read(letter, Span {}) }
 
-test "a reading stands in for words that can't be read, and for no others" {
+test "a reading stands in for words that can't be read" {
   expect alone(Letter { written: "Christmas Eve", read_as: "24 Dec" }).pattern
     == Pattern { day: 24, month: 12 }
   expect alone(Letter { written: "Christmas Eve" }) fails BadField {
@@ -11,14 +11,24 @@ test "a reading stands in for words that can't be read, and for no others" {
     ..,
   }
 
-  expect alone(Letter { written: "Xmas", read_as: "Yule" }) fails BadField {
+  expect alone(Letter { written: each("Xmas", "March"), read_as: "Yule" }) fails BadField {
     field: :read_as,
     fault: :unreadable(_),
     ..,
   }
+}
 
-  expect alone(Letter { written: each("March", ""), read_as: "April" }) fails BadField {
-    fault: :needs_no_reading,
+test "a reading wholly takes the place of words that can be read" {
+  written = each("March", "Tuesday", "5 March 1774", "n.d.")
+  expect alone(Letter { written, read_as: "April" }).pattern == Pattern { month: 4 }
+  expect alone(Letter { written, read_as: "n.d." }).pattern == Pattern {}
+  expect alone(Letter { written, read_as: " " }) == alone(Letter { written })
+}
+
+test "a letter with no written date takes no reading" {
+  expect alone(Letter { written: each("", " "), read_as: "April" }) fails BadField {
+    field: :read_as,
+    fault: :nothing_written,
     ..,
   }
 }

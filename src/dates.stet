@@ -24,6 +24,11 @@ pub fn shown(collection: Collection, subject: Subject) -> Text {
     is_bracketed(result.bytes[subject.letter.written.size..])
   }
 
+  // A letter that has a reading never passes for one that's dated as it's written.
+  claim if not subject.letter.read_as.is_blank() {
+    is_bracketed(result.bytes[subject.letter.written.size..])
+  }
+
   // What's in the brackets is the letter's whole range.
   claim if not own_date.is_written_in_full(subject.letter.value) {
     gives_range(collection, subject, in_brackets(result.bytes[subject.letter.written.size..]))

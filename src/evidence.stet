@@ -127,7 +127,16 @@ fn fit(limit: Limit) -> Text {
     if is_earliest { window.from } else { window.to }
   }
 
-  if reached == limit.day { "" } else { ", and it's dated \"{limit.subject.letter.written}\"" }
+  if reached == limit.day { return "" }
+  letter = limit.subject.letter.value
+  ", and it's {if letter.read_as.is_blank() { "dated" } else { "read as" }} {own_words(letter)}"
+}
+
+// The words that a letter's days have to fit. Those that she has overridden are never a reason.
+fn own_words(letter: Letter) -> Text {
+  claim if not letter.read_as.is_blank() { result == "[" + letter.read_as + "]" }
+
+  if letter.read_as.is_blank() { "\"{letter.written}\"" } else { "[{letter.read_as}]" }
 }
 
 fn source_phrase(outline: Outline, subject: Subject, side: Side) -> Text {
@@ -148,7 +157,7 @@ fn limit_words(limits: Limits, side: Side) -> Text {
   if side is :earliest { "not before {limits.not_before}" } else { "not after {limits.not_after}" }
 }
 
-// A neighbor's date is only bare if the letter itself gives it in full.
+// A neighbor's date is only bare if the letter itself gives it in full, and has no reading.
 spec fn citation(side: Side, tie: Tie) -> [u8] {
   letter = tie.other.letter.value
   when = if own_date.is_written_in_full(letter) {
@@ -174,10 +183,16 @@ fn cite(side: Side, tie: Tie) -> Text {
   "#{tie.other.letter.number} ({when})"
 }
 
-// Whatever she read a neighbor's date as, the words are the same. So her reading is never quoted as
-// if the letter showed it.
+// Whatever she read a neighbor's date as, and whatever that overrides, the clause is the same. So
+// her reading is never quoted as if the letter showed it, and nor are the words that it replaces.
 pub proof fn reading_is_never_quoted(subject: Subject, side: Side, tie: Tie, reread: Subject) {
-  require reread.letter.value == Letter { ..tie.other.letter.value, read_as: reread.letter.read_as }
+  require not tie.other.letter.read_as.is_blank() and not reread.letter.read_as.is_blank()
+  require reread.letter.value == Letter {
+    ..tie.other.letter.value,
+    written: reread.letter.written,
+    read_as: reread.letter.read_as,
+  }
+
   claim tie_clause(subject, side, tie) == tie_clause(subject, side, Tie { ..tie, other: reread })
 }
 
@@ -229,7 +244,7 @@ fn gaps_sentence(collection: Collection, subject: Subject) -> Text? {
 
   days = collection.possible_days(subject, max_listed_days + 1)
   if days.size > max_listed_days {
-    return "In that range, only the days that fit \"{subject.letter.written}\" are possible."
+    return "In that range, only the days that fit {own_words(subject.letter.value)} are possible."
   }
 
   "Possible days: {dates.bracketed(days)}."

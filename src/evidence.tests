@@ -80,6 +80,24 @@ test "a reading is in brackets, even where a neighbor's evidence or a refusal re
   ]
 }
 
+test "a range is explained by the reading, and never by the words that it overrides" {
+  written = each("Friday", "5 March 1773", "Tuesday last")
+  var outline = outline_of("> A\n  3 March 1774\n  -\n  1774")
+  _ = outline.apply(:correct(2, Letter { written, read_as: "Tuesday" }))
+  expect lines_for(outline, 2) == [
+    "Dated \"{written}\", read as [Tuesday].",
+    `Not before [Tue 8 Mar 1774]: it comes after #1 (3 March 1774) in "A", and it's read as [Tuesday].`,
+    `Not after [Tue 27 Dec 1774]: it comes before #3 (not after [Sat 31 Dec 1774]) in "A", and it's read as [Tuesday]. That rests on the date written on #3.`,
+    `In that range, only the days that fit [Tuesday] are possible.`,
+  ]
+
+  _ = outline.apply(:correct(3, Letter { written: "7 March 1774" }))
+  expect refusal(outline)[2..] == [
+    `#2. Not before [Tue 8 Mar 1774]: it comes after #1 (3 March 1774) in "A", and it's read as [Tuesday].`,
+    `#3. Dated "7 March 1774". Yet it comes after #2 (not before [Tue 8 Mar 1774]) in "A".`,
+  ]
+}
+
 test "replies can be in order" {
   var outline = outline_of("-\n  3 March 1774\n  -")
   _ = outline.apply(:toggle_order(0))

@@ -114,7 +114,7 @@ fn letter_entries(letter: Letter) -> List<Entry> {
     Entry {
       label: Field.read_as.title,
       value: letter.read_as,
-      hint: "only for a date such as Christmas Eve",
+      hint: "what the written date means, or should have said",
     },
   ]
 }

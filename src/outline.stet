@@ -17,7 +17,7 @@ pub data Letter {
   number: Number = 1,  // given by the outline
   title: Text = "",
   written: Text = "",
-  read_as: Text = "",  // her reading of a written date that the program can't read
+  read_as: Text = "",  // her reading of the written date, which takes its place as evidence
   sent_from: Text = "",
   sent_to: Text = "",
   limits: Limits = Limits {},  // from its contents, a docket or the like

@@ -66,6 +66,44 @@ test "a date that can't be read is kept, with her reading in brackets" {
   expect desk.press("\t\t\t\t\t\t25 Dec 1773\r").contains("Xmas 1773 [Sat 25 Dec 1773]")
 }
 
+// From Date as written, these keys go to Read as.
+const to_reading = "\t\t\t\t\t\t"
+
+test "her reading corrects a writer's slip, and can't be cleared while the order needs it" {
+  var desk = desk_with("> A\n  20 December 1773\n  Tuesday")
+  expect desk.press("jja\t5 January 1773{to_reading}5 January 1774\r")
+    .contains("5 January 1773 [Wed 5 Jan 1774]")
+  screen = desk.press("k")
+  expect screen.contains("Tuesday [21 Dec 1773 – 4 Jan 1774]")
+  expect screen.contains("before #3 (not after [Wed 5 Jan 1774])")
+    and screen.contains("That rests on the reading of #3's date.")
+  expect io.read_text("a.json").contains(`"written": "5 January 1773"`)
+
+  var again = Desk { screen: Screen.new(App.open("a.json")), session: ui.Session.new((80, 24)) }
+  expect again.press("jj") == desk.press("/#2\r").replace("* ", "  ")
+
+  expect desk.press("je\t{to_reading}\x15\r").contains("#1 and #3 would conflict")
+  expect desk.press("\r\x1b").contains("5 January 1773 [Wed 5 Jan 1774]")
+  expect io.read_text("a.json").contains(`"read_as": "5 January 1774"`)
+}
+
+test "any written date takes a reading, which is always followed by a range in brackets" {
+  var desk = desk_with("")
+  expect desk.press("n\tMarch 12{to_reading}March 1812\r").contains("March 12 [1–31 Mar 1812]")
+  expect desk.press("n\t5 March 1774{to_reading}5 March 1774\r")
+    .contains("5 March 1774 [Sat 5 Mar 1774]")
+  expect desk.press("n\t{to_reading}March 1774\r").contains("Read as: this is only for a letter")
+  expect desk.session.focused_name() == "Read as" and desk.screen.app.row_count() == 2
+}
+
+test "a reading can be given, changed, cleared and undone" {
+  var desk = desk_with("5 March 1774")
+  expect desk.press("e\t{to_reading}1775\r").contains("* 5 March 1774 [1 Jan – 31 Dec 1775]")
+  expect desk.press("e\t{to_reading} May\r").contains("* 5 March 1774 [1–31 May 1775]")
+  expect not desk.press("e\t{to_reading}\x15\r").contains("[")
+  expect desk.press("u").contains("5 March 1774 [1–31 May 1775]")
+}
+
 test "Esc drops a correction, and Enter keeps it" {
   var desk = desk_with(letterbook)
   expect desk.press("jje\t 5th\x1b").contains("March [3–10 Mar 1774]")

@@ -88,7 +88,7 @@ fn add_word(edit pattern: Pattern, word: Str) {
   }
 }
 
-// Words that are read can't be overridden by her reading, so they have to be beyond doubt. A day
+// Words that are read count as evidence without asking her, so they have to be beyond doubt. A day
 // and a month vouch for each other, but either one alone may be something else.
 fn ambiguous_word(words: [Str], pattern: Pattern) -> Str? {
   if (pattern.day is none) == (pattern.month is none) { return none }

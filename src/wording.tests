@@ -117,7 +117,7 @@ test "the same words are read where there's no doubt" {
   expect read("this day") == Pattern {}
 }
 
-// She can't override what's read, so it has to be right whichever custom the writer followed.
+// She isn't asked about what's read, so it has to be right whichever custom the writer followed.
 test "words that are read never rule out the day that the writer meant" (day: calendar.Day) {
   date = calendar.date_of(day)
   (weekday, year) = (weekday_names[date.weekday() - 1], date.year.zero_pad(4))

@@ -70,6 +70,18 @@ const writings: List<Writing> = [
     read_as: "25 March 1775",
     days: fitting(Parts { year: 1775, month: 3, day: 25 }),
   },
+  Writing {
+    written: "5 January 1773",
+    read_as: "5 January 1774",
+    days: fitting(Parts { year: 1774, month: 1, day: 5 }),
+  },
+  Writing {
+    written: "9 June 1772",
+    read_as: "9 June 1772",
+    days: fitting(Parts { year: 1772, month: 6, day: 9 }),
+  },
+  Writing { written: "1 May 1775", read_as: "Friday", days: fitting(Parts { weekday: 5 }) },
+  Writing { written: "Monday", read_as: "October", days: fitting(Parts { month: 10 }) },
 ]
 
 const not_before: List<(Text, Int)> = [
@@ -204,7 +216,7 @@ fn check_shown(collection: Collection, subject: Subject, ends: Ends) {
 }
 
 // Brackets hold only a reading or days that were worked out. Outside them, the only dates are the
-// ones that she entered.
+// ones that she entered, and words that have a reading are only quoted just before it.
 fn check_brackets(line: Str) {
   var outside = ""
   for index, piece in line.split('[').list() {
@@ -217,8 +229,13 @@ fn check_brackets(line: Str) {
   }
 
   for writing in writings {
-    outside =
-      outside.replace("ated \"{writing.written}\"", "").replace("fit \"{writing.written}\"", "")
+    quoted = "\"{writing.written}\""
+    outside = if writing.read_as.is_empty() {
+      outside.replace("ated {quoted}", "").replace("fit {quoted}", "")
+    } else {
+      outside.replace("Dated {quoted}, read as", "")
+    }
+
     if writing.is_full { outside = outside.replace("({writing.written})", "") }
   }
 

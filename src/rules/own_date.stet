@@ -9,15 +9,16 @@ pub spec fn reading(words: Str) -> Pattern? {
   if wording.read(words) returns parts { parts } else { none }
 }
 
-// Her reading only counts if the letter's words can't be read as they stand.
+// Her reading, if she has given one, takes the place of the letter's words.
 pub spec fn pattern(letter: Letter) -> Pattern {
-  if reading(letter.written) is some(shown) { return shown }
-  if reading(letter.read_as) is some(hers) { hers } else { Pattern {} }
+  words = if letter.read_as.is_blank() { letter.written } else { letter.read_as }
+  reading(words) else Pattern {}
 }
 
-// Whether the letter's words alone give its day, its month and its year.
+// Whether the letter's words give its day, its month and its year, and no reading overrides them.
 pub spec fn is_written_in_full(letter: Letter) -> Bool {
-  reading(letter.written) is some(shown)
+  letter.read_as.is_blank()
+    and reading(letter.written) is some(shown)
     and shown.day is not none
     and shown.month is not none
     and shown.year is not none
