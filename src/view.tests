@@ -285,6 +285,36 @@ test "she isn't told that nothing has changed when the file can't be read back" 
   }
 }
 
+test "a file that's deleted while it's open is written again, with the whole collection" {
+  var desk = desk_with(letterbook)
+  io.remove("a.json")
+  expect desk.press("nNew\r").contains("The file was missing and has been written again.")
+  expect App.open("a.json").collection.outline == desk.screen.app.collection.outline
+  expect desk.screen.app.collection.outline.last_number == 5
+
+  screen = desk.press("nNext\r")
+  expect screen.contains("Saved.") and not screen.contains("missing")
+  expect App.open("a.json").collection.outline.last_number == 6
+}
+
+test "if the file's folder is gone, she's told that it's missing, and can try again" {
+  io.make_folders("papers")
+  io.save("papers/a.json", json.encode(outline_of(letterbook)))
+  var desk = Desk {
+    screen: Screen.new(App.open("papers/a.json")),
+    session: ui.Session.new((80, 24)),
+  }
+
+  io.remove_tree("papers")
+  screen = desk.press("nNew\r")
+  expect screen.contains("the file is missing") and not screen.contains("Quit")
+  expect desk.screen.app.collection.outline.last_number == 4 and not io.exists("papers")
+
+  io.make_folders("papers")
+  expect desk.press("\r\r").contains("The file was missing and has been written again.")
+  expect App.open("papers/a.json").collection.outline.last_number == 5
+}
+
 const strokes: List<Text> = [
   "a", "b", "c", "dy", "e", "j", "j", "k", "k", "l", "m", "mj", "mk", "n", "o", "r", "t", "u", "U",
   "J", "K", "<", ">", "/", "?", "\r", "\r", "\r", "\x1b", "\x1b", "\t", "\x1b[B", "\x1b[F",
