@@ -98,6 +98,85 @@ test "a change that reached the file, but couldn't be synced, is shown with a wa
   expect app.notice == "Done, but the disk reported a fault, so a power cut could still undo this."
 }
 
+type Step = change | undo | redo
+
+fn App.make(edit self, step: Step) {
+  match step {
+    :change => @change(:toggle_order(0))
+    :undo => @undo()
+    :redo => @redo()
+  }
+}
+
+// A collection in a folder, with something to undo and something to redo.
+fn in_folder() -> App {
+  io.make_folders("papers")
+  var app = App.open("papers/a.json")
+  for written in ["March", "April", "May"] { app.change(:add_letter(:at_end, Letter { written })) }
+  app.undo()
+  app
+}
+
+// The ways to leave no file at the name.
+type Loss = deleted | moved | folder_deleted | file_for_folder | folder_for_file
+
+fn lose_file(loss: Loss) {
+  match loss {
+    :deleted | :folder_for_file => io.remove("papers/a.json")
+    :moved => io.rename("papers/a.json", "papers/b.json")
+    :folder_deleted | :file_for_folder => io.remove_tree("papers")
+  }
+
+  if loss is :file_for_folder { io.save("papers", "") }
+  if loss is :folder_for_file { io.make_folders("papers/a.json") }
+}
+
+fn words_of(refusal: Refusal) -> Text {
+  "{refusal.summary} {refusal.details.join(" ")}".lower_ascii()
+}
+
+test "however the file was lost, it's written again, or she's told that it's missing" {
+  var app = in_folder()
+  (loss, step, failing) = (each(Loss.all), each(Step.all), each(0..16))
+  before = copy app.collection.outline
+  lose_file(loss)
+  Fs.failing_changes = [failing, 0, 0, 0, 0, 0, 0, 0]
+  app.make(step) catch refusal {
+    expect words_of(refusal).contains("missing") and not words_of(refusal).contains("quit")
+    expect app.collection.outline == before
+
+    Fs.failing_changes = []
+    io.remove_tree("papers")
+    io.make_folders("papers")
+    app.make(step)
+  }
+
+  Fs.failing_changes = []
+  expect app.notice.contains("The file was missing and has been written again.")
+  expect app.collection.outline != before
+  expect App.open("papers/a.json").collection.outline == app.collection.outline
+}
+
+test "she's never advised to quit while the screen has the only copy, even if reads fail" {
+  var app = in_folder()
+  lose_file(each(Loss.all))
+  Fs.failing_calls = [each(0..60)] + List.filled(each(0, 8), 0)
+  app.make(:change) catch refusal { expect not words_of(refusal).contains("quit") }
+}
+
+test "a file that something else put at the name is left as it is, whatever fails" {
+  var app = in_folder()
+  lose_file(:folder_deleted)
+  if each(false, true) { expect app.make(:change) fails Refusal { .. } }
+  theirs = each(json.encode(outline_of("June")), "")
+  io.make_folders("papers")
+  io.save("papers/a.json", theirs)
+  Fs.failing_calls = [each(0..40)]
+  expect app.make(each(Step.all)) fails Refusal { .. }
+  Fs.failing_calls = []
+  expect io.read_text("papers/a.json") == theirs
+}
+
 test "the last possible number is refused, in a file or for a new letter" {
   io.save("a.json", `{"last_number":72057594037927936}`)
   expect App.open("a.json") fails storage.Invalid { .. }
