@@ -2,7 +2,6 @@
 
 ## Open questions
 - **Should a letter with no limits be listed last, even if its reply has one?** It is now, so the reply comes first. The alternative is to list it just before the first letter that has to follow it.
-- **What if the file is moved or deleted while it's open?** Changes are refused, as if something else had written it, and what's on the screen can't be saved anywhere. The alternative is to write the file again.
 
 ## Rules that must always hold
 1. A date written on a letter is never altered. Only the archivist's own correction of that letter, or undoing that, changes it.
@@ -10,7 +9,7 @@
 3. The range shown for a letter includes every day that's consistent with the evidence.
 4. A change that leaves any letter without a possible day is refused, and the conflicting letters are named. No other change is refused as a conflict.
 5. A reply is never dated before the letter that it answers could have arrived.
-6. No work is lost: what the screen shows is what the file holds.
+6. No work is lost, hers or that of another copy of the program: what the screen shows is what was saved, and a file that something else has written is never overwritten.
 
 ## Other rules
 - Both letters and bundles can be put in order: a bundle that's marked as in order may hold bundles as well as letters.
@@ -31,7 +30,9 @@
 - The listing is in order of earliest possible day. Letters with only a latest day come first, by that day. Those with no limits come last, as they are in the outline.
 - A letter keeps its number. A deleted letter's number isn't used again.
 - A row with replies or contents can't be deleted until they've been moved or deleted.
-- A change that can't be saved isn't made. If something else has written the file, changes are refused until it's opened again.
+- A change that can't be saved isn't made. If something else has written the file, changes are refused until it's opened again, or that file is moved aside. That's the only time that she's advised to quit.
+- If there's no file at the name when a change, an undo or a redo is saved, the whole collection is written there again, and she's told so. If it can't be, the change is refused, and she's told that the file is missing. A missing folder isn't made. A new collection's first save is an ordinary one.
+- Quitting writes nothing, even if the file is missing.
 - If the disk reports a fault when the file has already taken a change, the change is shown, with a warning in place of "Saved." that a power cut could still undo it.
 - If a save fails and the file can't be read back either, the change isn't shown, and she's told that the file may have it. That's the one exception to rule 6.
 - Undo goes back as far as the start of the session.

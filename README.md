@@ -17,7 +17,7 @@ A full-screen terminal program for dating letters that say only "Tuesday", or "M
     out/letters out/papers.json           # opens the collection, or starts one if there's no file
     out/letters out/papers.json --list    # prints the listing
 
-To get the screen above, press End to select the loose Tuesday letter, `m` to pick it up, Home and `j` to go to #1, and `a` to put it after that. The stars mark the dates that this narrowed. Every change is saved at once.
+To get the screen above, press End to select the loose Tuesday letter, `m` to pick it up, Home and `j` to go to #1, and `a` to put it after that. The stars mark the dates that this narrowed. Every change is saved at once. If the file goes missing while it's open, your next change writes it all again, so make one before you quit. If its folder has gone too, make that again first. That won't help if you started the program from inside that folder and named the file from there, since the system takes the new folder for a different one.
 
 | Key | What it does |
 |-|-|
@@ -45,7 +45,7 @@ The proofs start from the outline as you entered it. src/rules says what its evi
 - **A change does just what you asked.** A row that's added or moved lands in the place that you gave, with all that's under it. Every other row keeps its words, its number, its in-order mark, its order, and the bundle that it's in or the letter that it answers. Setting one mail time leaves the others as they were. Turning keys and forms into a change is only tested.
 - **Inferences are in brackets.** The text for a letter's date starts with its own words, unchanged. The range follows in square brackets, unless they give the day, month and year and you've given no reading. A written date that has brackets in it isn't accepted. Where evidence or a refusal cites a neighbor, its date is only bare if that letter gives it in full and has no reading, and neither your reading of it nor the words that this overrides are quoted. The rest of those sentences is only tested.
 - **Only your reading overrides a written date.** A letter with no reading is dated by its words. One with a reading is dated by that, and nothing is taken from its words. That a letter's own evidence never gives those words as a reason is only tested.
-- **Saving comes first.** A change, an undo or a redo is only taken up once the file has been given JSON that means the new outline, and nothing else writes a file. A write only counts as having failed outright if something else had written the file, or the file was then read and didn't have it. Telling you which is only tested. A change, an undo or a redo that's refused leaves the collection as it was, and all that can be undone or redone. An undo that succeeds restores the outline from before the last change.
+- **Saving comes first.** A change, an undo or a redo is only taken up once the file has been given JSON that means the new outline, and nothing else writes a file. A write only counts as having failed outright if something else had written the file, or the file was then read and didn't have it, or wasn't there. Telling you which is only tested. A change, an undo or a redo that's refused leaves the collection as it was, and all that can be undone or redone. An undo that succeeds restores the outline from before the last change.
 
 ## What's only tested
 
@@ -53,7 +53,7 @@ The proofs start from the outline as you entered it. src/rules says what its evi
 - The wording of the evidence and the refusals, the open sides, and the listing. Random outlines that span years are compared with a model, which reads the ranges, limits and cited neighbors back from the words, and checks that only dates you entered are outside brackets. A second model tries every dating of a few letters.
 - That valid entries are accepted, and go on to be saved.
 - The screen, its keys and its forms.
-- That the file is whole after a crash or a full disk, that it holds what's shown whichever step of a save fails, and that two copies of the program don't overwrite each other. If the disk fails during a save and then can't be read either, you're told that the file may have the change.
+- That the file is whole after a crash or a full disk, that it holds what's shown whichever step of a save fails, that a missing file is written again, and that two copies of the program don't overwrite each other. If the disk fails during a save and then can't be read either, you're told that the file may have the change.
 - Size. A collection of 20,000 letters is listed or changed in about a fifth of a second.
 
 ## What's checked as it runs

@@ -106,6 +106,11 @@ fn App.restore(edit self, version: Version, verdict: Str) -> Version {
   was
 }
 
+// She's only advised to quit if a file has just been seen there, and even that may not be hers.
+const changed_advice = " Quit and open the file again. Or, to keep what's shown here, move that file aside and try again."
+
+const only_copy = "Keep the program open, since the screen may have the only copy."
+
 // The save comes first, so the screen never shows work that the file doesn't hold.
 fn App.adopt(edit self, take next: Trial, verdict: Str) {
   claim if fails { identical(@collection, old @collection) }
@@ -115,27 +120,38 @@ fn App.adopt(edit self, take next: Trial, verdict: Str) {
   saved = @file.save(next.collection) catch e {
     fail match e {
       io.Error(problem) => {
-        advice = if problem.reason is :changed { " Quit and open the file again." } else { "" }
+        advice = if problem.reason is :changed { changed_advice } else { "" }
         Refusal {
           summary: "Not done, since it couldn't be saved.",
           details: ["{problem}.{advice}"],
         }
       }
+      storage.Missing(missing) => Refusal {
+        summary: "Not done, since the file is missing and couldn't be written again.",
+        details: ["{missing.cause}.", "{only_copy} Try again when the file can be written."],
+      }
       storage.InDoubt(doubt) => Refusal {
         summary: "The save failed, but the file may have taken the change.",
-        details: ["{doubt.cause}. It can't be read back. Quit and open it again to see."],
+        details: [
+          "{if doubt.was_missing { "The file was missing. " } else { "" }}{doubt.cause}. It can't be read back.",
+          "{only_copy} Try again when the file can be read.",
+        ],
         may_be_in_file: true,
       }
     }
   }
 
   @redated = Frozen.of(Set.of(next.redated.map(subject => subject.letter.number)))
-  @notice = if saved is :unconfirmed {
+  @notice = if saved.durability is :unconfirmed {
     "Done, but the disk reported a fault, so a power cut could still undo this."
   } else if next.redated.is_empty() {
     verdict
   } else {
     "{verdict} * marks new dates for {trial.few_numbers(next.redated)}."
+  }
+
+  if saved.was_missing {
+    @notice.add("\nThe file was missing and has been written again.")
   }
 
   @collection = Frozen.of(take next.collection)

@@ -177,6 +177,27 @@ test "a file that something else put at the name is left as it is, whatever fail
   expect io.read_text("papers/a.json") == theirs
 }
 
+test "once another's file is moved aside, she can keep her own collection" {
+  var app = in_folder()
+  io.save("papers/a.json", "theirs")
+  expect app.make(:change) fails Refusal { .. }
+  lose_file(:moved)
+  app.make(:change)
+  expect App.open("papers/a.json").collection.outline == app.collection.outline
+}
+
+test "a new collection's first save doesn't call the file missing" {
+  var app = App.open("papers/a.json")
+  expect app.change(:add_bundle(:at_end, "A")) fails Refusal {
+    summary: "Not done, since it couldn't be saved.",
+    ..,
+  }
+
+  io.make_folders("papers")
+  app.change(:add_bundle(:at_end, "A"))
+  expect app.notice == "Saved."
+}
+
 test "the last possible number is refused, in a file or for a new letter" {
   io.save("a.json", `{"last_number":72057594037927936}`)
   expect App.open("a.json") fails storage.Invalid { .. }

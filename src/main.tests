@@ -2,7 +2,8 @@
 import json
 import extra/tui
 import server/scenarios {
-  CommandResult, HostProcess, becomes_true, power_loss, read_file, run_command, start_command, wait,
+  CommandResult, HostProcess, becomes_true, main_host, power_loss, read_file, run_command,
+  start_command, wait,
 }
 import ./outline { outline_of }
 
@@ -90,6 +91,33 @@ test "of two copies that change one file at once, only one does, and the other s
     saved = run_command("a.json --list").stdout
     expect saved.contains("Ann's") == screen(copies[0]).contains("Saved.")
     expect saved.contains("Bo's") == screen(copies[1]).contains("Saved.")
+  })
+}
+
+test "of two copies that write a missing file again at once, only one does" with scenarios {
+  with_letters(() => {
+    copies = [opened(), opened()]
+    main_host().edit_disk(disk => _ = disk.files.swap_remove("a.json"))
+    copies[0].type_text("nAnn's\r")
+    copies[1].type_text("nBo's\r")
+    expect becomes_true(
+      5s,
+      () => copies.any(each => screen(each).contains("has been written again"))
+        and copies.any(each => screen(each).contains("couldn't be saved")),
+    )
+    saved = run_command("a.json --list").stdout
+    expect saved.contains("Tuesday [Tue 8 Mar 1774]")
+    expect saved.contains("Ann's") == screen(copies[0]).contains("Saved.")
+    expect saved.contains("Bo's") == screen(copies[1]).contains("Saved.")
+  })
+}
+
+test "quitting writes nothing, even if the file is missing" with scenarios {
+  with_letters(() => {
+    process = opened()
+    main_host().edit_disk(disk => _ = disk.files.swap_remove("a.json"))
+    process.type_text("q")
+    expect process.wait_for_exit(5s) == 0 and read_file("a.json") is none
   })
 }
 

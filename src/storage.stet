@@ -13,10 +13,15 @@ pub type File { path: Path, seen: Frozen<Snapshot> }
 pub data Invalid { reason: Text }
 
 // Either way the file holds the change. If it's unconfirmed, a power cut could still undo it.
-pub type Saved = durable | unconfirmed
+pub type Durability = durable | unconfirmed
+
+pub data Saved { durability: Durability, was_missing: Bool }
+
+// A save failed, and there's no file, so the screen has the only copy.
+pub data Missing { cause: io.Error }
 
 // A save failed, and the file couldn't be read to see whether it had taken the change first.
-pub data InDoubt { cause: io.Error }
+pub data InDoubt { cause: io.Error, was_missing: Bool = false }
 
 // A file that isn't there is an empty collection, and is made at the first save.
 pub fn open(path: Path) -> (File, Collection) {
@@ -41,21 +46,31 @@ pub fn decode(saved: [u8]) -> Collection {
   }
 }
 
-// Fails with :changed if anything else has written the file, so that its work isn't overwritten.
+// Fails with :changed if anything else has written the file, so that its work isn't overwritten. A
+// file that's missing holds nobody's work, so it's written again.
 pub fn File.save(edit self, collection: Collection) -> Saved {
   claim if succeeds {
-    any File.write(_, contents) returned saved {
-      saved == result and json.means_as_saved(contents, collection.outline)
+    any File.write(contents: contents) returned durability {
+      durability == result.durability and json.means_as_saved(contents, collection.outline)
     }
   }
 
   contents = "{json.pretty(json.encode(collection.outline))}\n".into_bytes()
-  saved = @write(contents)
+  var was_missing = false
+  durability = @write(@seen.value, contents) catch Missing(missing) {
+    // A new collection has had no file to lose.
+    if @seen.bytes is none { fail missing.cause }
+    was_missing = true
+    @write(Snapshot { bytes: none }, contents) catch InDoubt(doubt) {
+      fail InDoubt { ..doubt, was_missing }
+    }
+  }
+
   @seen = Frozen.of(Snapshot { bytes: contents })
-  saved
+  Saved { durability, was_missing }
 }
 
-fn File.write(self, contents: [u8]) -> Saved {
+fn File.write(self, expected: Snapshot, contents: [u8]) -> Durability {
   claim if succeeds {
     match result {
       :durable => Snapshot.replace_if_unchanged(path: @path, data: contents) returned _
@@ -65,19 +80,42 @@ fn File.write(self, contents: [u8]) -> Saved {
   }
 
   // A save is only called a failure if it wasn't begun, or the file was then seen to be without it.
-  claim if fails io.Error(problem) {
-    problem.reason is :changed
+  claim if fails io.Error(_) {
+    Snapshot.replace_if_unchanged(path: @path) failed io.Error { reason: :changed, .. }
       or (last file_changes.snapshot(path: @path) returned found and found.bytes != contents)
   }
 
-  @seen.replace_if_unchanged(@path, contents) catch e {
-    if e.reason is :changed { fail e }
+  claim if fails Missing(_) { last held_at(path: @path) returned none }
+
+  expected.replace_if_unchanged(@path, contents) catch e {
+    was_begun = e.reason is not :changed
+    found = held_at(@path) catch unread {
+      if was_begun { fail InDoubt { cause: e } }
+      fail unread
+    }
+
+    if found is none { fail Missing { cause: e } }
 
     // The last step of a save can fail when the file has already been replaced.
-    found = file_changes.snapshot(@path) catch _ { fail InDoubt { cause: e } }
-    if found.bytes == contents { return :unconfirmed }
+    if was_begun and found == contents { return :unconfirmed }
     fail e
   }
 
   :durable
+}
+
+// Returns none if there's no file at that name, even if a folder is there, or its own folder is
+// gone.
+fn held_at(path: Path) -> List<u8>? {
+  claim if succeeds and result is none {
+    (last file_changes.snapshot(path: path) returned found and found.bytes is none)
+      or file_changes.snapshot(path: path) failed io.Error { reason: :not_folder | :is_folder, .. }
+  }
+
+  snapshot = file_changes.snapshot(path) catch e {
+    if e.reason is :not_folder | :is_folder { return none }
+    fail e
+  }
+
+  snapshot.bytes
 }

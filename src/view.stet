@@ -76,6 +76,10 @@ pub fn Screen.show(edit self) {
 
 fn is_typed(key: Char) -> Bool { ui.is_pressed(:char(key)) }
 
+fn Screen.show_notice(self) {
+  for line in @app.notice.split('\n') { ui.label(line) }
+}
+
 fn Screen.browse(edit self) {
   if @app.row_count() == 0 {
     ui.panel("Outline", height: :fill, padding: (1, 1), () => ui.text(welcome))
@@ -85,7 +89,7 @@ fn Screen.browse(edit self) {
     @row_keys()
   }
 
-  ui.label(@app.notice)
+  @show_notice()
   dialogs.hint(
     "a add  r reply  b bundle  e edit  m move  o order  d delete  u undo\nt mail times  c collection  l listing  / find  ? all keys  q quit"
   )
@@ -173,7 +177,7 @@ fn Screen.carry(edit self, take carry: Carry) {
     }
   })
 
-  ui.label(@app.notice)
+  @show_notice()
   dialogs.hint(
     "↑↓ choose a row  b before it  a after it  r as its reply, or inside it\n/ find  Esc leave it where it was"
   )
@@ -191,7 +195,7 @@ fn Screen.carry(edit self, take carry: Carry) {
 fn Screen.show_mail(edit self) {
   :mail(routes) = edit @mode else return
   if routes.show() is some(route) { @form = form.for_route(route) }
-  ui.label(@app.notice)
+  @show_notice()
   @close_keys()
 }
 

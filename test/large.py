@@ -8,6 +8,7 @@ import os
 import pty
 import re
 import select
+import shutil
 import struct
 import subprocess
 import termios
@@ -98,3 +99,18 @@ type_into("bundle.json", [
     ("l\x1b[F", "#20000"),
 ])
 check_pinned("bundle.json", weekdays)
+
+
+def lose_the_folder():
+    yield "", "Letterbook"
+    shutil.rmtree("papers")
+    yield "jo", "is missing"
+    os.mkdir("papers")
+    yield "\ro", "was missing"
+
+
+# On a real disk, all the letters are written again once their folder is back.
+os.mkdir("papers")
+shutil.copy("bundle.json", "papers")
+type_into("papers/bundle.json", lose_the_folder())
+check_pinned("papers/bundle.json", weekdays)
