@@ -55,3 +55,21 @@ test "letters that have only a latest day are listed by that day" {
 
   expect order(Collection.of(outline)) == [1, 0]
 }
+
+// Returns the letters' numbers as they're listed, once these rows have been given a Not before.
+fn listed(sketch: Str, not_before: [(Size, Str)]) -> List<Int> {
+  var outline = outline_of(sketch)
+  for (row, words) in not_before {
+    _ = outline.apply(:correct(row, Letter { limits: Limits { not_before: words } }))
+  }
+
+  collection = Collection.of(outline)
+  order(collection).filter_map(row => Int((try collection.subject(row)).letter.number))
+}
+
+test "a letter with no limits is listed just before the first that has to follow it" {
+  expect listed("-\n  -", [(1, "1774")]) == [1, 2]
+  expect listed("> A\n  -\n  Tuesday\n  -\n3 March 1774\n1 July 1774\n-", [(3, "June 1774")])
+    == [4, 1, 2, 3, 5, 6]
+  expect listed("-\n  -\n  -\n3 March 1775", [(1, "1776"), (2, "1774")]) == [1, 3, 4, 2]
+}
