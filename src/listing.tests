@@ -1,3 +1,5 @@
+import random
+import ./model { changed_at_random, letter_rows, rules_of }
 import ./outline { Letter, Limits, Outline, outline_of }
 
 test "the listing has each letter in order of date, with its evidence" {
@@ -72,4 +74,31 @@ test "a letter with no limits is listed just before the first that has to follow
   expect listed("> A\n  -\n  Tuesday\n  -\n3 March 1774\n1 July 1774\n-", [(3, "June 1774")])
     == [4, 1, 2, 3, 5, 6]
   expect listed("-\n  -\n  -\n3 March 1775", [(1, "1776"), (2, "1774")]) == [1, 3, 4, 2]
+}
+
+// At the calendar's ends, a limit that a letter has may not count as one for its neighbors.
+const odd_dates: [Str; 9] = ["", "", "", "December", "Tuesday", "0000", "0001", "1774", "9999"]
+
+test "no letter is listed before one that it follows, even at the calendar's ends" (seed: u64) {
+  var rng = random.new(seed), outline = Outline.new()
+  for _ in 0..50 {
+    limit = ["", "", "", "0001", "1774", "9998"][rng.below(6)]
+    letter = Letter {
+      written: odd_dates[rng.below(odd_dates.size)],
+      limits: if rng.below(2) == 0 {
+        Limits { not_before: limit }
+      } else {
+        Limits { not_after: limit }
+      },
+    }
+
+    days = [0, 400, 1_000_000][rng.below(3)]
+    changed = changed_at_random(outline, letter, days, edit rng) else continue
+    rows = order(Collection.of(changed) catch _ { continue })
+    outline = changed
+    expect rows.sorted() == letter_rows(outline)
+    for rule in rules_of(outline, letter_rows(outline)) {
+      expect rows[..rows.find(rule.later) else panic("it's listed")].has(rule.earlier)
+    }
+  }
 }

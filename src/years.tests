@@ -326,21 +326,36 @@ fn check_refusal(outline: Outline, conflict: Conflict) {
   }
 }
 
-// The listing has each letter once, with its date, by earliest day. Those with only a latest day
-// come first, by that day, and those with no limits come last, as they are in the outline.
-fn check_listing(collection: Collection, letters: [Size], ends: [Ends]) {
-  opens = letters.filter(row => open_ended(ends[row]).0 is none)
-  listed = listing.order(collection)
-  expect listed
-    == opens.filter(row => open_ended(ends[row]).1 is not none).sorted_by(row => ends[row].last)
-      + letters.filter(row => not opens.has(row)).sorted_by(row => ends[row].first)
-      + opens.filter(row => open_ended(ends[row]).1 is none)
+fn must_follow(rules: [Rule], earlier: Size, later: Size) -> Bool {
+  rules.any(
+    rule => rule.earlier == earlier
+      and (rule.later == later or must_follow(rules, rule.later, later))
+  )
+}
 
-  // A letter that has any limit is never listed after one that has to follow it.
-  for rule in rules_of(collection.outline, letters) {
-    if open_ended(ends[rule.earlier]) != (none, none) {
-      expect listed[..listed.find(rule.later) else panic("it's listed")].has(rule.earlier)
-    }
+// The listing has each letter once, with its date, by earliest day. Those with only a latest day
+// come first, by that day. One with no limits comes just before the first of these that must follow
+// it, or else last. Several in one place are as they are in the outline.
+fn check_listing(collection: Collection, letters: [Size], ends: [Ends]) {
+  rules = rules_of(collection.outline, letters)
+  opens = letters.filter(row => open_ended(ends[row]).0 is none)
+  limited = opens
+      .filter(row => open_ended(ends[row]).1 is not none)
+      .sorted_by(row => ends[row].last)
+    + letters.filter(row => not opens.has(row)).sorted_by(row => ends[row].first)
+
+  var expected = List<Size>(), waiting = letters.filter(row => not limited.has(row))
+  for next in limited {
+    expected += waiting.filter(row => must_follow(rules, row, next)) + [next]
+    waiting.retain(row => not expected.has(row))
+  }
+
+  listed = listing.order(collection)
+  expect listed == expected + waiting
+
+  // No letter is listed after one that has to follow it.
+  for rule in rules {
+    expect listed[..listed.find(rule.later) else panic("it's listed")].has(rule.earlier)
   }
 
   headings = listed.map(row => {
