@@ -1,7 +1,7 @@
 # Notes
 
 ## Open questions
-- **Should a letter with no limits be listed last, even if its reply has one?** It is now, so the reply comes first. The alternative is to list it just before the first letter that has to follow it.
+None.
 
 ## Rules that must always hold
 1. A date written on a letter is never altered. Only the archivist's own correction of that letter, or undoing that, changes it.
@@ -10,6 +10,7 @@
 4. A change that leaves any letter without a possible day is refused, and the conflicting letters are named. No other change is refused as a conflict.
 5. A reply is never dated before the letter that it answers could have arrived.
 6. No work is lost, hers or that of another copy of the program: what the screen shows is what was saved, and a file that something else has written is never overwritten.
+7. The listing never puts a letter before one that it answers, or that she has ordered ahead of it.
 
 ## Other rules
 - Both letters and bundles can be put in order: a bundle that's marked as in order may hold bundles as well as letters.
@@ -27,7 +28,8 @@
 - A refusal names only letters that the conflict needs: without any one of them, the rest could be dated. If there are several conflicts, it names one.
 - A limit needs a year, and is taken at its widest: "not after March 1774" allows 31 March.
 - A side of a range that no evidence limits is left open, as in [not before 8 Mar 1774]. The calendar runs from the year 0 to 9999.
-- The listing is in order of earliest possible day. Letters with only a latest day come first, by that day. Those with no limits come last, as they are in the outline.
+- The listing is in order of earliest possible day. Letters with only a latest day come first, by that day. One with no limits comes just before the first letter that has a limit and must follow it, directly or through others, or last if there's none. Several in one place are as they are in the outline.
+- Near the calendar's ends, as with a letter of the year 0000, that order can clash with rule 7. A letter that has a limit is then brought forward in the same way.
 - A letter keeps its number. A deleted letter's number isn't used again.
 - A row with replies or contents can't be deleted until they've been moved or deleted.
 - A change that can't be saved isn't made. If something else has written the file, changes are refused until it's opened again, or that file is moved aside. That's the only time that she's advised to quit.

@@ -45,12 +45,13 @@ The proofs start from the outline as you entered it. src/rules says what its evi
 - **A change does just what you asked.** A row that's added or moved lands in the place that you gave, with all that's under it. Every other row keeps its words, its number, its in-order mark, its order, and the bundle that it's in or the letter that it answers. Setting one mail time leaves the others as they were. Turning keys and forms into a change is only tested.
 - **Inferences are in brackets.** The text for a letter's date starts with its own words, unchanged. The range follows in square brackets, unless they give the day, month and year and you've given no reading. A written date that has brackets in it isn't accepted. Where evidence or a refusal cites a neighbor, its date is only bare if that letter gives it in full and has no reading, and neither your reading of it nor the words that this overrides are quoted. The rest of those sentences is only tested.
 - **Only your reading overrides a written date.** A letter with no reading is dated by its words. One with a reading is dated by that, and nothing is taken from its words. That a letter's own evidence never gives those words as a reason is only tested.
+- **The listing keeps your order.** It has every letter, and never puts one before a letter that it answers, or that you've ordered ahead of it. The rest of its order, and printing it, are only tested.
 - **Saving comes first.** A change, an undo or a redo is only taken up once the file has been given JSON that means the new outline, and nothing else writes a file. A write only counts as having failed outright if something else had written the file, or the file was then read and didn't have it, or wasn't there. Telling you which is only tested. A change, an undo or a redo that's refused leaves the collection as it was, and all that can be undone or redone. An undo that succeeds restores the outline from before the last change.
 
 ## What's only tested
 
 - Reading a date's words, and which days a weekday, a day, a month and a year stand for.
-- The wording of the evidence and the refusals, the open sides, and the listing. Random outlines that span years are compared with a model, which reads the ranges, limits and cited neighbors back from the words, and checks that only dates you entered are outside brackets. A second model tries every dating of a few letters.
+- The wording of the evidence and the refusals, the open sides, and the listing's words and order of date. Random outlines that span years are compared with a model, which reads the ranges, limits and cited neighbors back from the words, and checks that only dates you entered are outside brackets. A second model tries every dating of a few letters.
 - That valid entries are accepted, and go on to be saved.
 - The screen, its keys and its forms.
 - That the file is whole after a crash or a full disk, that it holds what's shown whichever step of a save fails, that a missing file is written again, and that two copies of the program don't overwrite each other. If the disk fails during a save and then can't be read either, you're told that the file may have the change.

@@ -6,17 +6,38 @@ import ./collection { Collection }
 import ./dates
 import ./evidence
 import ./network { Subject }
+import ./rules/dating
+import ./rules/nesting
 
 const page_width = 78.0
 const indent = "    "
 
 pub const legend = "Dates in [square brackets] are inferred. Others are as written or entered."
 
-// Returns the letters' rows in order of date. That keeps every order that she has given, except
-// that letters which nothing limits come last.
+// Returns the letters' rows in order of date. A letter that this would put after one that has to
+// follow it, as it would a letter with no limits, comes just before the first such letter instead.
 pub fn order(collection: Collection) -> List<Size> {
-  var rows = collection.network.subjects.filter_map(subject => subject?.row)
-  rows.sort_by(row => sort_key(collection, row))
+  claim every row in 0..collection.outline.rows.size {
+    result.has(row) == nesting.is_letter(collection.outline.rows, row)
+  }
+
+  // No letter is listed before another that it answers, or that she has ordered ahead of it.
+  claim every at, row in result {
+    every below in at + 1..result.size {
+      result[below] == row or not dating.must_follow(collection.outline.rows, row, result[below])
+    }
+  }
+
+  graph = collection.network
+  var rows = graph.subjects.filter_map(subject => subject?.row)
+  var ranks = List<Size>.filled(graph.events.size, rows.size)
+  for rank, row in rows.sorted_by(each => sort_key(collection, each)) {
+    ranks[graph.starts[row]] = rank
+  }
+
+  graph.lower_to_followers(edit ranks)
+  proof network.ranks_keep_order(graph, collection.outline, ranks)
+  rows.sort_by(row => (ranks[graph.starts[row]], graph.starts[row]))
   rows
 }
 

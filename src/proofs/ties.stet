@@ -54,6 +54,48 @@ proof fn links_keep_order(
   }
 }
 
+// Whether no event is ranked below one that it follows.
+pub spec fn are_ranked(events: [Event], ranks: [Size]) -> Bool {
+  ranks.size == events.size and every at, event in events { is_ranked(event.follows, at, ranks) }
+}
+
+spec fn is_ranked(links: [Link], event: Int, ranks: [Size]) -> Bool {
+  event < ranks.size
+    and every link in links { link.other < event and ranks[link.other] <= ranks[event] }
+}
+
+// So sorting the letters by rank, and then by event, keeps every order that she gave.
+pub proof fn ranks_keep_order(network: Network, outline: Outline, ranks: [Size]) {
+  require is_of(network, outline) and are_ranked(network.events, ranks)
+  claim every row, start in network.starts {
+    every letter, earlier in network.starts {
+      if dating.must_follow(outline.rows, row, letter) {
+        earlier <= start and ranks[earlier] <= ranks[start]
+      }
+    }
+  } by {
+    if nesting.is_letter(outline.rows, letter) and dating.comes_before(outline.rows, letter, row) {
+      rank_leads_on(network, outline, ranks, letter, start)
+    }
+  }
+}
+
+proof fn rank_leads_on(network: Network, outline: Outline, ranks: [Size], letter: Int, event: Int) {
+  require is_of(network, outline) and are_ranked(network.events, ranks)
+  require nesting.is_letter(outline.rows, letter) and leads_to(network, outline, letter, event)
+  claim network.starts[letter] <= event and ranks[network.starts[letter]] <= ranks[event]
+  decreases event
+
+  if network.starts[letter] != event {
+    has_link_back(network, outline, letter, event)
+    if network.events[event].follows.first_where(
+      link => leads_to(network, outline, letter, link.other)
+    ) is some(link) {
+      rank_leads_on(network, outline, ranks, letter, link.other)
+    }
+  }
+}
+
 // A letter that leads to another event does so by one of that event's links.
 proof fn has_link_back(network: Network, outline: Outline, letter: Int, event: Int) {
   require is_of(network, outline) and nesting.is_letter(outline.rows, letter)

@@ -42,6 +42,11 @@ pub spec fn mail_time(outline: Outline, row: Int) -> Int {
   }
 }
 
+// Whether the row answers the letter, or she has ordered the letter ahead of it.
+pub spec fn must_follow(rows: [Row], row: Int, letter: Int) -> Bool {
+  is_letter(rows, letter) and (parent(rows, row) == letter or comes_before(rows, letter, row))
+}
+
 // Whether an order that she's sure of puts the letter before the row, or before a bundle that the
 // row is in. A reply doesn't share the order of the letter that it answers.
 pub spec fn comes_before(rows: [Row], letter: Int, row: Int) -> Bool {
