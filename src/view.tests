@@ -263,6 +263,19 @@ test "the listing and the help open and close" {
   expect desk.press("q").contains("Outline") and not desk.session.has_quit()
 }
 
+test "evidence that's cut off points to the listing, which opens at that letter" {
+  var desk = desk_with("> Letterbook\n  3 March 1774\n  -\n  Tuesday\n  -\n  12 April 1774")
+  expect not desk.press("j").contains("l shows the rest")
+  outline = desk.press("jj")
+  expect outline.contains("l shows the rest")
+
+  page = desk.press("l")
+  expect page.contains("#3  Tuesday [8 Mar – 12 Apr 1774]") and page.contains("Tue 12 Apr 1774].")
+  expect not page.contains("#1  3 March 1774")
+  expect desk.press("\x1b[5~").contains("#1  3 March 1774")
+  expect desk.press("\x1b") == outline and desk.screen.app.selected == 3
+}
+
 test "a search selects the next match, even while a letter is carried" {
   var desk = desk_with(letterbook)
   _ = desk.press("/1774\r/\r")
