@@ -276,6 +276,66 @@ test "evidence that's cut off points to the listing, which opens at that letter"
   expect desk.press("\x1b") == outline and desk.screen.app.selected == 3
 }
 
+// Leaves out the spaces and the borders, so that it doesn't matter where the lines wrap.
+fn squeezed(text: Str) -> Text {
+  var kept = ""
+  for char in text.chars {
+    if not char.is_space() and char != '│' { kept.push_char(char) }
+  }
+
+  kept
+}
+
+fn random_words(edit rng: random.Rng, most: Int) -> Text {
+  words = ["Pike ", "a", " ", "well-known ", "書簡", "é", "\t", "Lieutenant-Governor's "]
+  List.filled_by(rng.below(most), _ => words[rng.below(words.size)]).join("")
+}
+
+test "the screen says that l shows the rest just when the lower panel leaves something out" (
+  seed: u64,
+) {
+  var rng = random.new(seed)
+  var desk = desk_with("> A\n  3 March 1774\n  -\n  Tuesday\n    -\n  12 April 1774")
+  edit app = desk.screen.app
+  app.change(:rename(0, random_words(edit rng, 6) + ["", "\n"][rng.below(2)]))
+  app.change(:correct(2, Letter { title: random_words(edit rng, 16) }))
+  app.change(:toggle_order(3))
+  app.select(1 + rng.below(5))
+  subject = copy (app.collection.subject(app.selected) else panic("it's a letter"))
+  var lines = evidence.for_letter(app.collection.value, subject)
+  if app.selected == 3 { lines.push("Its replies are in order.") }
+  for _ in 0..10 {
+    desk.session.resize((30 + rng.below(90), 10 + rng.below(40)))
+    screen = desk.press("")
+    panel = squeezed(screen.split_text("╭").last() else "")
+    is_whole = panel.starts_with(squeezed(evidence.name(subject.letter.value)) + "─")
+      or panel.starts_with(squeezed(evidence.name(subject.letter.value)) + "╮")
+    expect screen.contains("l shows the rest")
+      != (is_whole and panel.contains(squeezed(lines.join(""))))
+  }
+
+  desk.session.resize((80, 24))
+  expect squeezed(desk.press("l")).contains(squeezed(lines.join("")))
+}
+
+test "the listing opens at the selected letter, or at its top if it's a bundle" (seed: u64) {
+  var rng = random.new(seed), sketch = "+ A\n"
+  count = 1 + rng.below(200)
+  for _ in 0..count {
+    sketch.add("  {["-", "Tuesday", "1774", "3 March 1773"][rng.below(4)]}\n")
+  }
+
+  var desk = desk_with(sketch)
+  top = listing.order(desk.screen.app.collection.value)[0]
+  for row in [1 + rng.below(count), 0, 1 + rng.below(count)] {
+    desk.screen.app.select(row)
+    expect desk.press("l").contains("│#{if row == 0 { top } else { row }}  ")
+    expect desk.press("\x1b[H").contains("│#{top}  ")
+    _ = desk.press("\x1b")
+    expect desk.screen.app.selected == row
+  }
+}
+
 test "a search selects the next match, even while a letter is carried" {
   var desk = desk_with(letterbook)
   _ = desk.press("/1774\r/\r")
