@@ -1,7 +1,7 @@
 # Notes
 
 ## Open questions
-None.
+- **What should be said when the lower panel cuts short something that the listing doesn't have?** On a very small screen, that can be a bundle's description. We say that `l` shows the rest, as the ticket asks, though the listing only has the bundle's name. While a row is picked up, the panel shows places and `l` does nothing, so we don't say it there.
 
 ## Rules that must always hold
 1. A date written on a letter is never altered. Only the archivist's own correction of that letter, or undoing that, changes it.
@@ -30,6 +30,7 @@ None.
 - A side of a range that no evidence limits is left open, as in [not before 8 Mar 1774]. The calendar runs from the year 0 to 9999.
 - The listing is in order of earliest possible day. Letters with only a latest day come first, by that day. One with no limits comes just before the first letter that has a limit and must follow it, directly or through others, or last if there's none. Several in one place are as they are in the outline.
 - Near the calendar's ends, as with a letter of the year 0000, that order can clash with rule 7. A letter that has a limit is then brought forward in the same way.
+- The listing opens at the selected letter, or at its top if no letter is selected. Whenever the lower panel leaves out any of its title or text, the screen says that `l` shows the rest.
 - A letter keeps its number. A deleted letter's number isn't used again.
 - A row with replies or contents can't be deleted until they've been moved or deleted.
 - A change that can't be saved isn't made. If something else has written the file, changes are refused until it's opened again, or that file is moved aside. That's the only time that she's advised to quit.

@@ -28,7 +28,7 @@ To get the screen above, press End to select the loose Tuesday letter, `m` to pi
 | `e`, `d`, `u`, `U` | Correct, delete, undo, redo |
 | `t` | Set the least time that the mail took on each route |
 | `c` | Give the collection a title, and limits for all its letters |
-| `l`, `/`, `?`, `q` | Listing, find, help, quit |
+| `l`, `/`, `?`, `q` | Listing from the selected letter, with all its evidence. Find, help, quit |
 
 A date may have any of a weekday, a day, a month and a year, as in `Tuesday`, `Feby. 22d` or `March 5, 1774`. For other words, such as `Christmas Eve` or `03.1774`, or a slip such as last year's number on a January letter, enter them as they stand, and put your reading under **Read as**. It takes the place of the words as evidence, so give all that you mean: `5 January 1773`, read as `5 January 1774`, is shown as `5 January 1773 [Wed 5 Jan 1774]`. **Not before** and **Not after** take other evidence, such as an event that the letter mentions or a docket.
 

@@ -6,6 +6,7 @@ import ./collection { Collection }
 import ./dates
 import ./evidence
 import ./network { Subject }
+import ./outline { Row }
 
 const inferred_style = Style { color: :yellow }
 const carried_style = Style { color: :cyan, bold: true, underline: true }
@@ -66,21 +67,43 @@ pub fn date(collection: Collection, subject: Subject) {
 
 pub fn evidence_panel(app: App) {
   row = app.collection.outline.rows[app.selected]
-  title = match row.item {
+  name = match row.item {
     :letter(letter) => evidence.name(letter.value)
-    :bundle(name) => name
+    :bundle(words) => words
   }
 
-  ui.panel(title, height: lower_panel_height, () => {
-    if app.collection.subject(app.selected) is some(subject) {
-      for line in evidence.for_letter(app.collection.value, subject) { ui.text(line) }
-      if row.is_ordered { ui.text("Its replies are in order.") }
-    } else if row.is_ordered {
-      ui.text(
-        "This bundle is in order: each letter or bundle in it is no earlier than the one above."
-      )
-    } else {
-      ui.text("This bundle's order is unknown, so nothing is inferred from it.")
-    }
+  // A tab's width depends on where it's drawn, so a title that has one couldn't be measured.
+  title = name.replace("\t", " ")
+  lines = panel_lines(app, row)
+  var is_whole = true
+  ui.with_size(height: lower_panel_height, (columns, height) => {
+    is_whole = fits_panel(title, lines, columns, height)
+    ui.panel(title, height: :fill, () => for line in lines { ui.text(line) })
   })
+
+  // This is outside the panel, so it takes no room from the evidence, and shows if there's none.
+  if not is_whole {
+    ui.label("l shows the rest, in the listing", style: Style { bold: true })
+  }
+}
+
+fn panel_lines(app: App, row: Row) -> List<Text> {
+  if app.collection.subject(app.selected) is some(subject) {
+    evidence.for_letter(app.collection.value, subject) + order_note(row)
+  } else if row.is_ordered {
+    ["This bundle is in order: each letter or bundle in it is no earlier than the one above."]
+  } else {
+    ["This bundle's order is unknown, so nothing is inferred from it."]
+  }
+}
+
+// What the screen adds to a letter's evidence, in the panel and in the listing.
+pub fn order_note(row: Row) -> List<Text> {
+  if row.is_ordered { ["Its replies are in order."] } else { [] }
+}
+
+// A panel's border takes a cell on each side, and its title has a space at each end too.
+fn fits_panel(title: Str, lines: [Text], columns: Size, height: Size) -> Bool {
+  if tui.display_width(title) + 4 > columns { return false }
+  lines.sum(line => tui.wrap([Run { text: line }], columns - 2).size) + 2 <= height
 }

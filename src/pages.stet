@@ -8,8 +8,8 @@ import ./outline_view
 
 const scrolling_hint = "↑↓ PgUp PgDn scroll  Esc back"
 
-// `order` is the collection's `listing.order`.
-pub fn show_listing(collection: Collection, order: [Size]) {
+// `order` is the collection's `listing.order`, and `start` is a position in it to scroll to.
+pub fn show_listing(collection: Collection, order: [Size], start: Size?) {
   ui.panel("Listing", height: :fill, () => {
     ui.text(listing.legend)
     ui.separator()
@@ -20,12 +20,13 @@ pub fn show_listing(collection: Collection, order: [Size]) {
         outline_view.date(collection, subject)
       })
 
-      ui.column(
-        padding: (4, 0),
-        () => for line in listing.details(collection, subject) { ui.text(line) },
-      )
+      lines = listing.details(collection, subject)
+        + outline_view.order_note(collection.outline.rows[subject.row])
+      ui.column(padding: (4, 0), () => for line in lines { ui.text(line) })
       ui.label("")
     })
+
+    if start is some(at) { ui.scroll_to("listing", at) }
   })
 
   dialogs.hint("{scrolling_hint}    To print it, run the program with --list.")
@@ -47,7 +48,7 @@ const keys: [(Str, Str); 18] = [
   ("u U", "Undo or redo."),
   ("t", "Set the least time that the mail took on each route."),
   ("c", "Give the collection a title, and limits for all its letters."),
-  ("l", "Read the listing."),
+  ("l", "Read the listing, from the selected letter."),
   ("?", "Show these keys."),
   ("q", "Quit. Every change has been saved already."),
 ]

@@ -19,7 +19,7 @@ type Mode =
   | carrying(Carry)
   | deleting
   | mail(mail_view.Table)
-  | listing(order: Frozen<List<Size>>)
+  | listing(order: Frozen<List<Size>>, start: Size?)
   | help
 
 // A row that has been picked up, and the ways to put it down at `target`.
@@ -54,8 +54,11 @@ pub fn Screen.show(edit self) {
     :browsing | :deleting => @browse()
     :carrying(carry) => @carry(carry)
     :mail(_) => @show_mail()
-    :listing(order) => {
-      pages.show_listing(@app.collection.value, order.value)
+    :listing(order, start) => {
+      pages.show_listing(@app.collection.value, order.value, start)
+
+      // It only goes there as it opens, so that she can scroll away.
+      @mode = :listing(order, none)
       @close_keys()
     }
     :help => {
@@ -102,7 +105,8 @@ fn Screen.browse(edit self) {
   if is_typed('c') { @form = form.for_collection(@app.collection.outline) }
   if is_typed('t') { @mode = :mail(mail_view.Table.new(@app.collection.outline)) }
   if is_typed('l') {
-    @mode = :listing(Frozen.of(listing.order(@app.collection.value)))
+    order = listing.order(@app.collection.value)
+    @mode = :listing(Frozen.of(order), order.find(@app.selected))
   }
 
   if is_typed('?') { @mode = :help }

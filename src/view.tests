@@ -276,11 +276,12 @@ test "evidence that's cut off points to the listing, which opens at that letter"
   expect desk.press("\x1b") == outline and desk.screen.app.selected == 3
 }
 
-// Leaves out the spaces and the borders, so that it doesn't matter where the lines wrap.
+// Leaves out the spaces, the borders and the scroll bar, so that it doesn't matter where the lines
+// wrap.
 fn squeezed(text: Str) -> Text {
   var kept = ""
   for char in text.chars {
-    if not char.is_space() and char != '│' { kept.push_char(char) }
+    if not char.is_space() and char is not '│' | '┃' { kept.push_char(char) }
   }
 
   kept
@@ -318,6 +319,14 @@ test "the screen says that l shows the rest just when the lower panel leaves som
   expect squeezed(desk.press("l")).contains(squeezed(lines.join("")))
 }
 
+test "tabs don't push a title past the lower panel's corner" {
+  var desk = desk_with("-")
+  title = " well-known \t\téLieutenant-Governor's Pike \t"
+  desk.screen.app.change(:correct(0, Letter { title }))
+  desk.session.resize((64, 25))
+  expect squeezed(desk.press("")).contains("Governor'sPike─")
+}
+
 test "the listing opens at the selected letter, or at its top if it's a bundle" (seed: u64) {
   var rng = random.new(seed), sketch = "+ A\n"
   count = 1 + rng.below(200)
@@ -333,6 +342,10 @@ test "the listing opens at the selected letter, or at its top if it's a bundle" 
     expect desk.press("\x1b[H").contains("│#{top}  ")
     _ = desk.press("\x1b")
     expect desk.screen.app.selected == row
+
+    // A key that follows at once isn't undone by the opening.
+    expect desk.press("l\x1b[H").contains("│#{top}  ")
+    _ = desk.press("\x1b")
   }
 }
 

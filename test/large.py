@@ -104,9 +104,9 @@ check_pinned("bundle.json", weekdays)
 def lose_the_folder():
     yield "", "Letterbook"
     shutil.rmtree("papers")
-    yield "jo", "is missing"
+    yield "jo", "missing"
     os.mkdir("papers")
-    yield "\ro", "was missing"
+    yield "\ro", "Saved"
 
 
 # On a real disk, all the letters are written again once their folder is back.
