@@ -100,10 +100,10 @@ pub fn Network.lower_to_followers(self, edit ranks: List<Size>) {
   claim are_ranked(@events, ranks)
 
   for at, event in reverse @events {
+    // Links point back, so an event's rank is settled by the time that the loop reaches it.
     invariant every done in at..@events.size { is_ranked(@events[done].follows, done, ranks) }
 
     for index, link in event.follows {
-      invariant every done in at + 1..@events.size { is_ranked(@events[done].follows, done, ranks) }
       invariant is_ranked(event.follows[..index], at, ranks)
 
       ranks[link.other] = min(ranks[link.other], ranks[at])

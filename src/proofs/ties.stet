@@ -245,6 +245,7 @@ pub proof fn link_is_needed(
         leading_day(network, outline, days, letter, event) == day
       }
     } by {
+      // Whatever leads to the link's other end leads to this event too.
       link_leads_on(network, outline, letter, event, link)
     }
   }
