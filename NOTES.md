@@ -17,7 +17,7 @@
 - A reply doesn't share its bundle's order. It follows the letter that it answers, but may be later than the next letter in the bundle.
 - Dates and weekdays are Gregorian, with the year beginning on 1 January.
 - A limit that she enters is evidence, like a docket, and is quoted in her words without brackets.
-- Any letter that has something under Date as written may have a reading, and no other may. The reading takes the place of the words as evidence, wholly. The range follows the words in brackets, even if they give a full date, and even if the reading agrees with them.
+- Any letter that has something under Date as written may have a reading, and no other may. Plain spaces count as nothing. A tab or a no-break space counts as a word that needs a reading. The reading takes the place of the words as evidence, wholly. The range follows the words in brackets, even if they give a full date, and even if the reading agrees with them.
 - Evidence and refusals never offer the words of a letter that has a reading as the reason for a range. They give the reading.
 - Giving, changing or clearing a reading is a change like any other.
 - Letters in order may share a day. A reply may be written on the day that the letter arrived.
