@@ -16,11 +16,11 @@ spec fn is_dating_of(graph: Network, outline: Outline, named: [Size], days: [Day
 
 // `earliest` has the bounds of all the events before the one that's stuck. Returns the events of
 // the letters that conflict. The stuck one is first, and each is held back by the next.
-pub fn trace(graph: Network, outline: Outline, earliest: [Bound]) -> List<Size> {
-  proved require network.is_of(graph, outline) and earliest.size < graph.events.size
+pub fn trace(graph: Network, outline: Outline, stuck: Size, earliest: [Bound]) -> List<Size> {
+  proved require network.is_of(graph, outline) and stuck < graph.events.size
   claim are_in_conflict(graph, outline, result)
 
-  var event = earliest.size, named: List<Size> = [event], ceiling: Int = last_day
+  var event = stuck, named: List<Size> = [event], ceiling: Int = last_day
   loop {
     // The letters named so far need this event to be by `ceiling`, which is too early for it.
     invariant event < graph.events.size and every days: List<Day?> {

@@ -8,6 +8,7 @@ import ./rules/dating
 import ./rules/mail
 import ./rules/nesting
 import ./rules/own_date
+import ./sequence { Order }
 import ./solver { Bound, Gap, Link, Solution }
 
 pub type Collection {
@@ -64,14 +65,16 @@ pub fn Collection.of(take outline: Outline) -> Collection {
   }
 
   graph = network.of(outline)
-  solution = match solver.solve(graph.events) {
+  order = sequence.as_listed(graph.events) else panic("an outline's links all point back")
+  solution = match solver.solve(graph.events, order) {
     :solved(found) => found
-    :conflict(earliest) => fail conflict_of(outline, graph, blame.trace(graph, outline, earliest))
+    :conflict(stuck, earliest) =>
+      fail conflict_of(outline, graph, blame.trace(graph, outline, stuck, earliest))
   }
 
   proof network.links_are_enough(graph, outline, solver.days_of(solution.earliest))
 
-  (earliest_origins, latest_origins) = origins(solution)
+  (earliest_origins, latest_origins) = origins(solution, order)
   Collection { outline, network: graph, solution, earliest_origins, latest_origins }
 }
 
@@ -83,14 +86,14 @@ pub fn Collection.empty() -> Collection {
   Collection.of(Outline.new()) catch _ { panic("an empty outline has nothing wrong with it") }
 }
 
-fn origins(solution: Solution) -> (List<Size>, List<Size>) {
-  var earliest = List<Size>(), latest = List<Size>.filled(solution.latest.size, 0)
-  for at, bound in solution.earliest {
-    earliest.push(if bound.cause is some(link) { earliest[link.other] } else { at })
+fn origins(solution: Solution, order: Order) -> (List<Size>, List<Size>) {
+  var earliest = List<Size>.filled(order.events.size, 0), latest = copy earliest
+  for at in order.events {
+    earliest[at] = if solution.earliest[at].cause is some(link) { earliest[link.other] } else { at }
   }
 
-  for at, bound in reverse solution.latest {
-    latest[at] = if bound.cause is some(link) { latest[link.other] } else { at }
+  for at in reverse order.events {
+    latest[at] = if solution.latest[at].cause is some(link) { latest[link.other] } else { at }
   }
 
   (earliest, latest)

@@ -1,11 +1,12 @@
 // Finds the possible days of events that each have limits of their own, and that have to follow
 // one another by at least so many days. It knows nothing of letters or outlines.
 //
-// Every link points to an earlier event in the list. So one pass forward finds each earliest day,
+// It's given an order in which every link points back. So one pass forward finds each earliest day,
 // and one pass backward finds each latest day.
 must not panic
 
 import ./calendar { Day, Pattern, first_day, last_day }
+import ./sequence { Order }
 
 part proofs/solver
 
@@ -27,8 +28,9 @@ pub data Bound { day: Day, cause: Link? }
 
 pub data Solution { earliest: List<Bound>, latest: List<Bound> }
 
-// A conflict has the earliest days of all the events before the one that was left with no day.
-pub type Outcome = solved(Solution) | conflict(earliest: List<Bound>)
+// `stuck` is the first event in the order that was left with no day. Only the events before it
+// have their earliest days.
+pub type Outcome = solved(Solution) | conflict(stuck: Size, earliest: List<Bound>)
 
 pub fn Window.allows(self, day: Day) -> Bool { @from <= day <= @to and @pattern.matches(day) }
 
@@ -46,7 +48,7 @@ pub spec fn links_point_back(events: [Event]) -> Bool {
 pub spec fn is_consistent(events: [Event], days: [Day]) -> Bool {
   days.size == events.size and every at, event in events {
     event.window.allows(days[at]) and every link in event.follows {
-      link.other < at and days[link.other] + link.gap <= days[at]
+      link.other < days.size and days[link.other] + link.gap <= days[at]
     }
   }
 }
@@ -64,28 +66,30 @@ pub spec fn solves(events: [Event], solution: Solution) -> Bool {
     }
 }
 
-pub fn solve(events: [Event]) -> Outcome {
-  proved require links_point_back(events)
+pub fn solve(events: [Event], order: Order) -> Outcome {
+  proved require sequence.is_order(events, order)
   claim if result is :solved(solution) { solves(events, solution) }
-  claim if result is :conflict(dated) {
-    dated.size < events.size and every days: List<Day> { not is_consistent(events, days) }
+  claim if result is :conflict(stuck, _) {
+    stuck < events.size and every days: List<Day> { not is_consistent(events, days) }
   }
 
-  var earliest = List<Bound>()
-  for at, event in events {
+  var earliest = List.filled(events.size, Bound { day: first_day, cause: none })
+  for place, at in order.events {
     // Each bound so far is forced by its window and its cause.
-    invariant every done in 0..at { is_earliest(events[done], done, earliest) }
-
-    cause = tightest_link(event, earliest)
-    day = event.window.first_from(floor_of(cause, earliest)) else {
-      prove every days: List<Day> { not is_consistent(events, days) } by {
-        none_is_earlier(events, earliest, days, at)
-      }
-
-      return :conflict(earliest)
+    invariant earliest.size == events.size and every done, event in events {
+      if order.places[done] < place { is_earliest(event, done, earliest) }
     }
 
-    earliest.push(Bound { day, cause })
+    cause = tightest_link(events[at], earliest)
+    day = events[at].window.first_from(floor_of(cause, earliest)) else {
+      prove every days: List<Day> { not is_consistent(events, days) } by {
+        none_is_earlier(events, order, earliest, days, place)
+      }
+
+      return :conflict(at, earliest)
+    }
+
+    earliest[at] = Bound { day, cause }
   }
 
   prove every days: List<Day> {
@@ -93,10 +97,10 @@ pub fn solve(events: [Event]) -> Outcome {
       every at, day in days { earliest[at].day <= day }
     }
   } by {
-    none_is_earlier(events, earliest, days, events.size)
+    none_is_earlier(events, order, earliest, days, events.size)
   }
 
-  latest = latest_days(events, earliest)
+  latest = latest_days(events, order, earliest)
   :solved(Solution { earliest, latest })
 }
 
@@ -122,8 +126,8 @@ fn tightest_link(event: Event, earliest: [Bound]) -> Link? {
   if earliest[link.other].day + link.gap > own { link } else { none }
 }
 
-fn latest_days(events: [Event], earliest: [Bound]) -> List<Bound> {
-  proved require is_consistent(events, days_of(earliest))
+fn latest_days(events: [Event], order: Order, earliest: [Bound]) -> List<Bound> {
+  proved require sequence.is_order(events, order) and is_consistent(events, days_of(earliest))
   claim is_consistent(events, days_of(result))
   claim is_ceiling(events, result)
 
@@ -140,15 +144,19 @@ fn latest_days(events: [Event], earliest: [Bound]) -> List<Bound> {
     latest.push(Bound { day: event.window.last_up_to(last_day) else never, cause: none })
   }
 
-  for at, event in reverse events {
+  for place, at in reverse order.events {
     // No ceiling drops below the earliest day, so this pass always finds a day.
     invariant every each in 0..events.size { earliest[each].day <= latest[each].day }
 
+    event = events[at]
     latest[at].day = event.window.last_up_to(latest[at].day) else never
     day = latest[at].day
     for index, link in event.follows {
       invariant is_ceiling(events, latest) and latest[at].day == day
-      invariant every done in at + 1..events.size { is_settled(events[done], done, latest) }
+      invariant every done in 0..events.size {
+        if order.places[done] > place { is_settled(events[done], done, latest) }
+      }
+
       invariant every past in event.follows[..index] { latest[past.other].day + past.gap <= day }
 
       if day - link.gap < latest[link.other].day {

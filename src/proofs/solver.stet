@@ -4,7 +4,7 @@ part of solver
 // The event's bound agrees with its window and with the bounds that it follows.
 spec fn is_settled(event: Event, at: Int, bounds: [Bound]) -> Bool {
   0 <= at < bounds.size and event.window.allows(bounds[at].day) and every link in event.follows {
-    link.other < at and bounds[link.other].day + link.gap <= bounds[at].day
+    link.other < bounds.size and bounds[link.other].day + link.gap <= bounds[at].day
   }
 }
 
@@ -34,14 +34,26 @@ spec fn is_ceiling(events: [Event], bounds: [Bound]) -> Bool {
   }
 }
 
-proof fn none_is_earlier(events: [Event], earliest: [Bound], days: [Day], count: Int) {
-  require 0 <= count <= earliest.size <= events.size
-  require every at in 0..earliest.size { is_earliest(events[at], at, earliest) }
+proof fn none_is_earlier(
+  events: [Event],
+  order: Order,
+  earliest: [Bound],
+  days: [Day],
+  count: Int,
+) {
+  require sequence.is_order(events, order) and 0 <= count <= events.size == earliest.size
+  require every at, event in events {
+    if order.places[at] < count { is_earliest(event, at, earliest) }
+  }
+
   claim if is_consistent(events, days) {
-    every at in 0..count { earliest[at].day <= days[at] }
+    every at in 0..events.size {
+      if order.places[at] < count { earliest[at].day <= days[at] }
+    }
   }
 
   if count > 0 and is_consistent(events, days) {
-    none_is_earlier(events, earliest, days, count - 1)
+    none_is_earlier(events, order, earliest, days, count - 1)
+    prove earliest[order.events[count - 1]].day <= days[order.events[count - 1]]
   }
 }
