@@ -43,7 +43,7 @@ pub data Conflict { steps: List<Limit>, stuck: Subject, tie: Tie? }
 
 pub fn Conflict.letters(self) -> List<Subject> { @steps.map(step => step.subject) + [@stuck] }
 
-// Fails with a Conflict, a clues.BadField or an outline.Misshapen.
+// Fails with a Conflict, a clues.BadField, or an outline.Misshapen or BadReference.
 pub fn Collection.of(take outline: Outline) -> Collection {
   claim if succeeds { result.outline == outline }
   claim if succeeds {

@@ -4,7 +4,7 @@ import ./clues { Side }
 import ./collection { Collection, Conflict, Limit, Tie }
 import ./dates
 import ./network { Subject }
-import ./outline { Item, Letter, Limits, Outline, Place }
+import ./outline { BadReference, Item, Letter, Limits, Number, Outline, Place }
 import ./rules/own_date
 import ./rules/range_words
 
@@ -34,9 +34,13 @@ pub fn place_name(outline: Outline, place: Place) -> Text {
   }
 }
 
-// Returns "#1, #2 and #3".
 pub fn numbers(subjects: [Subject]) -> Text {
-  names = subjects.map(subject => "#{subject.letter.number}")
+  joined(subjects.map(subject => subject.letter.number))
+}
+
+// Returns "#1, #2 and #3".
+fn joined(letters: [Number]) -> Text {
+  names = letters.map(number => "#{number}")
   if names.size < 2 { return names.join("") }
   "{names[..names.size - 1].join(", ")} and {names[names.size - 1]}"
 }
@@ -56,6 +60,16 @@ pub fn for_letter(collection: Collection, subject: Subject) -> List<Text> {
 
   if gaps_sentence(collection, subject) is some(sentence) { lines.push(sentence) }
   lines
+}
+
+pub fn reference_summary(bad: BadReference) -> Text {
+  match bad {
+    :no_such_letter(reference, number) =>
+      "#{reference.from} {reference.kind.name} #{reference.to}, but there's no letter #{number}."
+    :repeated(reference) => "#{reference.from} has two cross-references to #{reference.to}."
+    :still_joined(number, others) =>
+      "#{number} can't be deleted while it's cross-referenced with {joined(others.sorted())}."
+  }
 }
 
 pub fn conflict_summary(conflict: Conflict) -> Text {

@@ -1,5 +1,6 @@
-// What the archivist has entered: the letters, how she has arranged them, and the mail times.
-// Nothing that's inferred is kept here, so an inference can't overwrite what a letter shows.
+// What the archivist has entered: the letters, how she has arranged and cross-referenced them, and
+// the mail times. Nothing that's inferred is kept here, so an inference can't overwrite what a
+// letter shows.
 import json { Json }
 import unicode
 import ./rules/changes
@@ -34,17 +35,28 @@ pub data Row { depth: Size = 0, is_ordered: Bool = false, item: Item }
 // The least time that the mail took, in one direction.
 pub data Route { from: Text, to: Text, days: Gap }
 
+pub type Kind = answers | mentions
+
+// A cross-reference. It names its letters by number, so it stays with them wherever they're moved.
+pub data Reference { from: Number, to: Number, kind: Kind, note: Text = "" }
+
+// Returns the letter at the other end, if this one is at either.
+pub fn Reference.other_end(self, letter: Number) -> Number? {
+  if @from == letter { @to } else if @to == letter { @from } else { none }
+}
+
 pub type Outline {
   pub readonly title: Text = "",
   pub readonly limits: Limits = Limits {},
   pub readonly routes: List<Route> = [],
   pub readonly last_number: Size = 0,
   pub readonly rows: List<Row> = [],
+  pub readonly references: List<Reference> = [],
 }
 
 pub Outline is Json { is_saved = true }
 
-// Here and in a Change, a number is the position of a row.
+// Here and in a Change, a Size is the position of a row.
 pub type Place = before(Size) | after(Size) | inside(Size) | at_end
 
 pub type Change =
@@ -56,6 +68,8 @@ pub type Change =
   | move(Size, Place)
   | remove(Size)
   | set_route(Route)
+  | set_reference(Reference)
+  | remove_reference(from: Number, to: Number)
   | describe(title: Text, Limits)
 
 pub table Misshapen | message: Str {
@@ -67,6 +81,11 @@ pub table Misshapen | message: Str {
   numbers_used_up   | "last_number leaves no number for another letter"
   route_repeated    | "a route has two mail times"
 }
+
+pub type BadReference =
+  | no_such_letter(Reference, Number)
+  | repeated(Reference)
+  | still_joined(Number, others: List<Number>)  // so the letter can't be deleted
 
 pub fn Outline.new() -> Outline { Outline {} }
 
@@ -123,7 +142,9 @@ pub fn Outline.apply(edit self, change: Change) -> Size? {
   }
 
   // It does just what she asked, and no other evidence is lost.
-  claim fails == changes.is_impossible(old @rows, change)
+  claim fails
+    == (changes.is_impossible(old @rows, change)
+      or changes.leaves_loose_end(old @rows, old @references, change))
   claim if succeeds {
     landed = result else 0
     changes.keeps_rows(old @rows, @rows, change, landed)
@@ -146,6 +167,13 @@ pub fn Outline.apply(edit self, change: Change) -> Size? {
       } else {
         mail.least_days(old @routes, from, to)
       }
+  }
+
+  // A cross-reference is only lost if she removes or replaces it, and only hers is added.
+  claim every reference: Reference {
+    @references.has(reference)
+      == (change == :set_reference(reference)
+        or ((old @references).has(reference) and not changes.displaces(change, reference)))
   }
 
   claim @last_number == old @last_number + if change is :add_letter(_, _) { 1 } else { 0 }
@@ -174,6 +202,11 @@ pub fn Outline.apply(edit self, change: Change) -> Size? {
     }
     :move(row, place) => @move(row, place)
     :remove(row) => {
+      if @rows[row].item is :letter(letter) {
+        others = @references.filter_map(reference => reference.other_end(letter.number))
+        if not others.is_empty() { fail BadReference.still_joined(letter.number, others) }
+      }
+
       // Its replies would otherwise seem to answer some other letter.
       if @end_of(row) > row + 1 { fail Misshapen.not_empty }
       _ = @rows.remove(row)
@@ -182,6 +215,15 @@ pub fn Outline.apply(edit self, change: Change) -> Size? {
     :set_route(route) => {
       @routes.retain(each => route_key(each.from, each.to) != route_key(route.from, route.to))
       @routes.push(route)
+      none
+    }
+    :set_reference(reference) => {
+      @references.retain(each => each.from != reference.from or each.to != reference.to)
+      @references.push(reference)
+      none
+    }
+    :remove_reference(from, to) => {
+      @references.retain(each => each.from != from or each.to != to)
       none
     }
     :describe(title, limits) => {
@@ -271,5 +313,18 @@ pub fn Outline.check_shape(self) {
 
   for route in @routes {
     if not routes.add(route_key(route.from, route.to)) { fail Misshapen.route_repeated }
+  }
+
+  check_references(@references, numbers)
+}
+
+fn check_references(references: [Reference], numbers: Set<Number>) {
+  var pairs = Set<(Number, Number)>()
+  for reference in references {
+    for number in [reference.from, reference.to] {
+      if not numbers.has(number) { fail BadReference.no_such_letter(reference, number) }
+    }
+
+    if not pairs.add((reference.from, reference.to)) { fail BadReference.repeated(reference) }
   }
 }

@@ -1,8 +1,14 @@
 // Builds an outline from a line for each row, with two spaces for each level. A bundle is "+ Name",
-// or "> Name" if it's in order. Any other line is a letter's date, or "-" for none.
+// or "> Name" if it's in order. Any other line is a letter's date, or "-" for none. A line such
+// as "#1 answers #4" is a cross-reference.
 pub fn outline_of(sketch: Str) -> Outline {
   var outline = Outline.new()
   for line in sketch.lines() {
+    if line.starts_with("#") {
+      outline.references.push(reference_of(line))
+      continue
+    }
+
     text = line.trim_start()
     item: Item = if text.starts_with("+ ") or text.starts_with("> ") {
       :bundle(text[2..])
@@ -22,6 +28,18 @@ pub fn outline_of(sketch: Str) -> Outline {
   }
 
   outline
+}
+
+// Reads "#1 answers #4", or "#1 mentions #4: her note".
+pub fn reference_of(line: Str) -> Reference {
+  (words, note) = line.cut_text(": ")
+  [from, kind, to] = words.words().list() else panic("{line} isn't a cross-reference")
+  Reference {
+    from: from[1..].to_int() else panic("it's a number"),
+    to: to[1..].to_int() else panic("it's a number"),
+    kind: Kind.from_name(kind) else panic("it's a kind"),
+    note: note else "",
+  }
 }
 
 fn sketch_after(change: Change) -> Text {
@@ -90,6 +108,22 @@ test "setting a mail time keeps the others from that place, and to it" {
   _ = outline.apply(:set_route(Route { from: "Salem", to: "York", days: 4 }))
   _ = outline.apply(:set_route(Route { from: "Boston", to: "York", days: 5 }))
   expect outline.routes.map(route => route.days) == [30, 4, 5]
+}
+
+test "a second cross-reference to a letter replaces the first, and the others are kept" {
+  var outline = outline_of("a\nb\nc\n#1 answers #2: old\n#1 answers #3\n#3 mentions #2")
+  _ = outline.apply(:set_reference(reference_of("#1 mentions #2")))
+  expect outline.references
+    == ["#1 answers #3", "#3 mentions #2", "#1 mentions #2"].map(line => reference_of(line))
+  _ = outline.apply(:remove_reference(1, 2))
+  expect outline.references == ["#1 answers #3", "#3 mentions #2"].map(line => reference_of(line))
+}
+
+test "a letter at either end of a cross-reference isn't removed" {
+  var outline = outline_of("a\n  b\nc\nd\n#1 answers #3\n#2 mentions #1")
+  expect outline.apply(:remove(0)) fails BadReference.still_joined(1, [3, 2])
+  expect outline.apply(:remove(2)) fails BadReference.still_joined(3, [1])
+  expect outline.apply(:remove(3)) succeeds
 }
 
 test "rows know their neighbors" {

@@ -5,7 +5,7 @@ import json
 import ./clues { BadField }
 import ./collection { Collection, Conflict }
 import ./evidence
-import ./outline { Misshapen, Outline }
+import ./outline { BadReference, Misshapen, Outline }
 
 // `seen` is what the file held when it was last read or written.
 pub type File { path: Path, seen: Frozen<Snapshot> }
@@ -38,6 +38,7 @@ pub fn decode(saved: [u8]) -> Collection {
       reason: match e {
         json.Error(problem) => "{problem}"
         Misshapen(shape) => shape.message
+        BadReference(bad) => evidence.reference_summary(bad)
         BadField(bad) =>
           "{if bad.letter is some(number) { "#{number}, " } else { "" }}{bad.message()}"
         Conflict(conflict) => evidence.conflict_summary(conflict)

@@ -1,5 +1,5 @@
 import system { FakeDisk }
-import ./outline { Letter, Limits, Route, outline_of }
+import ./outline { Letter, Limits, Reference, Route, outline_of }
 
 with Fs, Disk, FileInfo, FileControl = FakeDisk.new()
 
@@ -8,6 +8,7 @@ test "what's saved reads back word for word" (title: Text, because: Text) {
   _ = outline.apply(:correct(2, Letter { title, written: " Xmas ", read_as: "25 Dec", because }))
   _ = outline.apply(:set_route(Route { from: title, to: "Salem", days: 2 }))
   _ = outline.apply(:describe(title, Limits { not_after: "1775" }))
+  _ = outline.apply(:set_reference(Reference { from: 2, to: 1, kind: :mentions, note: because }))
   var file = open("a.json").0
   _ = file.save(Collection.of(outline))
   expect open("a.json").1.outline == outline
@@ -43,8 +44,19 @@ test "a file that was edited by hand is checked as a change would be" {
   }
 }
 
+test "a file with a cross-reference that joins no two letters is refused, with the numbers" {
+  for (references, why) in [
+    ("#1 answers #7", "#1 answers #7, but there's no letter #7."),
+    ("#3 mentions #2", "#3 mentions #2, but there's no letter #3."),
+    ("#2 answers #1\n#2 mentions #1", "#2 has two cross-references to #1."),
+  ] {
+    expect decode(json.encode(outline_of("-\n-\n{references}"))) fails Invalid { reason: why }
+  }
+}
+
 test "a damaged file doesn't cause a panic" (position: u16, byte: u8) {
-  var saved = json.encode(outline_of("> A\n  3 March 1774\n    -\n  + B\n    Tuesday")).into_bytes()
+  sketch = "> A\n  3 March 1774\n    -\n  + B\n    Tuesday\n#2 answers #3"
+  var saved = json.encode(outline_of(sketch)).into_bytes()
   saved[Int(position) % saved.size] = byte
   _ = decode(saved) catch _ { return }
 }

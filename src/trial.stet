@@ -4,7 +4,7 @@ import ./clues { BadField, Field }
 import ./collection { Collection, Conflict }
 import ./evidence
 import ./network { Subject }
-import ./outline { Change, Misshapen, Number, Outline }
+import ./outline { BadReference, Change, Misshapen, Number, Outline }
 
 // `row` is where the change took effect, and `redated` has the letters whose ranges it altered.
 pub data Trial { collection: Collection, row: Size?, redated: List<Subject> }
@@ -35,10 +35,17 @@ pub fn of(before: Collection, change: Change) -> Trial {
   }
 
   var changed = copy before.outline
-  row = changed.apply(change) catch shape { fail misshapen(shape) }
+  row = changed.apply(change) catch e {
+    fail match e {
+      Misshapen(shape) => misshapen(shape)
+      BadReference(bad) => Refusal { summary: evidence.reference_summary(bad) }
+    }
+  }
+
   after = Collection.of(changed) catch e {
     fail match e {
       Misshapen(shape) => misshapen(shape)
+      BadReference(bad) => Refusal { summary: evidence.reference_summary(bad) }
       BadField(bad) => Refusal { summary: bad.message(), field: bad.field }
       Conflict(conflict) => Refusal {
         summary: evidence.conflict_summary(conflict),

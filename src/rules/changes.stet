@@ -1,6 +1,6 @@
 // What each change has to do to an outline's rows, and what it has to leave alone. These terms are
 // only for claims. `landed` is the position that the added or moved row ends up at.
-import /src/outline { Change, Item, Letter, Row }
+import /src/outline { Change, Item, Letter, Reference, Row }
 import ./nesting { branch_end, is_branch, parent }
 
 // Where a row is after the change. The rows that she didn't move stay in their order, and so do
@@ -110,6 +110,25 @@ pub spec fn is_impossible(rows: [Row], change: Change) -> Bool {
     :move(row, :before(anchor) | :after(anchor) | :inside(anchor)) =>
       row <= anchor < branch_end(rows, row)
     :remove(row) => branch_end(rows, row) > row + 1
+    else => false
+  }
+}
+
+// Whether it deletes a letter that's at either end of a cross-reference.
+pub spec fn leaves_loose_end(rows: [Row], references: [Reference], change: Change) -> Bool {
+  change is :remove(row)
+    and row < rows.size
+    and rows[row].item is :letter(letter)
+    and any reference in references {
+      reference.from == letter.number or reference.to == letter.number
+    }
+}
+
+// Whether it removes or replaces this cross-reference.
+pub spec fn displaces(change: Change, reference: Reference) -> Bool {
+  match change {
+    :set_reference(new) => new.from == reference.from and new.to == reference.to
+    :remove_reference(from, to) => from == reference.from and to == reference.to
     else => false
   }
 }
