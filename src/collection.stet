@@ -1,19 +1,22 @@
 // An outline in which every letter has a possible day, and the range of each.
 import ./blame
 import ./calendar { Day, first_day }
+import ./circles
 import ./clues { Side }
 import ./network { Network, Subject }
-import ./outline { Item, Outline }
+import ./outline { Outline }
+import ./references { Relation, Web }
 import ./rules/dating
 import ./rules/mail
 import ./rules/nesting
 import ./rules/own_date
 import ./sequence { Order }
-import ./solver { Bound, Gap, Link, Solution }
+import ./solver { Bound, Link, Solution }
 
 pub type Collection {
   pub readonly outline: Outline,
   pub readonly network: Network,
+  pub readonly web: Web,
   solution: Solution,
   // For each event, where the causes of its earliest and its latest day lead back to.
   earliest_origins: List<Size>,
@@ -24,13 +27,6 @@ pub type Collection {
   claim network.is_of(@network, @outline)
 
 pub data Range { earliest: Day, latest: Day }
-
-// How two letters are tied: one answers the other, or both are under an item that's in order.
-pub type Relation = mail(Gap) | order(Item)
-
-pub fn Relation.gap(self) -> Gap {
-  if self is :mail(days) { days } else { 0 }
-}
 
 // A neighbor that limits a letter, and that neighbor's own limit on the same side.
 pub data Tie { other: Subject, day: Day, relation: Relation }
@@ -43,7 +39,8 @@ pub data Conflict { steps: List<Limit>, stuck: Subject, tie: Tie? }
 
 pub fn Conflict.letters(self) -> List<Subject> { @steps.map(step => step.subject) + [@stuck] }
 
-// Fails with a Conflict, a clues.BadField, or an outline.Misshapen or BadReference.
+// Fails with a circles.Circle, a Conflict, a clues.BadField, or an outline.Misshapen or
+// BadReference.
 pub fn Collection.of(take outline: Outline) -> Collection {
   claim if succeeds { result.outline == outline }
   claim if succeeds {
@@ -65,17 +62,18 @@ pub fn Collection.of(take outline: Outline) -> Collection {
   }
 
   graph = network.of(outline)
-  order = sequence.as_listed(graph.events) else panic("an outline's links all point back")
+  web = references.of(outline, graph)
+  order = sequence.as_listed(web.events) else fail circles.find(outline, graph, web)
   solution = match solver.solve(graph.events, order) {
     :solved(found) => found
     :conflict(stuck, earliest) =>
-      fail conflict_of(outline, graph, blame.trace(graph, outline, stuck, earliest))
+      fail conflict_of(outline, graph, web, blame.trace(graph, outline, stuck, earliest))
   }
 
   proof network.links_are_enough(graph, outline, solver.days_of(solution.earliest))
 
   (earliest_origins, latest_origins) = origins(solution, order)
-  Collection { outline, network: graph, solution, earliest_origins, latest_origins }
+  Collection { outline, network: graph, web, solution, earliest_origins, latest_origins }
 }
 
 spec fn is_in(outline: Outline, subject: Subject) -> Bool {
@@ -101,7 +99,7 @@ fn origins(solution: Solution, order: Order) -> (List<Size>, List<Size>) {
 
 // Dates the named letters among themselves, so that the explanation rests on no others. `named` has
 // their events, the stuck one first.
-fn conflict_of(outline: Outline, graph: Network, named: [Size]) -> Conflict {
+fn conflict_of(outline: Outline, graph: Network, web: Web, named: [Size]) -> Conflict {
   claim every event in named {
     event < graph.subjects.size
       and graph.subjects[event] is some(subject)
@@ -117,7 +115,12 @@ fn conflict_of(outline: Outline, graph: Network, named: [Size]) -> Conflict {
     }
 
     subject = graph.subjects[event] else panic("a bundle can take any day")
-    tie = steps.last().map(step => tie_to(outline, graph, subject.row, step.subject, step.day))
+    tie = steps.last().map(step => Tie {
+      other: step.subject,
+      day: step.day,
+      relation: web.relation(outline, graph, step.subject.row, subject.row),
+    })
+
     if at == 0 { return Conflict { steps, stuck: subject, tie } }
 
     floor = if tie is some(back) { back.day + back.relation.gap() } else { first_day }
@@ -126,40 +129,6 @@ fn conflict_of(outline: Outline, graph: Network, named: [Size]) -> Conflict {
   }
 
   panic("a conflict has a letter")
-}
-
-// Follows a cause past the starts and ends of bundles, to the letter behind it.
-fn tie_of(outline: Outline, graph: Network, bounds: [Bound], row: Size, cause: Link?) -> Tie? {
-  var link = try cause
-  loop {
-    if graph.subjects[link.other] is some(other) {
-      return tie_to(outline, graph, row, other, bounds[link.other].day)
-    }
-
-    link = bounds[link.other].cause else panic("a bundle has no limits of its own")
-  }
-}
-
-// One of the two letters has to answer the other, or come after it in an order.
-fn tie_to(outline: Outline, graph: Network, row: Size, other: Subject, day: Day) -> Tie {
-  (earlier, later) = (min(row, other.row), max(row, other.row))
-  relation: Relation = if graph.parents[later] == earlier {
-    :mail(graph.wait_of(later))
-  } else {
-    :order(outline.rows[common_holder(graph, earlier, later)].item)
-  }
-
-  Tie { other, day, relation }
-}
-
-// Returns the innermost row that both rows are nested under.
-fn common_holder(graph: Network, earlier: Size, later: Size) -> Size {
-  var holder = later
-  while holder > earlier {
-    holder = graph.parents[holder] else panic("tied letters are under one row")
-  }
-
-  holder
 }
 
 // Returns none for a bundle.
@@ -260,11 +229,20 @@ pub fn Collection.limit(self, subject: Subject, side: Side) -> Limit {
 
   bounds = if side is :earliest { @solution.earliest[..] } else { @solution.latest[..] }
   bound = bounds[@network.starts[subject.row]]
-  Limit {
-    subject,
-    side,
-    day: bound.day,
-    tie: tie_of(@outline, @network, bounds, subject.row, bound.cause),
+  Limit { subject, side, day: bound.day, tie: @tie_of(bounds, side, subject.row, bound.cause) }
+}
+
+// Follows a cause past the starts and ends of bundles, to the letter behind it.
+fn Collection.tie_of(self, bounds: [Bound], side: Side, row: Size, cause: Link?) -> Tie? {
+  var link = try cause
+  loop {
+    if @network.subjects[link.other] is some(other) {
+      (earlier, later) = if side is :earliest { (other.row, row) } else { (row, other.row) }
+      relation = @web.relation(@outline, @network, earlier, later)
+      return Tie { other, day: bounds[link.other].day, relation }
+    }
+
+    link = bounds[link.other].cause else panic("a bundle has no limits of its own")
   }
 }
 

@@ -1,10 +1,12 @@
 // Says in sentences why a letter has its range, and why a change was refused.
 import ./calendar { Day }
+import ./circles { Circle, Step }
 import ./clues { Side }
 import ./collection { Collection, Conflict, Limit, Tie }
 import ./dates
 import ./network { Subject }
 import ./outline { BadReference, Item, Letter, Limits, Number, Outline, Place }
+import ./references { Relation }
 import ./rules/own_date
 import ./rules/range_words
 
@@ -70,6 +72,25 @@ pub fn reference_summary(bad: BadReference) -> Text {
     :still_joined(number, others) =>
       "#{number} can't be deleted while it's cross-referenced with {joined(others.sorted())}."
   }
+}
+
+pub fn circle_summary(circle: Circle) -> Text {
+  letters = numbers(from_lowest(circle).map(step => step.subject))
+  whom = if circle.steps.size == 1 { "itself" } else { "one another" }
+  "There would be a circle: {letters} would have to follow {whom}."
+}
+
+// Returns a line for each letter in the circle.
+pub fn for_circle(circle: Circle) -> List<Text> {
+  from_lowest(circle).map(step => {
+    last = "#{step.last.letter.number}"
+    "{name(step.subject.letter.value)}: {relation_clause(:earliest, step.relation, last)}."
+  })
+}
+
+fn from_lowest(circle: Circle) -> List<Step> {
+  first = circle.steps.find_min_by(step => step.subject.letter.number) else panic("it has a letter")
+  circle.steps[first..] + circle.steps[..first]
 }
 
 pub fn conflict_summary(conflict: Conflict) -> Text {
@@ -213,11 +234,17 @@ pub proof fn reading_is_never_quoted(subject: Subject, side: Side, tie: Tie, rer
 fn tie_clause(subject: Subject, side: Side, tie: Tie) -> Text {
   claim result.contains(citation(side, tie))
 
-  other = cite(side, tie)
-  match tie.relation {
-    :mail(days) if side is :earliest =>
-      "it answers {other}{mail_clause(tie.other.letter.value, days)}"
-    :mail(days) => "it's answered by {other}{mail_clause(subject.letter.value, days)}"
+  sent = if side is :earliest { tie.other.letter } else { subject.letter }
+  relation_clause(side, tie.relation, cite(side, tie)) + mail_clause(sent.value, tie.relation.gap())
+}
+
+// `side` is the one on which the other letter limits this one.
+fn relation_clause(side: Side, relation: Relation, other: Str) -> Text {
+  match relation {
+    :mail(_) if side is :earliest => "it answers {other}"
+    :mail(_) => "it's answered by {other}"
+    :mention if side is :earliest => "it mentions {other}"
+    :mention => "it's mentioned in {other}"
     :order(holder) => {
       among = if holder is :letter(_) { "among the replies to" } else { "in" }
       "it comes {if side is :earliest { "after" } else { "before" }} {other} {among} {item_name(holder)}"

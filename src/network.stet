@@ -111,7 +111,7 @@ pub fn Network.lower_to_followers(self, edit ranks: List<Size>) {
   }
 }
 
-fn mail_times(routes: [Route]) -> Map<(Text, Text), Gap> {
+pub fn mail_times(routes: [Route]) -> Map<(Text, Text), Gap> {
   claim every from: Text, to: Text {
     if route_key(from, to) returns key {
       (result.get(key) else 0) == mail.least_days(routes, from, to)

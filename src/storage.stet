@@ -2,6 +2,7 @@
 import file_changes { Snapshot }
 import io
 import json
+import ./circles { Circle }
 import ./clues { BadField }
 import ./collection { Collection, Conflict }
 import ./evidence
@@ -41,6 +42,7 @@ pub fn decode(saved: [u8]) -> Collection {
         BadReference(bad) => evidence.reference_summary(bad)
         BadField(bad) =>
           "{if bad.letter is some(number) { "#{number}, " } else { "" }}{bad.message()}"
+        Circle(circle) => evidence.circle_summary(circle)
         Conflict(conflict) => evidence.conflict_summary(conflict)
       },
     }

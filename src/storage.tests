@@ -44,11 +44,15 @@ test "a file that was edited by hand is checked as a change would be" {
   }
 }
 
-test "a file with a cross-reference that joins no two letters is refused, with the numbers" {
+test "a file with a cross-reference that can't stand is refused, and the numbers are named" {
   for (references, why) in [
     ("#1 answers #7", "#1 answers #7, but there's no letter #7."),
     ("#3 mentions #2", "#3 mentions #2, but there's no letter #3."),
     ("#2 answers #1\n#2 mentions #1", "#2 has two cross-references to #1."),
+    (
+      "#2 answers #1\n#1 mentions #2",
+      "There would be a circle: #1 and #2 would have to follow one another.",
+    ),
   ] {
     expect decode(json.encode(outline_of("-\n-\n{references}"))) fails Invalid { reason: why }
   }

@@ -1,5 +1,6 @@
 // Works out what a change would do, without making it.
 import ./calendar { Day }
+import ./circles { Circle }
 import ./clues { BadField, Field }
 import ./collection { Collection, Conflict }
 import ./evidence
@@ -9,7 +10,8 @@ import ./outline { BadReference, Change, Misshapen, Number, Outline }
 // `row` is where the change took effect, and `redated` has the letters whose ranges it altered.
 pub data Trial { collection: Collection, row: Size?, redated: List<Subject> }
 
-// `details` explains a conflict a letter at a time, and `field` is the entry that's at fault.
+// `details` explains a circle or a conflict a letter at a time, and `field` is the entry that's at
+// fault.
 pub data Refusal {
   summary: Text,
   details: List<Text> = [],
@@ -47,6 +49,10 @@ pub fn of(before: Collection, change: Change) -> Trial {
       Misshapen(shape) => misshapen(shape)
       BadReference(bad) => Refusal { summary: evidence.reference_summary(bad) }
       BadField(bad) => Refusal { summary: bad.message(), field: bad.field }
+      Circle(circle) => Refusal {
+        summary: evidence.circle_summary(circle),
+        details: evidence.for_circle(circle),
+      }
       Conflict(conflict) => Refusal {
         summary: evidence.conflict_summary(conflict),
         details: evidence.for_conflict(changed, conflict),

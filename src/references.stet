@@ -1,0 +1,76 @@
+// Adds the cross-references to an outline's network. Unlike its own links, these may point either
+// way, so they can make a circle.
+import ./network { Network }
+import ./outline { Item, Letter, Number, Outline, route_key }
+import ./solver { Event, Gap, Link }
+
+// How a letter follows another: it answers it, or mentions it, or both are under an item that's in
+// order.
+pub type Relation = mail(Gap) | mention | order(Item)
+
+pub fn Relation.gap(self) -> Gap {
+  if self is :mail(days) { days } else { 0 }
+}
+
+pub type Web {
+  pub readonly events: List<Event>,  // the network's, with a link for each cross-reference
+  relations: Map<(Size, Size), Relation> = Map(),  // by the rows that each is from and to
+}
+
+pub fn of(outline: Outline, graph: Network) -> Web {
+  rows = rows_by_number(outline)
+  mail_days = network.mail_times(outline.routes)
+
+  var web = Web { events: graph.events }
+  for reference in outline.references {
+    (some(from), some(to)) =
+      (rows.get(reference.from), rows.get(reference.to)) else panic("its letters were checked")
+    :letter(sent) = outline.rows[to].item else panic("only letters have numbers")
+    relation: Relation = match reference.kind {
+      :answers => :mail(mail_days.get(route_key(sent.sent_from, sent.sent_to)) else 0)
+      :mentions => :mention
+    }
+
+    web.events[graph.starts[from]].follows.push(Link {
+      other: graph.starts[to],
+      gap: relation.gap(),
+    })
+
+    web.relations[(from, to)] = relation
+  }
+
+  web
+}
+
+fn rows_by_number(outline: Outline) -> Map<Number, Size> {
+  var rows = Map<Number, Size>()
+  for at, row in outline.rows {
+    if row.item is :letter(letter) { rows[letter.number] = at }
+  }
+
+  rows
+}
+
+// The letter in row `later` has to follow the other directly. If it does in several ways, this is
+// one that takes longest.
+pub fn Web.relation(
+  self,
+  outline: Outline,
+  graph: Network,
+  earlier: Size,
+  later: Size,
+) -> Relation {
+  if graph.parents[later] == earlier { return :mail(graph.wait_of(later)) }
+  @relations.get((later, earlier))
+    else :order(outline.rows[common_holder(graph, earlier, later)].item)
+}
+
+// Returns the innermost row that both rows are nested under.
+fn common_holder(graph: Network, earlier: Size, later: Size) -> Size {
+  var holder = later
+  while holder > earlier {
+    holder = graph.parents[holder] else panic("tied letters are under one row")
+  }
+
+  holder
+}
