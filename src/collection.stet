@@ -23,7 +23,7 @@ pub type Collection {
   latest_origins: List<Size>,
 }
   // So an outline with a conflict can't be shown or saved.
-  claim solver.solves(@network.events, @solution)
+  claim solver.solves(@web.events, @solution)
   claim network.is_of(@network, @outline)
 
 pub data Range { earliest: Day, latest: Day }
@@ -64,10 +64,14 @@ pub fn Collection.of(take outline: Outline) -> Collection {
   graph = network.of(outline)
   web = references.of(outline, graph)
   order = sequence.as_listed(web.events) else fail circles.find(outline, graph, web)
-  solution = match solver.solve(graph.events, order) {
+  solution = match solver.solve(web.events, order) {
     :solved(found) => found
-    :conflict(stuck, earliest) =>
-      fail conflict_of(outline, graph, web, blame.trace(graph, outline, stuck, earliest))
+    :conflict(stuck, earliest) => fail conflict_of(
+      outline,
+      graph,
+      web,
+      blame.trace(graph, web, outline, order, stuck, earliest),
+    )
   }
 
   proof network.links_are_enough(graph, outline, solver.days_of(solution.earliest))
@@ -194,7 +198,7 @@ pub proof fn reply_waits_for_the_mail(collection: Collection, row: Size, reply: 
 }
 
 // Returns the letter's first `count` possible days. Every day in its range that its own clues allow
-// is possible, with the rows above it at their earliest and those below at their latest.
+// is possible, with the letters that must follow it at their latest and the rest at their earliest.
 pub fn Collection.possible_days(self, subject: Subject, count: Size) -> List<Day> {
   // If there are fewer, none is left out.
   claim if result.size < count {

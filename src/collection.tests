@@ -100,3 +100,24 @@ test "a letter that its own limits rule out is named alone" {
 test "of several letters that are too late, the nearest is named" {
   expect conflict_in("> A\n  1 March 1774\n  2 March 1774\n  -\n  1773") == [2, 4]
 }
+
+test "a cross-reference narrows both letters, up or down, and carries on through their places" {
+  expect ranges("> A\n  -\n  9 March 1774\n> B\n  3 March 1774\n  -\n#1 mentions #4")
+    == "3-9 9-9 3-3 3-9"
+  expect ranges(
+    "10 March 1774\nTuesday\nMarch 1774\n#2 mentions #1\n#3 mentions #1\n#3 mentions #2"
+  ) == "10-10 15-29 15-31"
+}
+
+test "a cross-reference takes no part in the order of a letter's replies" {
+  var outline = outline_of("-\n  9 March 1774\n3 March 1774\n#3 answers #1")
+  _ = outline.apply(:toggle_order(0))
+  expect ranges_of(outline) == "-3 9-9 3-3"
+}
+
+test "a conflict leaves out a letter that a cross-reference goes around" {
+  references = "#2 mentions #1\n#3 mentions #2\n#3 mentions #1"
+  expect conflict_in("10 March 1774\nTuesday\n12 March 1774\n{references}") == [1, 2, 3]
+  expect conflict_in("10 March 1774\nTuesday\n5 March 1774\n{references}") == [1, 3]
+  expect conflict_in("> A\n  + B\n    -\n    1775\n  1774\n#1 mentions #2") == [2, 3]
+}

@@ -1,4 +1,4 @@
-import ./outline { Limits, Route, outline_of }
+import ./outline { Limits, Route, outline_of, reference_of }
 
 fn lines_for(outline: Outline, row: Size) -> List<Text> {
   collection = Collection.of(outline)
@@ -48,6 +48,37 @@ test "a reply's evidence gives the mail time" {
     "Not before [Tue 1 Mar 1774], from the date written on #1.",
     "Not after [Sat 5 Mar 1774]: it's answered by #2 (2 April 1774), allowing 28 days for the mail from Boston to London.",
   ]
+}
+
+test "a letter that answers two waits for the mail of each" {
+  var outline = outline_of("-\n-\n  -")
+  for (row, written, from, days) in [
+    (0, "3 March 1774", "Boston", 28),
+    (1, "20 March 1774", "Paris", 5),
+  ] {
+    _ = outline.apply(:correct(row, Letter { written, sent_from: from, sent_to: "London" }))
+    _ = outline.apply(:set_route(Route { from, to: "London", days }))
+  }
+
+  expect lines_for(outline, 2)[1].starts_with("Not before [Fri 25 Mar 1774]: it answers #2")
+  for line in ["#3 answers #1", "#3 answers #2"] {
+    _ = outline.apply(:set_reference(reference_of(line)))
+    expect lines_for(outline, 2)[1]
+      == "Not before [Thu 31 Mar 1774]: it answers #1 (3 March 1774), allowing 28 days for the mail from Boston to London."
+  }
+}
+
+test "a mention that sets a limit, or is part of a conflict, is cited" {
+  expect lines_for(
+    outline_of("-\n3 March 1774\n9 March 1774\n#1 mentions #2\n#3 mentions #1"),
+    0,
+  )[1..]
+    == [
+      "Not before [Thu 3 Mar 1774]: it mentions #2 (3 March 1774).",
+      "Not after [Wed 9 Mar 1774]: it's mentioned in #3 (9 March 1774).",
+    ]
+  expect refusal(outline_of("1773\n3 March 1774\n#1 mentions #2"))[1..]
+    == [`#2. Dated "3 March 1774".`, `#1. Dated "1773". Yet it mentions #2 (3 March 1774).`]
 }
 
 test "limits that she entered are quoted" {

@@ -3,13 +3,18 @@
 //
 // A dating has a day for each row. A letter that's given none is left out of the count.
 import /src/calendar { Day }
-import /src/outline { Outline, Row }
+import /src/outline { Kind, Outline, Reference, Row }
 import ./mail
 import ./nesting { is_bundle, is_letter, parent }
 import ./own_date
 
 // Whether the letters that have days keep every rule, among themselves.
 pub spec fn agrees(outline: Outline, days: [Day?]) -> Bool {
+  keeps_places(outline, days) and keeps_references(outline, days)
+}
+
+// Whether they agree with their own evidence, and with their places in the outline.
+pub spec fn keeps_places(outline: Outline, days: [Day?]) -> Bool {
   days.size == outline.rows.size and every row in 0..days.size {
     if outline.rows[row].item is :letter(letter) and days[row] is some(day) {
       own_date.allows(letter.value, outline.limits, day) and every other in 0..days.size {
@@ -20,6 +25,29 @@ pub spec fn agrees(outline: Outline, days: [Day?]) -> Bool {
       }
     }
   }
+}
+
+// A letter that answers another waits for its mail. One that mentions another is no earlier.
+pub spec fn keeps_references(outline: Outline, days: [Day?]) -> Bool {
+  every row, own in days {
+    every other, theirs in days {
+      if own is some(day) and theirs is some(earlier) {
+        (if refers(outline, row, other, :answers) { earlier + mail_time(outline, other) <= day })
+          and if refers(outline, row, other, :mentions) { earlier <= day }
+      }
+    }
+  }
+}
+
+// Whether there's a cross-reference of this kind from the letter in one row to that in the other.
+pub spec fn refers(outline: Outline, row: Int, other: Int, kind: Kind) -> Bool {
+  any reference in outline.references {
+    reference.kind == kind and joins(outline.rows, reference, row, other)
+  }
+}
+
+pub spec fn joins(rows: [Row], reference: Reference, row: Int, other: Int) -> Bool {
+  nesting.number(rows, row) == reference.from and nesting.number(rows, other) == reference.to
 }
 
 // Whether every letter has a day, and they all agree with the evidence.

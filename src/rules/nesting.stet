@@ -1,5 +1,5 @@
 // What the depths of an outline's rows mean. These terms are only for claims.
-import /src/outline { Row }
+import /src/outline { Number, Row }
 
 // The letter that a row answers, or the bundle that it's in: the nearest row above that's less
 // deep.
@@ -41,6 +41,11 @@ pub spec fn branch_end(rows: [Row], row: Int) -> Int {
 
 pub spec fn is_letter(rows: [Row], row: Int) -> Bool {
   0 <= row < rows.size and rows[row].item is :letter(_)
+}
+
+// The number of the letter in this row, if it has one.
+pub spec fn number(rows: [Row], row: Int) -> Number? {
+  if 0 <= row < rows.size and rows[row].item is :letter(letter) { letter.number } else { none }
 }
 
 pub spec fn is_bundle(rows: [Row], row: Int) -> Bool {
