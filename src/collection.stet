@@ -17,6 +17,7 @@ pub type Collection {
   pub readonly outline: Outline,
   pub readonly network: Network,
   pub readonly web: Web,
+  pub readonly order: Order,
   solution: Solution,
   // For each event, where the causes of its earliest and its latest day lead back to.
   earliest_origins: List<Size>,
@@ -77,7 +78,7 @@ pub fn Collection.of(take outline: Outline) -> Collection {
   proof network.links_are_enough(graph, outline, solver.days_of(solution.earliest))
 
   (earliest_origins, latest_origins) = origins(solution, order)
-  Collection { outline, network: graph, web, solution, earliest_origins, latest_origins }
+  Collection { outline, network: graph, web, order, solution, earliest_origins, latest_origins }
 }
 
 spec fn is_in(outline: Outline, subject: Subject) -> Bool {

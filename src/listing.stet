@@ -8,6 +8,7 @@ import ./evidence
 import ./network { Subject }
 import ./rules/dating
 import ./rules/nesting
+import ./sequence
 
 const page_width = 78.0
 const indent = "    "
@@ -21,24 +22,40 @@ pub fn order(collection: Collection) -> List<Size> {
     result.has(row) == nesting.is_letter(collection.outline.rows, row)
   }
 
-  // No letter is listed before another that it answers, or that she has ordered ahead of it.
+  // No letter is listed before another that it answers or mentions, or that she has ordered ahead
+  // of it.
   claim every at, row in result {
     every below in at + 1..result.size {
-      result[below] == row or not dating.must_follow(collection.outline.rows, row, result[below])
+      result[below] == row or not dating.must_follow(collection.outline, row, result[below])
     }
   }
 
-  graph = collection.network
-  var rows = graph.subjects.filter_map(subject => subject?.row)
-  var ranks = List<Size>.filled(graph.events.size, rows.size)
-  for rank, row in rows.sorted_by(each => sort_key(collection, each)) {
-    ranks[graph.starts[row]] = rank
-  }
+  starts = collection.network.starts
+  rows = collection.network.subjects.filter_map(subject => subject?.row)
 
-  graph.lower_to_followers(edit ranks)
-  proof network.ranks_keep_order(graph, collection.outline, ranks)
-  rows.sort_by(row => (ranks[graph.starts[row]], graph.starts[row]))
-  rows
+  // Of the letters that share a day, one that's answered or mentioned comes first.
+  by_date = brought_forward(collection, rows.sorted_by(row => sort_key(collection, row)))
+    .sorted_by(row => sort_key(collection, row))
+
+  // Any others that come forward to one place are as they are in the outline, whatever their dates.
+  var ranks = ranks_of(collection, by_date)
+  collection.order.lower_to_followers(collection.web.events, edit ranks)
+  brought_forward(collection, rows.sorted_by(row => ranks[starts[row]]))
+}
+
+// Keeps the letters in this order, but puts each before the first that has to follow it.
+fn brought_forward(collection: Collection, rows: [Size]) -> List<Size> {
+  ordered = sequence.of(collection.web.events, ranks_of(collection, rows))
+    else panic("a collection has no circle")
+  rows.sorted_by(row => ordered.places[collection.network.starts[row]])
+}
+
+// Gives each letter's event its position in `rows`. A bundle's rank last, so they hold nothing
+// back.
+fn ranks_of(collection: Collection, rows: [Size]) -> List<Size> {
+  var ranks = List<Size>.filled(collection.web.events.size, rows.size)
+  for rank, row in rows { ranks[collection.network.starts[row]] = rank }
+  ranks
 }
 
 // A side that's left open only has a day because the calendar ends, so it's never sorted by.

@@ -76,6 +76,27 @@ test "a letter with no limits is listed just before the first that has to follow
   expect listed("-\n  -\n  -\n3 March 1775", [(1, "1776"), (2, "1774")]) == [1, 3, 4, 2]
 }
 
+test "a letter that's answered or mentioned comes just before the first that has to follow it" {
+  same_day = "5 March 1774\n".repeat(3)
+  expect listed("{same_day}-\n#1 mentions #3\n#2 mentions #4", []) == [4, 3, 1, 2]
+  expect listed("+ A\n  -\n  -\n  -\n#1 mentions #3", []) == [3, 1, 2]
+  expect listed("{same_day}#1 answers #3\n#1 answers #2", []) == [2, 3, 1]
+  expect listed("{same_day}#1 answers #2\n#2 answers #3", []) == [3, 2, 1]
+
+  // A later letter's cross-reference doesn't reorder those that are before it anyway.
+  expect listed("1775\n{same_day}#1 mentions #4", []) == [2, 3, 4, 1]
+}
+
+test "a letter with no limits stays just before one that's brought forward" {
+  references = "#2 mentions #3\n#2 mentions #4\n#4 mentions #3\n#4 mentions #1"
+  expect listed("-\n-\n5 March 1774\n-\n{references}", []) == [3, 1, 4, 2]
+}
+
+test "letters that come forward from the calendar's end are as they are in the outline" {
+  expect listed("> A\n  + B\n    5 February 0000\n    2 January 0000\n  December\n  1774", [])
+    == [1, 2, 3, 4]
+}
+
 // At the calendar's ends, a limit that a letter has may not count as one for its neighbors.
 const odd_dates: [Str; 9] = ["", "", "", "December", "Tuesday", "0000", "0001", "1774", "9999"]
 

@@ -94,23 +94,6 @@ pub fn Network.is_reply(self, outline: Outline, event: Size, link: Link) -> Bool
     and outline.rows[other.row].depth < outline.rows[reply.row].depth
 }
 
-// Lowers each event's rank to the least of any event that has to follow it, however indirectly.
-pub fn Network.lower_to_followers(self, edit ranks: List<Size>) {
-  require ranks.size == @events.size
-  claim are_ranked(@events, ranks)
-
-  for at, event in reverse @events {
-    // Links point back, so an event's rank is settled by the time that the loop reaches it.
-    invariant every done in at..@events.size { is_ranked(@events[done].follows, done, ranks) }
-
-    for index, link in event.follows {
-      invariant is_ranked(event.follows[..index], at, ranks)
-
-      ranks[link.other] = min(ranks[link.other], ranks[at])
-    }
-  }
-}
-
 pub fn mail_times(routes: [Route]) -> Map<(Text, Text), Gap> {
   claim every from: Text, to: Text {
     if route_key(from, to) returns key {

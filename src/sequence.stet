@@ -49,3 +49,10 @@ pub fn of(events: [Event], ranks: [Size]) -> Order? {
 
 // Keeps the events as they are in the list, as far as their links allow.
 pub fn as_listed(events: [Event]) -> Order? { of(events, List.filled_by(events.size, at => at)) }
+
+// Lowers each event's rank to the least of any event that has to follow it, however indirectly.
+pub fn Order.lower_to_followers(self, events: [Event], edit ranks: List<Size>) {
+  for at in reverse @events {
+    for link in events[at].follows { ranks[link.other] = min(ranks[link.other], ranks[at]) }
+  }
+}

@@ -69,7 +69,7 @@ pub proof fn ranks_keep_order(network: Network, outline: Outline, ranks: [Size])
   require is_of(network, outline) and are_ranked(network.events, ranks)
   claim every row, start in network.starts {
     every letter, earlier in network.starts {
-      if dating.must_follow(outline.rows, row, letter) {
+      if dating.must_follow(outline, row, letter) {
         earlier <= start and ranks[earlier] <= ranks[start]
       }
     }

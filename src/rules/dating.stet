@@ -70,9 +70,13 @@ pub spec fn mail_time(outline: Outline, row: Int) -> Int {
   }
 }
 
-// Whether the row answers the letter, or she has ordered the letter ahead of it.
-pub spec fn must_follow(rows: [Row], row: Int, letter: Int) -> Bool {
-  is_letter(rows, letter) and (parent(rows, row) == letter or comes_before(rows, letter, row))
+// Whether the row answers or mentions the letter, or she has ordered the letter ahead of it.
+pub spec fn must_follow(outline: Outline, row: Int, letter: Int) -> Bool {
+  is_letter(outline.rows, letter)
+    and (parent(outline.rows, row) == letter
+      or comes_before(outline.rows, letter, row)
+      or refers(outline, row, letter, :answers)
+      or refers(outline, row, letter, :mentions))
 }
 
 // Whether an order that she's sure of puts the letter before the row, or before a bundle that the
