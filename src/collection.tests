@@ -121,3 +121,15 @@ test "a conflict leaves out a letter that a cross-reference goes around" {
   expect conflict_in("10 March 1774\nTuesday\n5 March 1774\n{references}") == [1, 3]
   expect conflict_in("> A\n  + B\n    -\n    1775\n  1774\n#1 mentions #2") == [2, 3]
 }
+
+test "a reply that also mentions its letter is blamed on the mail, which needs fewer letters" {
+  var outline =
+    outline_of("20 March 1774\nMarch 1774\n  5 March 1774\n#2 mentions #1\n#3 mentions #2")
+  _ = outline.apply(:set_route(Route { from: "", to: "", days: 10 }))
+  _ = Collection.of(outline) catch Conflict(conflict) {
+    expect conflict.letters().map(subject => subject.row) == [1, 2]
+    return
+  }
+
+  panic("it was accepted")
+}

@@ -102,7 +102,7 @@ const odd_dates: [Str; 9] = ["", "", "", "December", "Tuesday", "0000", "0001", 
 
 test "no letter is listed before one that it follows, even at the calendar's ends" (seed: u64) {
   var rng = random.new(seed), outline = Outline.new()
-  for _ in 0..50 {
+  for _ in 0..70 {
     limit = ["", "", "", "0001", "1774", "9998"][rng.below(6)]
     letter = Letter {
       written: odd_dates[rng.below(odd_dates.size)],

@@ -2,8 +2,10 @@
 // days of March 1774. The model reads the outline's rows, and calls nothing else of the program's.
 import random
 import ./calendar { on }
+import ./circles { Circle }
 import ./collection { Collection, Conflict }
-import ./outline { Change, Letter, Limits, Misshapen, Outline, Place, Route, Row }
+import ./outline { Change, Kind, Letter, Limits, Outline, Place, Reference, Route, Row }
+import ./references { Relation }
 import ./solver { Gap }
 
 const max_letters = 6
@@ -22,8 +24,10 @@ const writings: List<(Text, List<Int>)> = [
 // There are only two places here.
 const towns: [Str; 4] = ["Boston", "BOSTON", "Salem", "salem"]
 
+pub type Way = answers | mentions | ordered
+
 // The letter in row `later` was written at least `gap` days after the one in row `earlier`.
-pub data Rule { earlier: Size, later: Size, gap: Int }
+pub data Rule { earlier: Size, later: Size, gap: Int, way: Way }
 
 pub fn parent(rows: [Row], row: Size) -> Size? {
   rows[..row].find_last_where(above => above.depth == rows[row].depth - 1)
@@ -43,13 +47,20 @@ pub fn rules_of(outline: Outline, letters: [Size]) -> List<Rule> {
   var rules = List<Rule>()
   for earlier in letters {
     for later in letters {
-      if parent(rows, later) == earlier and rows[earlier].item is :letter(answered) {
+      (:letter(first), :letter(second)) =
+        (rows[earlier].item, rows[later].item) else panic("they're letters")
+      kind = outline.references.first_where(
+        each => each.from == second.number and each.to == first.number
+      )?.kind
+      if parent(rows, later) == earlier or kind == :answers {
         route = outline.routes.first_where(
-          each => each.from.equals_no_case_ascii(answered.sent_from)
-            and each.to.equals_no_case_ascii(answered.sent_to)
+          each => each.from.equals_no_case_ascii(first.sent_from)
+            and each.to.equals_no_case_ascii(first.sent_to)
         )
-        rules.push(Rule { earlier, later, gap: route?.days else 0 })
+        rules.push(Rule { earlier, later, gap: route?.days else 0, way: :answers })
       }
+
+      if kind == :mentions { rules.push(Rule { earlier, later, gap: 0, way: :mentions }) }
 
       is_ordered = holders(rows, earlier).any(a => holders(rows, later).any(b => {
         a < b
@@ -58,11 +69,54 @@ pub fn rules_of(outline: Outline, letters: [Size]) -> List<Rule> {
           and rows[shared].is_ordered
       }))
 
-      if is_ordered { rules.push(Rule { earlier, later, gap: 0 }) }
+      if is_ordered { rules.push(Rule { earlier, later, gap: 0, way: :ordered }) }
     }
   }
 
   rules
+}
+
+// Returns the letters that this one has to follow, directly or through others.
+pub fn followed_by(rules: [Rule], row: Size) -> Set<Size> {
+  var found = Set<Size>()
+  loop {
+    size = found.size
+    for rule in rules {
+      if rule.later == row or found.has(rule.later) { _ = found.add(rule.earlier) }
+    }
+
+    if found.size == size { return found }
+  }
+}
+
+pub fn has_circle(outline: Outline, letters: [Size]) -> Bool {
+  rules = rules_of(outline, letters)
+  letters.any(row => followed_by(rules, row).has(row))
+}
+
+// Each letter follows the last in the way that's said, and the circle needs them all.
+pub fn check_circle(outline: Outline, circle: Circle) {
+  named = circle.steps.map(step => step.subject.row)
+  expect not named.is_empty() and Set.of(named).size == named.size
+  for at, step in circle.steps {
+    expect step.last.row == named[(at + named.size - 1) % named.size]
+    expect rules_of(outline, named).has(Rule {
+      earlier: step.last.row,
+      later: named[at],
+      gap: step.relation.gap(),
+      way: way_of(step.relation),
+    })
+
+    expect not has_circle(outline, named.filter(row => row != named[at]))
+  }
+}
+
+fn way_of(relation: Relation) -> Way {
+  match relation {
+    :mail(_) => :answers
+    :mention => :mentions
+    :order(_) => :ordered
+  }
 }
 
 fn own_days(row: Row) -> List<Int> {
@@ -83,10 +137,15 @@ fn search(
   edit seen: List<Set<Int>>,
 ) -> Bool {
   [row, ..] = letters else return true
+  settled = rules.filter(
+    rule => (rule.earlier == row and not letters.has(rule.later))
+      or (rule.later == row and not letters.has(rule.earlier))
+  )
+
   var is_possible = false
   for day in own_days(rows[row]) {
     chosen[row] = day
-    if rules.all(rule => rule.later != row or chosen[rule.earlier] + rule.gap <= day)
+    if settled.all(rule => chosen[rule.earlier] + rule.gap <= chosen[rule.later])
         and search(rows, rules, letters[1..], edit chosen, edit seen) {
       _ = seen[row].add(day)
       is_possible = true
@@ -128,7 +187,7 @@ fn random_letter(edit rng: random.Rng) -> Letter {
 }
 
 // Returns the outline after a random change, which may use this letter or this mail time. Returns
-// none if that would leave it misshapen.
+// none if it can't be made, or would leave it misshapen.
 pub fn changed_at_random(
   outline: Outline,
   letter: Letter,
@@ -136,9 +195,7 @@ pub fn changed_at_random(
   edit rng: random.Rng,
 ) -> Outline? {
   var changed = copy outline
-  _ = changed.apply(random_change(outline, letter, days, edit rng)) catch Misshapen(_) {
-    return none
-  }
+  _ = changed.apply(random_change(outline, letter, days, edit rng)) catch _ { return none }
 
   changed.check_shape() catch :bundle_as_reply { return none }
   changed
@@ -152,21 +209,45 @@ fn random_change(outline: Outline, unsent: Letter, days: Gap, edit rng: random.R
   (row, anchor) = (rng.below(outline.rows.size), rng.below(outline.rows.size))
   places: [Place; 4] = [:before(anchor), :after(anchor), :inside(anchor), :inside(anchor)]
   place = places[rng.below(4)]
-  match rng.below(12) {
+  match rng.below(16) {
     0..=3 if letter_rows(outline).size < max_letters => :add_letter(place, letter)
     4 => :add_bundle(place, "B")
     5 | 6 if not outline.rows[row].is_ordered or rng.below(3) == 0 => :toggle_order(row)
     7 => :set_route(Route { from, to, days })
     8 if outline.rows[row].item is :letter(_) => :correct(row, letter)
     9 => :remove(row)
+    10..=12 if random_reference(outline, edit rng) is some(new) => :set_reference(new)
+    13 if rng.choice(outline.references) is some(old_one) =>
+      :remove_reference(old_one.from, old_one.to)
     else => :move(row, place)
   }
+}
+
+pub fn random_reference(outline: Outline, edit rng: random.Rng) -> Reference? {
+  numbers =
+    outline.rows.filter_map(row => if row.item is :letter(letter) { letter.number } else { none })
+  (from, to) = (try rng.choice(numbers), try rng.choice(numbers))
+  Reference { from, to, kind: Kind.all[rng.below(2)] }
+}
+
+// Returns the collection, or none if it was rightly refused as a circle.
+pub fn unless_circle(outline: Outline) -> Collection? {
+  is_circle = has_circle(outline, letter_rows(outline))
+  collection = Collection.of(outline) catch e {
+    expect is_circle == (e is Circle(_))
+    Circle(circle) = e else fail e
+    check_circle(outline, circle)
+    return none
+  }
+
+  expect not is_circle
+  collection
 }
 
 // Returns whether the outline was accepted.
 fn agrees_with_model(outline: Outline) -> Bool {
   letters = letter_rows(outline)
-  collection = Collection.of(outline) catch Conflict(conflict) {
+  accepted = unless_circle(outline) catch Conflict(conflict) {
     expect possible(outline, letters) is none
     named = conflict.letters().map(subject => subject.row)
     expect possible(outline, named) is none
@@ -177,6 +258,7 @@ fn agrees_with_model(outline: Outline) -> Bool {
     return false
   }
 
+  collection = accepted else return false
   seen = possible(outline, letters) else panic("a conflict was accepted")
   for row in letters {
     days = seen[row].keys().sorted().map(day => on(1774, 3, day))
@@ -191,7 +273,7 @@ fn agrees_with_model(outline: Outline) -> Bool {
 test "ranges and refusals are just what trying every dating gives" (seed: u64) {
   var rng = random.new(seed), outline = Outline.new()
   _ = outline.apply(:describe("", Limits { not_before: "March 1774", not_after: "8 March 1774" }))
-  for _ in 0..50 {
+  for _ in 0..70 {
     (letter, days) = (random_letter(edit rng), rng.below(4))
     changed = changed_at_random(outline, letter, days, edit rng) else continue
     if agrees_with_model(changed) { outline = changed }

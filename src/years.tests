@@ -6,9 +6,9 @@ import ./collection { Collection, Conflict }
 import ./dates
 import ./evidence
 import ./listing
-import ./model { Rule, changed_at_random, letter_rows, rules_of }
+import ./model { Rule, Way, changed_at_random, followed_by, letter_rows, rules_of }
 import ./network { Subject }
-import ./outline { Letter, Limits, Outline }
+import ./outline { Letter, Limits, Outline, Route, outline_of }
 
 const months: [Str; 12] = [
   "Jan", "Feb", "Mar", "Apr", "May", "Jun", "Jul", "Aug", "Sep", "Oct", "Nov", "Dec",
@@ -165,7 +165,7 @@ fn narrowed(outline: Outline, letters: [Size]) -> List<Ends>? {
   }
 }
 
-// Every year in the evidence is in the 1770s, and six letters can't carry a limit as far as 1760 or
+// Every year in the evidence is in the 1770s, and ten letters can't carry a limit as far as 1760 or
 // 1790. So a range that gets past those is only stopped by the end of the almanac.
 fn open_ended(ends: Ends) -> (Int?, Int?) {
   (
@@ -281,11 +281,13 @@ fn check_evidence(outline: Outline, row: Size, ends: [Ends], lines: [Text]) {
 // said.
 fn check_tie(outline: Outline, row: Size, ends: [Ends], line: Str) {
   letters = letter_rows(outline)
-  for (verb, is_earlier, is_mail) in [
-    ("it answers #", true, true),
-    ("it's answered by #", false, true),
-    ("it comes after #", true, false),
-    ("it comes before #", false, false),
+  for (verb, is_earlier, way) in [
+    ("it answers #", true, Way.answers),
+    ("it's answered by #", false, Way.answers),
+    ("it mentions #", true, Way.mentions),
+    ("it's mentioned in #", false, Way.mentions),
+    ("it comes after #", true, Way.ordered),
+    ("it comes before #", false, Way.ordered),
   ] {
     cited = words_between(line, verb, ")") else continue
     (digits, some(date)) = cited.cut_text(" (") else panic("{cited} has no date")
@@ -293,8 +295,11 @@ fn check_tie(outline: Outline, row: Size, ends: [Ends], line: Str) {
       else panic("{cited} isn't a letter")
     (earlier, later) = if is_earlier { (other, row) } else { (row, other) }
     gap = words_between(line, "allowing ", " ").map(days => number(days)) else 0
-    expect rules_of(outline, letters).has(Rule { earlier, later, gap })
-    expect is_mail == (model.parent(outline.rows, later) == earlier)
+
+    // The model has a pair's rules in the order that they're preferred.
+    expect rules_of(outline, letters)
+        .first_where(rule => rule.earlier == earlier and rule.later == later)
+      == Rule { earlier, later, gap, way }
 
     writing = writing_of(letter_at(outline, other))
     if writing.is_full {
@@ -326,16 +331,21 @@ fn check_refusal(outline: Outline, conflict: Conflict) {
   }
 }
 
-fn must_follow(rules: [Rule], earlier: Size, later: Size) -> Bool {
-  rules.any(
-    rule => rule.earlier == earlier
-      and (rule.later == later or must_follow(rules, rule.later, later))
-  )
+// Lists the row, after any that it has to follow and that are still to come in `by_date`.
+fn bring_forward(rules: [Rule], by_date: [Size], row: Size, edit listed: List<Size>) {
+  if listed.has(row) { return }
+  followed = followed_by(rules, row)
+  for other in by_date {
+    if followed.has(other) { bring_forward(rules, by_date, other, edit listed) }
+  }
+
+  listed.push(row)
 }
 
 // The listing has each letter once, with its date, by earliest day. Those with only a latest day
 // come first, by that day. One with no limits comes just before the first of these that must follow
-// it, or else last. Several in one place are as they are in the outline.
+// it, or else last. So does one that shares a day with a letter above it that must follow it.
+// Several in one place are as they are in the outline.
 fn check_listing(collection: Collection, letters: [Size], ends: [Ends]) {
   rules = rules_of(collection.outline, letters)
   opens = letters.filter(row => open_ended(ends[row]).0 is none)
@@ -344,14 +354,12 @@ fn check_listing(collection: Collection, letters: [Size], ends: [Ends]) {
       .sorted_by(row => ends[row].last)
     + letters.filter(row => not opens.has(row)).sorted_by(row => ends[row].first)
 
-  var expected = List<Size>(), waiting = letters.filter(row => not limited.has(row))
-  for next in limited {
-    expected += waiting.filter(row => must_follow(rules, row, next)) + [next]
-    waiting.retain(row => not expected.has(row))
-  }
+  by_date = limited + letters.filter(row => not limited.has(row))
+  var expected = List<Size>()
+  for row in by_date { bring_forward(rules, by_date, row, edit expected) }
 
   listed = listing.order(collection)
-  expect listed == expected + waiting
+  expect listed == expected
 
   // No letter is listed after one that has to follow it.
   for rule in rules {
@@ -373,7 +381,7 @@ fn check_listing(collection: Collection, letters: [Size], ends: [Ends]) {
 // Returns whether the outline was accepted.
 fn agrees_with_model(outline: Outline) -> Bool {
   letters = letter_rows(outline)
-  collection = Collection.of(outline) catch Conflict(conflict) {
+  accepted = model.unless_circle(outline) catch Conflict(conflict) {
     expect narrowed(outline, letters) is none
     named = conflict.letters().map(subject => subject.row)
     expect narrowed(outline, named) is none
@@ -385,6 +393,7 @@ fn agrees_with_model(outline: Outline) -> Bool {
     return false
   }
 
+  collection = accepted else return false
   ends = narrowed(outline, letters) else panic("a conflict was accepted")
   for row in letters {
     subject = collection.subject(row) else panic("it's a letter")
@@ -407,7 +416,7 @@ fn random_limits(edit rng: random.Rng) -> Limits {
 test "what she reads is just what the model gives, over years and with open sides" (seed: u64) {
   var rng = random.new(seed), outline = Outline.new()
   _ = outline.apply(:describe("", random_limits(edit rng)))
-  for _ in 0..50 {
+  for _ in 0..70 {
     writing = writings[rng.below(writings.size)]
     letter = Letter {
       written: writing.written,
@@ -419,4 +428,45 @@ test "what she reads is just what the model gives, over years and with open side
     changed = changed_at_random(outline, letter, days, edit rng) else continue
     if agrees_with_model(changed) { outline = changed }
   }
+}
+
+// Ten letters, most with little or no date, in nested bundles and exchanges.
+fn random_sketch(edit rng: random.Rng) -> Text {
+  var sketch = "", is_letter_at_depth = List<Bool>(), count = 0
+  while count < 10 {
+    if rng.below(2) == 0 {
+      is_letter_at_depth.truncate(rng.below(is_letter_at_depth.size + 1))
+    }
+
+    is_letter = is_letter_at_depth.last() == true or rng.below(3) > 0
+    written = writings[if rng.below(4) == 0 { 1 + rng.below(8) } else { 1 + rng.below(4) }].written
+    sketch.add("  ".repeat(is_letter_at_depth.size))
+    sketch.add(if is_letter { "{written}\n" } else { ["> A\n", "+ B\n"][rng.below(2)] })
+    is_letter_at_depth.push(is_letter)
+    if is_letter { count += 1 }
+    if is_letter and rng.below(4) > 0 { _ = is_letter_at_depth.pop() }
+  }
+
+  sketch
+}
+
+// A file that was edited by hand may have several circles and conflicts at once.
+test "it agrees with the model when many cross-references come at once" (seed: u64) {
+  var rng = random.new(seed), outline = outline_of(random_sketch(edit rng))
+  _ = outline.apply(:set_route(Route { from: "", to: "", days: mail_times[rng.below(4)] }))
+  allows_circles = rng.below(3) == 0
+  for _ in 0..rng.below(30) {
+    reference = model.random_reference(outline, edit rng) else panic("there are letters")
+    var changed = copy outline
+    _ = changed.apply(:set_reference(reference))
+    is_allowed = if allows_circles {
+      reference.from != reference.to
+    } else {
+      not model.has_circle(changed, letter_rows(changed))
+    }
+
+    if is_allowed { outline = changed }
+  }
+
+  _ = agrees_with_model(outline)
 }
