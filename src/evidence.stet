@@ -5,7 +5,7 @@ import ./clues { Side }
 import ./collection { Collection, Conflict, Limit, Tie }
 import ./dates
 import ./network { Subject }
-import ./outline { BadReference, Item, Letter, Limits, Number, Outline, Place }
+import ./outline { BadReference, Item, Letter, Limits, Number, Outline, Place, Reference }
 import ./references { Relation }
 import ./rules/own_date
 import ./rules/range_words
@@ -62,6 +62,24 @@ pub fn for_letter(collection: Collection, subject: Subject) -> List<Text> {
 
   if gaps_sentence(collection, subject) is some(sentence) { lines.push(sentence) }
   lines
+}
+
+// Returns a line for each cross-reference that the letter is at either end of.
+pub fn references_of(collection: Collection, letter: Number) -> List<Text> {
+  collection.web.of_letter(collection.outline, letter)
+    .map(reference => reference_line(reference, letter))
+}
+
+// Words a cross-reference as it's seen from one of its letters.
+pub fn reference_line(reference: Reference, letter: Number) -> Text {
+  words = match reference.kind {
+    :answers if reference.from == letter => "Answers #{reference.to}"
+    :answers => "Answered by #{reference.from}"
+    :mentions if reference.from == letter => "Mentions #{reference.to}"
+    :mentions => "Mentioned in #{reference.from}"
+  }
+
+  if reference.note.is_blank() { "{words}." } else { "{words} ({reference.note})." }
 }
 
 pub fn reference_summary(bad: BadReference) -> Text {

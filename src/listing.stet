@@ -83,7 +83,8 @@ pub fn details(collection: Collection, subject: Subject) -> List<Text> {
     facts.push("{if item is :letter(_) { "Reply to" } else { "In" }} {evidence.item_name(item)}")
   }
 
-  reasons = evidence.for_letter(collection, subject)
+  reasons =
+    evidence.references_of(collection, letter.number) + evidence.for_letter(collection, subject)
   if facts.is_empty() { reasons } else { ["{facts.join(". ")}."] + reasons }
 }
 

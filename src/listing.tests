@@ -43,6 +43,29 @@ test "the listing has each letter in order of date, with its evidence" {
     """
 }
 
+test "each cross-reference is listed at both ends, with its note, even if it narrows nothing" {
+  references = "#3 mentions #2\n#2 mentions #1\n#3 answers #1: thanks him for it"
+  expect text(Collection.of(outline_of("1 May 1774\n2 May 1774\n3 May 1774\n{references}"))) == """
+    Dates in [square brackets] are inferred. Others are as written or entered.
+
+    #1  1 May 1774
+        Mentioned in #2.
+        Answered by #3 (thanks him for it).
+        Dated "1 May 1774".
+
+    #2  2 May 1774
+        Mentions #1.
+        Mentioned in #3.
+        Dated "2 May 1774".
+
+    #3  3 May 1774
+        Answers #1 (thanks him for it).
+        Mentions #2.
+        Dated "3 May 1774".
+
+    """
+}
+
 test "text from a file can't control the terminal" {
   var outline = Outline.new()
   _ = outline.apply(:add_letter(:at_end, Letter { title: "\x1b[2J" }))

@@ -51,7 +51,13 @@ fn row_text(app: App, at: Size) -> Text {
     and app.collection.subject(parent) is not none
   match row.item {
     :bundle(name) => "{indent}{if row.is_ordered { "▼ in order:" } else { "▽ any order:" }} {name}"
-    :letter(letter) => "{indent}{if is_reply { "↳ " } else { "" }}{if row.is_ordered { "▼ " } else { "" }}{evidence.name(letter.value)}"
+    :letter(letter) => {
+      var marks = ""
+      if is_reply { marks.add("↳ ") }
+      if row.is_ordered { marks.add("▼ ") }
+      if app.collection.web.has_any(letter.number) { marks.add("⇄ ") }
+      "{indent}{marks}{evidence.name(letter.value)}"
+    }
   }
 }
 
@@ -89,7 +95,9 @@ pub fn evidence_panel(app: App) {
 
 fn panel_lines(app: App, row: Row) -> List<Text> {
   if app.collection.subject(app.selected) is some(subject) {
-    evidence.for_letter(app.collection.value, subject) + order_note(row)
+    evidence.references_of(app.collection.value, subject.letter.number)
+      + evidence.for_letter(app.collection.value, subject)
+      + order_note(row)
   } else if row.is_ordered {
     ["This bundle is in order: each letter or bundle in it is no earlier than the one above."]
   } else {

@@ -1,7 +1,7 @@
 // Adds the cross-references to an outline's network. Unlike its own links, these may point either
 // way, so they can make a circle.
 import ./network { Network }
-import ./outline { Item, Letter, Number, Outline, route_key }
+import ./outline { Item, Number, Outline, Reference, route_key }
 import ./solver { Event, Gap, Link }
 
 // How a letter follows another: it answers it, or mentions it, or both are under an item that's in
@@ -15,6 +15,7 @@ pub fn Relation.gap(self) -> Gap {
 pub type Web {
   pub readonly events: List<Event>,  // the network's, with a link for each cross-reference
   relations: Map<(Size, Size), Relation> = Map(),  // by the rows that each is from and to
+  by_letter: Map<Number, List<Size>> = Map(),  // positions in the outline's references
 }
 
 pub fn of(outline: Outline, graph: Network) -> Web {
@@ -22,7 +23,7 @@ pub fn of(outline: Outline, graph: Network) -> Web {
   mail_days = network.mail_times(outline.routes)
 
   var web = Web { events: graph.events }
-  for reference in outline.references {
+  for at, reference in outline.references {
     (some(from), some(to)) =
       (rows.get(reference.from), rows.get(reference.to)) else panic("its letters were checked")
     :letter(sent) = outline.rows[to].item else panic("only letters have numbers")
@@ -37,6 +38,9 @@ pub fn of(outline: Outline, graph: Network) -> Web {
     })
 
     web.relations[(from, to)] = relation
+    for number in [reference.from, reference.to] {
+      web.by_letter.get_or_insert(number, []).push(at)
+    }
   }
 
   web
@@ -49,6 +53,16 @@ fn rows_by_number(outline: Outline) -> Map<Number, Size> {
   }
 
   rows
+}
+
+pub fn Web.has_any(self, letter: Number) -> Bool { @by_letter.has(letter) }
+
+// Returns the letter's own cross-references, and then those to it, each by the other's number.
+pub fn Web.of_letter(self, outline: Outline, letter: Number) -> List<Reference> {
+  positions = @by_letter.get(letter) else return []
+  positions
+    .map(at => outline.references[at])
+    .sorted_by(reference => (reference.from != letter, reference.from, reference.to))
 }
 
 // The letter in row `later` has to follow the other directly. If it does in several ways, this is

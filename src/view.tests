@@ -210,6 +210,18 @@ test "Esc puts a letter back" {
   expect desk.press("makk\x1b") == before
 }
 
+test "a letter with a cross-reference is marked, and the panel and the listing give it" {
+  var desk = desk_with("{letterbook}\n#4 answers #1: thanks him")
+  screen = desk.press("j")
+  expect screen.contains("│  ⇄ #1 ") and screen.contains("│⇄ #4 ") and screen.count("⇄") == 2
+  expect screen.contains("Answered by #4 (thanks him).")
+  expect desk.press("\x1b[F").contains("Answers #1 (thanks him).")
+  page = desk.press("l\x1b[H")
+  expect page.contains("Answered by #4 (thanks him).") and page.contains("Answers #1 (thanks him).")
+  expect desk.press("\x1b?")
+    .contains("⇄        This mark is on a letter that has a cross-reference")
+}
+
 test "a row can be nudged up, down, in and out" {
   var desk = desk_with(letterbook)
   expect desk.press("jjjj>").contains("Tuesday [not before 15 Mar 1774]")

@@ -378,6 +378,24 @@ fn check_listing(collection: Collection, letters: [Size], ends: [Ends]) {
     == headings
 }
 
+// A letter's entry has each of its cross-references once, and no others.
+fn check_references(outline: Outline, letter: Letter, lines: [Text]) {
+  var expected = List<Text>()
+  for reference in outline.references {
+    (own, passive) = if reference.kind is :answers {
+      ("Answers", "Answered by")
+    } else {
+      ("Mentions", "Mentioned in")
+    }
+
+    if reference.from == letter.number { expected.push("{own} #{reference.to}.") }
+    if reference.to == letter.number { expected.push("{passive} #{reference.from}.") }
+  }
+
+  expect lines.filter(line => line.starts_with("Answer") or line.starts_with("Mention")).sorted()
+    == expected.sorted()
+}
+
 // Returns whether the outline was accepted.
 fn agrees_with_model(outline: Outline) -> Bool {
   letters = letter_rows(outline)
@@ -399,7 +417,9 @@ fn agrees_with_model(outline: Outline) -> Bool {
     subject = collection.subject(row) else panic("it's a letter")
     check_shown(collection, subject, ends[row])
     check_evidence(outline, row, ends, evidence.for_letter(collection, subject))
-    for line in listing.details(collection, subject) { check_brackets(line) }
+    details = listing.details(collection, subject)
+    check_references(outline, subject.letter.value, details)
+    for line in details { check_brackets(line) }
   }
 
   check_listing(collection, letters, ends)
