@@ -1,7 +1,7 @@
 // The forms that the archivist fills in, and the change that each one asks for.
 import ./clues { Field }
 import ./evidence
-import ./outline { Change, Letter, Limits, Outline, Place, Route }
+import ./outline { Change, Letter, Limits, Outline, Place, Reference, Route }
 import ./solver { Gap }
 import ./trial { Refusal }
 
@@ -11,6 +11,7 @@ pub type Purpose =
   | new_bundle(Place)
   | bundle(Size)
   | route(Route)
+  | reference(Reference)
   | collection
 
 pub data Entry { label: Text, value: Text, hint: Text = "" }
@@ -65,6 +66,20 @@ pub fn for_route(route: Route) -> Form {
         label: "Least days",
         value: if route.days == 0 { "" } else { "{route.days}" },
         hint: "0",
+      },
+    ],
+  }
+}
+
+pub fn for_reference(reference: Reference) -> Form {
+  Form {
+    purpose: :reference(reference),
+    title: "#{reference.from} {reference.kind.name} #{reference.to}",
+    entries: [
+      Entry {
+        label: "Note",
+        value: reference.note,
+        hint: "acknowledges yours of the 3d, or nothing",
       },
     ],
   }
@@ -152,6 +167,7 @@ pub fn Form.change(self) -> Change {
     :new_bundle(place) => :add_bundle(place, @name())
     :bundle(row) => :rename(row, @name())
     :route(route) => :set_route(Route { ..route, days: @days() })
+    :reference(reference) => :set_reference(Reference { ..reference, note: @entries[0].value })
     :collection => :describe(@entries[0].value, Limits {
       not_before: @entries[1].value,
       not_after: @entries[2].value,

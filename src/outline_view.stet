@@ -7,6 +7,8 @@ import ./dates
 import ./evidence
 import ./network { Subject }
 import ./outline { Row }
+import ./placing { Option }
+import ./referring
 
 const inferred_style = Style { color: :yellow }
 const carried_style = Style { color: :cyan, bold: true, underline: true }
@@ -69,6 +71,39 @@ pub fn date(collection: Collection, subject: Subject) {
     [Run { text: shown[..written] }, Run { text: shown[written..], style: inferred_style }],
     width: :fill,
   )
+}
+
+pub fn options(offered: [Option]) {
+  for option in offered {
+    ui.row(gap: 2, () => {
+      ui.label("{option.key}", style: Style { bold: true })
+
+      // The verdict comes first, since a long list of names is cut short.
+      ui.text(
+        "{if option.is_refused { "(refused) " } else { "" }}{option.label}: {option.effect}",
+        style: if option.is_refused { ui.theme().error } else { Style {} },
+        width: :fill,
+      )
+    })
+  }
+}
+
+// Shows the cross-references of the letter in `row`, or just the one that it has with `target`.
+pub fn references_panel(collection: Collection, row: Size, target: Size, offered: [Option]) {
+  letter = referring.number_at(collection, row) else panic("only a letter has any")
+  ui.panel("Cross-references of #{letter}", height: lower_panel_height, () => {
+    if referring.between(collection, row, target) is some(reference) {
+      ui.label(evidence.reference_line(reference, letter))
+      options(offered)
+    } else {
+      if offered.is_empty() {
+        ui.text("Select another letter that it answers or mentions.")
+      }
+
+      options(offered)
+      for line in evidence.references_of(collection, letter) { ui.text(line) }
+    }
+  })
 }
 
 pub fn evidence_panel(app: App) {

@@ -32,7 +32,7 @@ pub fn show_listing(collection: Collection, order: [Size], start: Size?) {
   dialogs.hint("{scrolling_hint}    To print it, run the program with --list.")
 }
 
-const keys: [(Str, Str); 19] = [
+const keys: [(Str, Str); 20] = [
   ("↑ ↓ j k", "Select a row. PgUp, PgDn, Home and End go further."),
   ("/", "Find a letter by its words, or by its number, as in #12."),
   ("a", "Add a letter after the selected letter, or in the selected bundle."),
@@ -44,6 +44,7 @@ const keys: [(Str, Str); 19] = [
   ("K J", "Move the row up or down."),
   ("> <", "Nest it under the row above, or take it out again."),
   ("o", "Say that a bundle, or a letter's replies, are in order, or aren't."),
+  ("x", "Say that the letter answers or mentions another, or take that back."),
   ("⇄", "This mark is on a letter that has a cross-reference, from or to it."),
   ("d", "Delete the row."),
   ("u U", "Undo or redo."),

@@ -2,10 +2,10 @@
 import ./collection { Collection }
 import ./dates
 import ./evidence
-import ./outline { Outline, Place }
-import ./trial
+import ./outline { Change, Outline, Place }
+import ./trial { Trial }
 
-pub data Option { key: Char, place: Place, label: Text, effect: Text, is_refused: Bool }
+pub data Option { key: Char, change: Change, label: Text, effect: Text, is_refused: Bool }
 
 // Returns the ways to put the carried row down at the target row.
 pub fn options(collection: Collection, carried: Size, target: Size) -> List<Option> {
@@ -20,25 +20,37 @@ pub fn options(collection: Collection, carried: Size, target: Size) -> List<Opti
 
 fn option(collection: Collection, carried: Size, key: Char, place: Place) -> Option {
   label = evidence.place_name(collection.outline, place)
-  tried = trial.of(collection, :move(carried, place)) catch refusal {
-    return Option { key, place, label, effect: refusal.summary, is_refused: true }
+  preview(collection, key, label, :move(carried, place), tried => {
+    row = tried.row else panic("a move says where it put the row")
+    others = other_dates(tried, [row])
+    subject = tried.collection.subject(row) else return others
+    "{dates.shown(tried.collection, subject)}; {others}"
+  })
+}
+
+// Tries a change, and says what it would do, or why it would be refused.
+pub fn preview(
+  collection: Collection,
+  key: Char,
+  take label: Text,
+  take change: Change,
+  describe: fn(Trial) -> Text,
+) -> Option {
+  tried = trial.of(collection, change) catch refusal {
+    return Option { key, change, label, effect: refusal.summary, is_refused: true }
   }
 
-  row = tried.row else panic("a move says where it put the row")
-  others = tried.redated.filter(subject => subject.row != row)
-  var effects = List<Text>()
-  if tried.collection.subject(row) is some(subject) {
-    effects.push(dates.shown(tried.collection, subject))
-  }
+  Option { key, change, label, effect: describe(tried), is_refused: false }
+}
 
-  effects.push(
-    if others.is_empty() {
-      "no other date changes"
-    } else {
-      "new dates for {trial.few_numbers(others)}"
-    }
-  )
-  Option { key, place, label, effect: effects.join("; "), is_refused: false }
+// Says which letters would be redated, apart from those in these rows.
+pub fn other_dates(tried: Trial, rows: [Size]) -> Text {
+  others = tried.redated.filter(subject => not rows.has(subject.row))
+  if others.is_empty() {
+    "no other date changes"
+  } else {
+    "new dates for {trial.few_numbers(others)}"
+  }
 }
 
 // A move of one step, for which nothing has to be picked up.

@@ -11,19 +11,21 @@ import ./outline { Change, Place }
 import ./outline_view
 import ./pages
 import ./placing { Nudge }
+import ./referring
 import ./search
 import ./trial { Refusal }
 
 type Mode =
   | browsing
-  | carrying(Carry)
+  | carrying(Pick)
+  | referring(Pick)
   | deleting
   | mail(mail_view.Table)
   | listing(order: Frozen<List<Size>>, start: Size?)
   | help
 
-// A row that has been picked up, and the ways to put it down at `target`.
-data Carry { row: Size, target: Size, options: List<placing.Option> = [] }
+// A row that's being moved or cross-referenced, and what she could do with it at `target`.
+data Pick { row: Size, target: Size, options: List<placing.Option> = [] }
 
 // A form, a refusal or a query is drawn over the rest, and takes every key.
 pub type Screen {
@@ -53,6 +55,7 @@ pub fn Screen.show(edit self) {
   match @mode {
     :browsing | :deleting => @browse()
     :carrying(carry) => @carry(carry)
+    :referring(pick) => @refer(pick)
     :mail(_) => @show_mail()
     :listing(order, start) => {
       pages.show_listing(@app.collection.value, order.value, start)
@@ -94,7 +97,7 @@ fn Screen.browse(edit self) {
 
   @show_notice()
   dialogs.hint(
-    "a add  r reply  b bundle  e edit  m move  o order  d delete  u undo\nt mail times  c collection  l listing  / find  ? all keys  q quit"
+    "a add  r reply  b bundle  e edit  m move  o order  d delete  u undo\nx cross-refer  t mail times  c collection  l listing  / find  ? all keys  q quit"
   )
   if is_typed('a') {
     @form = form.new_letter(@app.collection.outline, @place_to_add())
@@ -141,7 +144,15 @@ fn Screen.row_keys(edit self) {
   if is_typed('e') or ui.is_pressed(:enter) { @form = form.for_row(@app.collection.outline, row) }
   if is_typed('o') { _ = @attempt(:toggle_order(row)) }
   if is_typed('m') {
-    (@mode, @app.notice) = (:carrying(Carry { row, target: row }), "")
+    (@mode, @app.notice) = (:carrying(Pick { row, target: row }), "")
+  }
+
+  if is_typed('x') {
+    if @app.collection.subject(row) is none {
+      @app.notice = "Only letters have cross-references."
+    } else {
+      (@mode, @app.notice) = (:referring(Pick { row, target: row }), "")
+    }
   }
 
   if is_typed('d') or ui.is_pressed(:delete) { @mode = :deleting }
@@ -156,7 +167,7 @@ fn Screen.row_keys(edit self) {
 }
 
 // Nothing changes until the row is put down, so it can pass places where it would be refused.
-fn Screen.carry(edit self, take carry: Carry) {
+fn Screen.carry(edit self, take carry: Pick) {
   outline_view.rows(edit @app, carried: carry.row)
   if carry.target != @app.selected {
     carry.target = @app.selected
@@ -167,18 +178,7 @@ fn Screen.carry(edit self, take carry: Carry) {
   name = evidence.item_name(@app.collection.outline.rows[carry.row].item)
   ui.panel("Where does {name} go?", height: outline_view.lower_panel_height, () => {
     if carry.options.is_empty() { ui.text("Select the row that it goes beside or under.") }
-    for option in carry.options {
-      ui.row(gap: 2, () => {
-        ui.label("{option.key}", style: Style { bold: true })
-
-        // The verdict comes first, since a long list of names is cut short.
-        ui.text(
-          "{if option.is_refused { "(refused) " } else { "" }}{option.label}: {option.effect}",
-          style: if option.is_refused { ui.theme().error } else { Style {} },
-          width: :fill,
-        )
-      })
-    }
+    outline_view.options(carry.options)
   })
 
   @show_notice()
@@ -187,13 +187,51 @@ fn Screen.carry(edit self, take carry: Carry) {
   )
   if is_typed('/') { @query = "" }
   for option in carry.options {
-    if is_typed(option.key) and @attempt(:move(carry.row, option.place)) { @mode = :browsing }
+    if is_typed(option.key) and @attempt(option.change) { @mode = :browsing }
   }
 
-  if ui.is_pressed(:escape) {
-    @app.select(carry.row)
-    @mode = :browsing
+  if ui.is_pressed(:escape) { @return_to(carry.row) }
+}
+
+// She picks the other letter in the outline, and sees what each choice would do before she makes
+// it.
+fn Screen.refer(edit self, take pick: Pick) {
+  outline_view.rows(edit @app, carried: pick.row)
+  if pick.target != @app.selected {
+    pick.target = @app.selected
+    pick.options = referring.options(@app.collection.value, pick.row, pick.target)
+    @mode = :referring(pick)
   }
+
+  outline_view.references_panel(@app.collection.value, pick.row, pick.target, pick.options)
+  @show_notice()
+  dialogs.hint(
+    "↑↓ choose a letter  a it answers that  m it mentions that  d remove\nn next one that it's cross-referenced with  / find  Esc back"
+  )
+  if is_typed('/') { @query = "" }
+  if is_typed('n') {
+    @app.select(
+      referring.next_target(@app.collection.value, pick.row, pick.target) else pick.target
+    )
+  }
+
+  for option in pick.options {
+    if is_typed(option.key) {
+      // She isn't asked for a note on one that would be refused.
+      if option.change is :set_reference(reference) and not option.is_refused {
+        @form = form.for_reference(reference)
+      } else if @attempt(option.change) {
+        @return_to(pick.row)
+      }
+    }
+  }
+
+  if ui.is_pressed(:escape) { @return_to(pick.row) }
+}
+
+fn Screen.return_to(edit self, row: Size) {
+  @app.select(row)
+  @mode = :browsing
 }
 
 fn Screen.show_mail(edit self) {
@@ -250,6 +288,7 @@ fn Screen.show_form(edit self) {
 
   @form = none
   if edit @mode is :mail(routes) { routes.refresh(@app.collection.outline) }
+  if @mode is :referring(pick) { @return_to(pick.row) }
 }
 
 // An empty query repeats the last one.

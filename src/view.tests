@@ -9,15 +9,19 @@ with Fs, Disk, FileInfo, FileControl = FakeDisk.new()
 
 const letterbook = "> Letterbook\n  3 March 1774\n  March\n  10 March 1774\nTuesday"
 
-type Desk { screen: Screen, session: ui.Session }
+pub type Desk { screen: Screen, session: ui.Session }
 
-fn desk_with(sketch: Str) -> Desk {
+pub fn desk_with(sketch: Str) -> Desk {
   io.save("a.json", json.encode(outline_of(sketch)))
+  reopened()
+}
+
+pub fn reopened() -> Desk {
   Desk { screen: Screen.new(App.open("a.json")), session: ui.Session.new((80, 24)) }
 }
 
 // Returns the text on the screen after these keys.
-fn Desk.press(edit self, keys: Str) -> Text {
+pub fn Desk.press(edit self, keys: Str) -> Text {
   Desk { screen, session } = edit self
   session.send_keys(keys, uses_alt: false)
   session.render((edit provider) => with ui.View = edit provider { screen.show() }).text()
@@ -79,7 +83,7 @@ test "her reading corrects a writer's slip, and can't be cleared while the order
     and screen.contains("That rests on the reading of #3's date.")
   expect io.read_text("a.json").contains(`"written": "5 January 1773"`)
 
-  var again = Desk { screen: Screen.new(App.open("a.json")), session: ui.Session.new((80, 24)) }
+  var again = reopened()
   expect again.press("jj") == desk.press("/#2\r").replace("* ", "  ")
 
   expect desk.press("je\t{to_reading}\x15\r").contains("#1 and #3 would conflict")
@@ -416,7 +420,7 @@ test "if the file's folder is gone, she's told that it's missing, and can try ag
 const strokes: List<Text> = [
   "a", "b", "c", "dy", "e", "j", "j", "k", "k", "l", "m", "mj", "mk", "n", "o", "r", "t", "u", "U",
   "J", "K", "<", ">", "/", "?", "\r", "\r", "\r", "\x1b", "\x1b", "\t", "\x1b[B", "\x1b[F",
-  "a\tTuesday\r", "r\t5 March 1774\r", "bB\r", "t\r3\r",
+  "a\tTuesday\r", "r\t5 March 1774\r", "bB\r", "t\r3\r", "x", "xja\r", "xkm\r", "xnd",
 ]
 
 test "whatever keys are pressed, at any size, the file holds what's shown" (seed: u64) {
