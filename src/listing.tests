@@ -1,6 +1,7 @@
 import random
 import ./model { changed_at_random, letter_rows, rules_of }
-import ./outline { Letter, Limits, Outline, outline_of }
+import ./outline { Letter, Limits, Outline, outline_of, reference_of }
+import ./storage
 
 test "the listing has each letter in order of date, with its evidence" {
   var outline =
@@ -145,4 +146,76 @@ test "no letter is listed before one that it follows, even at the calendar's end
       expect rows[..rows.find(rule.later) else panic("it's listed")].has(rule.earlier)
     }
   }
+}
+
+const sample: [u8] = embed "../sample.json"
+
+// What the program printed for the sample before it had cross-references.
+const sample_listing = """
+  Papers of Governor Hale
+  Dates in [square brackets] are inferred. Others are as written or entered.
+
+  #6  Tuesday [4 Jan – 27 Dec 1774]
+      To the sheriff.
+      Dated "Tuesday".
+      Not before [Tue 4 Jan 1774], from the collection's limit (not before
+        1774), and it's dated "Tuesday".
+      Not after [Tue 27 Dec 1774], from the collection's limit (not after
+        1774), and it's dated "Tuesday".
+      In that range, only the days that fit "Tuesday" are possible.
+
+  #1  3 March 1774
+      To the Secretary, on the riots. Boston to London. In "Letterbook".
+      Dated "3 March 1774".
+
+  #2  March [3–12 Mar 1774]
+      To Colonel Pike, ordering powder. Boston to Fort Ann. In "Letterbook".
+      Dated "March".
+      Not before [Thu 3 Mar 1774]: it comes after #1 (3 March 1774) in
+        "Letterbook".
+      Not after [Sat 12 Mar 1774]: it comes before #3 (12th March 1774) in
+        "Letterbook".
+
+  #4  Friday [11–18 Mar 1774]
+      From Pike, powder sent. Fort Ann to Boston. Reply to #2.
+      Dated "Friday".
+      Not before [Fri 11 Mar 1774]: it answers #2 (not before [Thu 3 Mar
+        1774]), allowing 4 days for the mail from Boston to Fort Ann, and it's
+        dated "Friday". That rests on the date written on #1.
+      Not after [Fri 18 Mar 1774], from the limit entered for #4 (not after 21
+        March 1774: docketed on that day), and it's dated "Friday".
+      Possible days: [Fri 11 Mar 1774, Fri 18 Mar 1774].
+
+  #3  12th March 1774
+      To the Council. Boston to Boston. In "Letterbook".
+      Dated "12th March 1774".
+
+  #5  April [1–30 Apr 1774]
+      From the Secretary. London to Boston. Reply to #1.
+      Dated "April".
+      Not before [Fri 1 Apr 1774], from the collection's limit (not before
+        1774), and it's dated "April".
+      Not after [Sat 30 Apr 1774], from the collection's limit (not after
+        1774), and it's dated "April".
+
+  """
+
+test "the sample is listed as it was, and two mentions date its loose letter" {
+  before = storage.decode(sample)
+  expect text(before) == sample_listing
+
+  var outline = copy before.outline
+  for line in ["#6 mentions #4", "#5 mentions #6"] {
+    _ = outline.apply(:set_reference(reference_of(line)))
+  }
+
+  expect text(Collection.of(outline)).lines().filter(line => line.starts_with("#")).join("\n")
+    == """
+      #1  3 March 1774
+      #2  March [3–12 Mar 1774]
+      #4  Friday [11–18 Mar 1774]
+      #3  12th March 1774
+      #6  Tuesday [15 Mar – 26 Apr 1774]
+      #5  April [1–30 Apr 1774]
+      """
 }

@@ -6,6 +6,7 @@ import fcntl
 import json
 import os
 import pty
+import random
 import re
 import select
 import shutil
@@ -17,6 +18,7 @@ import time
 PROGRAM = os.environ["PROGRAM"]
 COUNT = 20_000
 START = datetime.date(1760, 1, 1)
+A_DAY_IN_THE_MAIL = [{"from": "", "to": "", "days": 1}]
 
 
 def day(offset):
@@ -35,9 +37,9 @@ def letter(number, depth, written):
     return {"depth": depth, "item": {"letter": {"number": number, "written": written}}}
 
 
-def save(name, rows, routes=()):
+def save(name, rows, **rest):
     with open(name, "w") as file:
-        json.dump({"last_number": COUNT, "routes": list(routes), "rows": rows}, file)
+        json.dump({"last_number": COUNT, "rows": rows, **rest}, file)
 
 
 def listed_dates(name):
@@ -85,7 +87,7 @@ check_pinned("bundle.json", weekdays)
 # One exchange of undated replies, each a day in the mail.
 undated = between_full_dates(lambda date: "")
 replies = [letter(at + 1, at, text) for at, text in enumerate(undated)]
-save("replies.json", replies, [{"from": "", "to": "", "days": 1}])
+save("replies.json", replies, routes=A_DAY_IN_THE_MAIL)
 check_pinned("replies.json", undated)
 
 # Swapping two letters in the bundle costs a week, so every letter is in the conflict.
@@ -99,6 +101,40 @@ type_into("bundle.json", [
     ("l\x1b[F", "#20000"),
 ])
 check_pinned("bundle.json", weekdays)
+
+# The same exchange, cut into pairs that are shuffled, and joined again by cross-references.
+pairs = list(range(0, COUNT, 2))
+random.Random(1).shuffle(pairs)
+scattered = [letter(at + depth + 1, depth, undated[at + depth]) for at in pairs for depth in (0, 1)]
+answers = [{"from": at + 1, "to": at, "kind": "answers"} for at in pairs if at > 0]
+save("scattered.json", scattered, routes=A_DAY_IN_THE_MAIL, references=answers)
+check_pinned("scattered.json", undated)
+
+# Every letter is in the circle, and then in the conflict.
+type_into("scattered.json", [
+    ("", "Outline"),
+    (f"/#1\rx/#{COUNT}\r", "circle"),
+    ("m", "Refused"),
+    ("\r\x1bt", "Least"),
+    ("\r\x152\r", "Refused"),
+    (f"\r\x1b\x1b/#{COUNT}\rx/#1\r", "changes"),
+    ("mhis first\r", "Saved"),
+    ("u", "Undone"),
+])
+check_pinned("scattered.json", undated)
+
+# One letter mentions half of the rest.
+mentions = [{"from": 1, "to": number, "kind": "mentions"} for number in range(2, COUNT + 1, 2)]
+save("index.json", [letter(at + 1, 0, "1774") for at in range(COUNT)], references=mentions)
+assert len(listed_dates("index.json")) == COUNT
+type_into("index.json", [
+    ("", "Mentions"),
+    ("l", "Listing"),
+    ("\x1bx", "Cross"),
+    ("n", "changes"),
+    ("d", "Saved"),
+    ("dy", "Refused"),
+])
 
 
 def lose_the_folder():
