@@ -4,8 +4,7 @@ import ./network { Network }
 import ./outline { Outline }
 import ./references { Web }
 import ./rules/dating
-import ./sequence { Order }
-import ./solver { Bound, Link }
+import ./solver { Bound, Link, Order }
 
 // Whether there's no way to date all these events' letters, even with the others left out.
 pub spec fn are_in_conflict(graph: Network, outline: Outline, named: [Size]) -> Bool {
@@ -26,7 +25,7 @@ pub fn trace(
   stuck: Size,
   earliest: [Bound],
 ) -> List<Size> {
-  proved require network.is_of(graph, outline) and stuck < graph.events.size
+  proved require references.is_of(web, graph, outline) and stuck < graph.events.size
   claim are_in_conflict(graph, outline, result)
 
   var event = stuck, named: List<Size> = [stuck], ceiling: Int = last_day
@@ -38,10 +37,41 @@ pub fn trace(
       }
     }
 
-    own = graph.events[event].window.last_up_to(ceiling) else return named
-    link = culprit(graph, web, outline, order, earliest, event, own)
+    own = graph.events[event].window.last_up_to(ceiling)
+    prove every days: List<Day?> {
+      if is_dating_of(graph, outline, named, days) {
+        own is some(day) and network.event_days(graph, outline, days)[event] <= day
+      }
+    } by {
+      if is_dating_of(graph, outline, named, days) {
+        network.has_own_day(graph, outline, days, event)
+      }
+    }
+
+    ceiling = own else return named
+    link = culprit(graph, web, outline, order, earliest, event, ceiling)
     named.push(link.other)
-    (event, ceiling) = (link.other, own - link.gap)
+    (event, ceiling) = (link.other, ceiling - link.gap)
+  }
+}
+
+// Whether the link holds in any dating of the letters at its two ends, whatever others it has.
+spec fn holds_back(graph: Network, outline: Outline, event: Size, link: Link) -> Bool {
+  link.other < graph.events.size and every days: List<Day?> {
+    if dating.agrees(outline, days)
+        and network.is_counted(graph, days, event)
+        and network.is_counted(graph, days, link.other) {
+      network.keeps_link(graph, outline, days, event, link)
+    }
+  }
+}
+
+// Whether an order alone puts `other` no later than the event, whichever letters are dated.
+spec fn is_no_later(graph: Network, outline: Outline, other: Size, event: Size) -> Bool {
+  other < graph.events.size and every days: List<Day?> {
+    if dating.agrees(outline, days) {
+      network.keeps_link(graph, outline, days, event, Link { other, gap: 0 })
+    }
   }
 }
 
@@ -57,6 +87,22 @@ fn culprit(
   event: Size,
   ceiling: Day,
 ) -> Link {
+  proved require references.is_of(web, graph, outline) and event < graph.events.size
+  claim holds_back(graph, outline, event, result)
+
+  prove every link in web.events[event].follows { holds_back(graph, outline, event, link) } by {
+    references.link_is_a_tie(web, graph, outline, event, link)
+    prove every days: List<Day?> {
+      if dating.agrees(outline, days)
+          and network.is_counted(graph, days, event)
+          and network.is_counted(graph, days, link.other) {
+        network.keeps_link(graph, outline, days, event, link)
+      }
+    } by {
+      references.link_is_needed(web, graph, outline, days, event, link)
+    }
+  }
+
   var found = web.events[event].follows
     .filter(link => is_late(earliest, link, ceiling) and not is_order(graph, outline, event, link))
     .min_by(link => (order.places[link.other], -link.gap))
@@ -64,6 +110,9 @@ fn culprit(
   // An order holds whatever lies between, so the search goes on past the letters in one.
   var pending: List<Size> = [event], seen = Set<Size>()
   while pending.pop() is some(at) {
+    invariant if found is some(link) { holds_back(graph, outline, event, link) }
+    invariant every other in pending { is_no_later(graph, outline, other, event) }
+
     if not seen.add(at) { continue }
     is_further = if found is some(link) {
       order.places[at] < order.places[link.other]
@@ -77,7 +126,15 @@ fn culprit(
     }
 
     for link in reverse graph.events[at].follows {
+      invariant every other in pending { is_no_later(graph, outline, other, event) }
+
       if is_late(earliest, link, ceiling) and not graph.is_reply(outline, at, link) {
+        prove every days: List<Day?> {
+          if dating.agrees(outline, days) { network.keeps_link(graph, outline, days, at, link) }
+        } by {
+          network.link_is_needed(graph, outline, days, at, link)
+        }
+
         pending.push(link.other)
       }
     }

@@ -10,8 +10,8 @@ import ./rules/dating
 import ./rules/mail
 import ./rules/nesting
 import ./rules/own_date
-import ./sequence { Order }
-import ./solver { Bound, Link, Solution }
+import ./sequence
+import ./solver { Bound, Link, Order, Solution }
 
 pub type Collection {
   pub readonly outline: Outline,
@@ -25,7 +25,11 @@ pub type Collection {
 }
   // So an outline with a conflict can't be shown or saved.
   claim solver.solves(@web.events, @solution)
-  claim network.is_of(@network, @outline)
+  claim references.is_of(@web, @network, @outline)
+
+  // Nor can one with a circle, or with a cross-reference that doesn't join two letters.
+  claim solver.is_order(@web.events, @order)
+  claim dating.joins_letters(@outline)
 
 pub data Range { earliest: Day, latest: Day }
 
@@ -62,9 +66,20 @@ pub fn Collection.of(take outline: Outline) -> Collection {
     }
   }
 
+  // An outline is only refused as a circle if the letters that are named make one. If it has one,
+  // it's never accepted, and never called a conflict.
+  claim if fails circles.Circle(circle) { circles.is_real(circle, outline) }
+  claim if succeeds or fails Conflict(_) {
+    every rows: List<Size> { not dating.is_circle(outline, rows) }
+  }
+
   graph = network.of(outline)
   web = references.of(outline, graph)
   order = sequence.as_listed(web.events) else fail circles.find(outline, graph, web)
+  prove every rows: List<Size> { not dating.is_circle(outline, rows) } by {
+    references.has_no_circle(web, graph, outline, order, rows)
+  }
+
   solution = match solver.solve(web.events, order) {
     :solved(found) => found
     :conflict(stuck, earliest) => fail conflict_of(
@@ -75,7 +90,7 @@ pub fn Collection.of(take outline: Outline) -> Collection {
     )
   }
 
-  proof network.links_are_enough(graph, outline, solver.days_of(solution.earliest))
+  proof references.links_are_enough(web, graph, outline, solver.days_of(solution.earliest))
 
   (earliest_origins, latest_origins) = origins(solution, order)
   Collection { outline, network: graph, web, order, solution, earliest_origins, latest_origins }
@@ -154,7 +169,7 @@ pub fn Collection.range(self, row: Size) -> Range {
       days[row] is some(day) and result.earliest <= day <= result.latest
     }
   } by {
-    network.links_are_needed(@network, @outline, days)
+    references.links_are_needed(@web, @network, @outline, days)
   }
 
   // Both of its ends are possible.
@@ -169,29 +184,32 @@ pub fn Collection.range(self, row: Size) -> Range {
   event = @network.starts[row]
 
   // The earliest days of all the letters make one possible dating.
-  proof network.links_are_enough(@network, @outline, solver.days_of(@solution.earliest))
+  proof references.links_are_enough(@web, @network, @outline, solver.days_of(@solution.earliest))
 
   // The latest days make another.
-  proof network.links_are_enough(@network, @outline, solver.days_of(@solution.latest))
+  proof references.links_are_enough(@web, @network, @outline, solver.days_of(@solution.latest))
   Range { earliest: @solution.earliest[event].day, latest: @solution.latest[event].day }
 }
 
 // A reply is never dated before the letter that it answers could have arrived. Nor is that letter
-// dated too late to arrive.
+// dated too late to arrive. That goes for a letter that answers by a cross-reference too.
 pub proof fn reply_waits_for_the_mail(collection: Collection, row: Size, reply: Size) {
   require nesting.parent(collection.outline.rows, reply) == row
+    or dating.refers(collection.outline, reply, row, :answers)
   claim if collection.outline.rows[row].item is :letter(letter) {
     days = mail.least_days(collection.outline.routes, letter.sent_from, letter.sent_to)
     collection.range(row).earliest + days <= collection.range(reply).earliest
       and collection.range(row).latest + days <= collection.range(reply).latest
   }
 
-  network.links_are_enough(
+  references.links_are_enough(
+    collection.web,
     collection.network,
     collection.outline,
     solver.days_of(collection.solution.earliest),
   )
-  network.links_are_enough(
+  references.links_are_enough(
+    collection.web,
     collection.network,
     collection.outline,
     solver.days_of(collection.solution.latest),

@@ -6,6 +6,7 @@ import ./collection { Collection }
 import ./dates
 import ./evidence
 import ./network { Subject }
+import ./references
 import ./rules/dating
 import ./rules/nesting
 import ./sequence
@@ -24,14 +25,11 @@ pub fn order(collection: Collection) -> List<Size> {
 
   // No letter is listed before another that it answers or mentions, or that she has ordered ahead
   // of it.
-  claim every at, row in result {
-    every below in at + 1..result.size {
-      result[below] == row or not dating.must_follow(collection.outline, row, result[below])
-    }
-  }
+  claim keeps_order(collection, result)
 
   starts = collection.network.starts
   rows = collection.network.subjects.filter_map(subject => subject?.row)
+  prove every row in rows { nesting.is_letter(collection.outline.rows, row) }
 
   // Of the letters that share a day, one that's answered or mentioned comes first.
   by_date = brought_forward(collection, rows.sorted_by(row => sort_key(collection, row)))
@@ -39,14 +37,26 @@ pub fn order(collection: Collection) -> List<Size> {
 
   // Any others that come forward to one place are as they are in the outline, whatever their dates.
   var ranks = ranks_of(collection, by_date)
-  collection.order.lower_to_followers(collection.web.events, edit ranks)
+  sequence.lower_to_followers(collection.web.events, collection.order, edit ranks)
   brought_forward(collection, rows.sorted_by(row => ranks[starts[row]]))
+}
+
+spec fn keeps_order(collection: Collection, listed: [Size]) -> Bool {
+  every at, row in listed {
+    every below in at + 1..listed.size {
+      not dating.must_follow(collection.outline, row, listed[below])
+    }
+  }
 }
 
 // Keeps the letters in this order, but puts each before the first that has to follow it.
 fn brought_forward(collection: Collection, rows: [Size]) -> List<Size> {
+  claim every row: Size { result.has(row) == rows.has(row) }
+  claim keeps_order(collection, result)
+
   ordered = sequence.of(collection.web.events, ranks_of(collection, rows))
     else panic("a collection has no circle")
+  proof references.order_is_kept(collection.web, collection.network, collection.outline, ordered)
   rows.sorted_by(row => ordered.places[collection.network.starts[row]])
 }
 

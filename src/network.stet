@@ -28,7 +28,7 @@ pub type Network {
   pub readonly parents: List<Size?> = [],         // each row's parent row
   marks: ProofOnly<List<Mark>> = proof_only([]),  // for each event
 }
-  claim solver.links_point_back(@events)
+  claim links_point_back(@events)
   claim every start in @starts { start < @events.size }
 
 // A row whose nested rows are still being added. `wait` is the least time from its start to any of
@@ -36,7 +36,7 @@ pub type Network {
 data Parent { row: Size, wait: Gap, ends: List<Size> = [] }
 
 pub fn of(outline: Outline) -> Network {
-  claim if succeeds { is_of(result, outline) }
+  claim if succeeds { is_of(result, outline) and dating.joins_letters(outline) }
 
   outline.check_shape()
   span = clues.span_of(outline.limits, none)

@@ -4,6 +4,7 @@
 import json { Json }
 import unicode
 import ./rules/changes
+import ./rules/dating
 import ./rules/mail
 import ./rules/nesting
 import ./solver { Gap }
@@ -282,7 +283,7 @@ fn Outline.move(edit self, row: Size, place: Place) -> Size {
 
 // Fails unless the rows form an outline. A file may have been edited by hand.
 pub fn Outline.check_shape(self) {
-  claim if succeeds { nesting.is_well_nested(@rows) }
+  claim if succeeds { nesting.is_well_nested(@rows) and dating.joins_letters(self) }
   claim if fails :too_deep or fails :bundle_as_reply { not nesting.is_well_nested(@rows) }
 
   if @last_number == Size.largest() { fail Misshapen.numbers_used_up }
@@ -296,6 +297,18 @@ pub fn Outline.check_shape(self) {
     invariant every depth, open in path {
       nesting.is_open(@rows, open, depth, at)
         and is_letter_at_depth[depth] == nesting.is_letter(@rows, open)
+    }
+
+    invariant every done in 0..at {
+      if nesting.number(@rows, done) is some(number) {
+        numbers.has(number) and every other in 0..done { nesting.number(@rows, other) != number }
+      }
+    }
+
+    invariant every number: Number {
+      if numbers.has(number) {
+        any done in 0..at { nesting.number(@rows, done) == number }
+      }
     }
 
     if row.depth > is_letter_at_depth.size { fail Misshapen.too_deep }
@@ -319,6 +332,10 @@ pub fn Outline.check_shape(self) {
 }
 
 fn check_references(references: [Reference], numbers: Set<Number>) {
+  claim if succeeds {
+    every reference in references { numbers.has(reference.from) and numbers.has(reference.to) }
+  }
+
   var pairs = Set<(Number, Number)>()
   for reference in references {
     for number in [reference.from, reference.to] {

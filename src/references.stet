@@ -1,8 +1,13 @@
 // Adds the cross-references to an outline's network. Unlike its own links, these may point either
 // way, so they can make a circle.
+import ./calendar { Day }
 import ./network { Network }
 import ./outline { Item, Number, Outline, Reference, route_key }
-import ./solver { Event, Gap, Link }
+import ./rules/dating
+import ./rules/nesting
+import ./solver { Event, Gap, Link, Order }
+
+part proofs/references
 
 // How a letter follows another: it answers it, or mentions it, or both are under an item that's in
 // order.
@@ -19,11 +24,17 @@ pub type Web {
 }
 
 pub fn of(outline: Outline, graph: Network) -> Web {
+  proved require network.is_of(graph, outline) and dating.joins_letters(outline)
+  claim is_of(result, graph, outline)
+
   rows = rows_by_number(outline)
   mail_days = network.mail_times(outline.routes)
 
   var web = Web { events: graph.events }
   for at, reference in outline.references {
+    invariant adds_to(web.events, graph, outline)
+    invariant every done in outline.references[..at] { has_link(web.events, graph, outline, done) }
+
     (some(from), some(to)) =
       (rows.get(reference.from), rows.get(reference.to)) else panic("its letters were checked")
     :letter(sent) = outline.rows[to].item else panic("only letters have numbers")
@@ -32,10 +43,11 @@ pub fn of(outline: Outline, graph: Network) -> Web {
       :mentions => :mention
     }
 
-    web.events[graph.starts[from]].follows.push(Link {
-      other: graph.starts[to],
-      gap: relation.gap(),
-    })
+    link = Link { other: graph.starts[to], gap: relation.gap() }
+    spec was = web.events
+    web.events[graph.starts[from]].follows.push(link)
+    prove link.gap == gap_of(outline, reference, to)
+    proof adds_link(was, web.events, graph, outline, at, from, to, link)
 
     web.relations[(from, to)] = relation
     for number in [reference.from, reference.to] {
@@ -47,6 +59,10 @@ pub fn of(outline: Outline, graph: Network) -> Web {
 }
 
 fn rows_by_number(outline: Outline) -> Map<Number, Size> {
+  claim every number: Number {
+    if result.get(number) is some(row) { nesting.number(outline.rows, row) == number }
+  }
+
   var rows = Map<Number, Size>()
   for at, row in outline.rows {
     if row.item is :letter(letter) { rows[letter.number] = at }

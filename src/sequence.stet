@@ -1,21 +1,7 @@
 // Puts events in an order in which each comes after all that it follows.
-import ./solver { Event }
+import ./solver { Event, Link, Order, is_order }
 
-// `events` has them in order, and `places` has each event's position in that.
-pub data Order { events: List<Size>, places: List<Size> }
-
-// Whether the order has each event once, after all that it follows.
-pub spec fn is_order(events: [Event], order: Order) -> Bool {
-  order.events.size == events.size
-    and order.places.size == events.size
-    and (every place, at in order.events { at < events.size and order.places[at] == place })
-    and (every at, place in order.places { place < events.size and order.events[place] == at })
-    and every at, event in events {
-      every link in event.follows {
-        link.other < events.size and order.places[link.other] < order.places[at]
-      }
-    }
-}
+part proofs/sequence
 
 // Returns the events by rank, except that one is brought forward to just before the first that has
 // to follow it. Returns none if their links make a circle.
@@ -30,15 +16,31 @@ pub fn of(events: [Event], ranks: [Size]) -> Order? {
   }
 
   var ready = Heap<Size>()
+  spec var is_placed = List.filled(events.size, false)
   for at, count in followers {
+    invariant are_ready(ready.items(), followers, is_placed)
+    invariant every waiting in ready.items() { waiting < at }
+
     if count == 0 { ready.push(at, (a, b) => ranks[a] > ranks[b]) }
   }
 
   var order = Order { events: List.filled(events.size, 0), places: List.filled(events.size, 0) }
   for place in reverse 0..events.size {
+    invariant are_ready(ready.items(), followers, is_placed)
+    invariant is_filled_from(place, events.size, order, is_placed)
+    invariant every done, event in events {
+      if is_placed[done] { is_in_place(event.follows, done, order, is_placed) }
+    }
+
     at = try ready.pop((a, b) => ranks[a] > ranks[b])
     (order.events[place], order.places[at]) = (at, place)
-    for link in events[at].follows {
+    spec is_placed = is_placed.with_item_at(at, true)
+    for index, link in events[at].follows {
+      invariant are_ready(ready.items(), followers, is_placed)
+      invariant every past in events[at].follows[..index] {
+        past.other < events.size and not is_placed[past.other]
+      }
+
       followers[link.other] -= 1
       if followers[link.other] == 0 { ready.push(link.other, (a, b) => ranks[a] > ranks[b]) }
     }
@@ -48,11 +50,15 @@ pub fn of(events: [Event], ranks: [Size]) -> Order? {
 }
 
 // Keeps the events as they are in the list, as far as their links allow.
-pub fn as_listed(events: [Event]) -> Order? { of(events, List.filled_by(events.size, at => at)) }
+pub fn as_listed(events: [Event]) -> Order? {
+  claim if result is some(order) { is_order(events, order) }
+
+  of(events, List.filled_by(events.size, at => at))
+}
 
 // Lowers each event's rank to the least of any event that has to follow it, however indirectly.
-pub fn Order.lower_to_followers(self, events: [Event], edit ranks: List<Size>) {
-  for at in reverse @events {
+pub fn lower_to_followers(events: [Event], order: Order, edit ranks: List<Size>) {
+  for at in reverse order.events {
     for link in events[at].follows { ranks[link.other] = min(ranks[link.other], ranks[at]) }
   }
 }

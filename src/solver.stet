@@ -6,7 +6,6 @@
 must not panic
 
 import ./calendar { Day, Pattern, first_day, last_day }
-import ./sequence { Order }
 
 part proofs/solver
 
@@ -21,6 +20,9 @@ pub data Window { pattern: Pattern = Pattern {}, from: Day = first_day, to: Day 
 pub data Link { other: Size, gap: Gap }
 
 pub data Event { window: Window = Window {}, follows: List<Link> = [] }
+
+// `events` has their positions in the list, in order, and `places` says where each is in that.
+pub data Order { events: List<Size>, places: List<Size> }
 
 // An event's earliest or latest day. `cause` is the neighbor that set it, or none if the event's
 // own window did.
@@ -38,10 +40,17 @@ pub fn Window.first_from(self, floor: Int) -> Day? { @pattern.first_in(max(floor
 
 pub fn Window.last_up_to(self, ceiling: Int) -> Day? { @pattern.last_in(@from, min(ceiling, @to)) }
 
-pub spec fn links_point_back(events: [Event]) -> Bool {
-  every at, event in events {
-    every link in event.follows { link.other < at }
-  }
+// Whether the order has each event once, after all that it follows.
+pub spec fn is_order(events: [Event], order: Order) -> Bool {
+  order.events.size == events.size
+    and order.places.size == events.size
+    and (every place, at in order.events { at < events.size and order.places[at] == place })
+    and (every at, place in order.places { place < events.size and order.events[place] == at })
+    and every at, event in events {
+      every link in event.follows {
+        link.other < events.size and order.places[link.other] < order.places[at]
+      }
+    }
 }
 
 // Whether giving each event the day at its position agrees with all the evidence.
@@ -67,7 +76,7 @@ pub spec fn solves(events: [Event], solution: Solution) -> Bool {
 }
 
 pub fn solve(events: [Event], order: Order) -> Outcome {
-  proved require sequence.is_order(events, order)
+  proved require is_order(events, order)
   claim if result is :solved(solution) { solves(events, solution) }
   claim if result is :conflict(stuck, _) {
     stuck < events.size and every days: List<Day> { not is_consistent(events, days) }
@@ -127,7 +136,7 @@ fn tightest_link(event: Event, earliest: [Bound]) -> Link? {
 }
 
 fn latest_days(events: [Event], order: Order, earliest: [Bound]) -> List<Bound> {
-  proved require sequence.is_order(events, order) and is_consistent(events, days_of(earliest))
+  proved require is_order(events, order) and is_consistent(events, days_of(earliest))
   claim is_consistent(events, days_of(result))
   claim is_ceiling(events, result)
 

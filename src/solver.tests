@@ -1,4 +1,5 @@
 import time { Date }
+import ./sequence
 
 fn march(day: time.Day) -> Day { Date { year: 1774, month: 3, day }.day_number() }
 

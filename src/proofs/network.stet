@@ -4,6 +4,12 @@ part of network
 // The row that an event belongs to. A letter's one event is both its start and its end.
 data Mark { row: Size, is_end: Bool }
 
+spec fn links_point_back(events: [Event]) -> Bool {
+  every at, event in events {
+    every link in event.follows { link.other < at }
+  }
+}
+
 // Whether the network is the one for this outline.
 pub spec fn is_of(network: Network, outline: Outline) -> Bool {
   nesting.is_well_nested(outline.rows)

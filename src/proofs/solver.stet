@@ -41,7 +41,7 @@ proof fn none_is_earlier(
   days: [Day],
   count: Int,
 ) {
-  require sequence.is_order(events, order) and 0 <= count <= events.size == earliest.size
+  require is_order(events, order) and 0 <= count <= events.size == earliest.size
   require every at, event in events {
     if order.places[at] < count { is_earliest(event, at, earliest) }
   }

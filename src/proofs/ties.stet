@@ -3,7 +3,7 @@
 part of network
 
 // Whether the outline puts the letter no later than the event, leaving aside the mail.
-spec fn leads_to(network: Network, outline: Outline, letter: Int, event: Int) -> Bool {
+pub spec fn leads_to(network: Network, outline: Outline, letter: Int, event: Int) -> Bool {
   0 <= event < network.marks.size
     and (dating.comes_before(outline.rows, letter, network.marks[event].row)
       or (network.marks[event].is_end
@@ -15,10 +15,10 @@ pub spec fn letter_days(network: Network, days: [Day]) -> [Day?] {
   network.starts.map(start => days.get(start))
 }
 
-// No tie is missing: days that satisfy the links agree with the outline.
+// No tie is missing: days that satisfy the links agree with the letters' places.
 pub proof fn links_are_enough(network: Network, outline: Outline, days: [Day]) {
   require is_of(network, outline) and solver.is_consistent(network.events, days)
-  claim dating.is_possible(outline, letter_days(network, days))
+  claim dating.keeps_places(outline, letter_days(network, days))
 
   prove every row in 0..outline.rows.size {
     every letter in 0..outline.rows.size {
@@ -54,52 +54,44 @@ proof fn links_keep_order(
   }
 }
 
-// Whether no event is ranked below one that it follows.
+// Whether each event is ranked above all that it follows.
 pub spec fn are_ranked(events: [Event], ranks: [Size]) -> Bool {
-  ranks.size == events.size and every at, event in events { is_ranked(event.follows, at, ranks) }
-}
-
-spec fn is_ranked(links: [Link], event: Int, ranks: [Size]) -> Bool {
-  event < ranks.size
-    and every link in links { link.other < event and ranks[link.other] <= ranks[event] }
-}
-
-// So sorting the letters by rank, and then by event, keeps every order that she gave.
-pub proof fn ranks_keep_order(network: Network, outline: Outline, ranks: [Size]) {
-  require is_of(network, outline) and are_ranked(network.events, ranks)
-  claim every row, start in network.starts {
-    every letter, earlier in network.starts {
-      if dating.must_follow(outline, row, letter) {
-        earlier <= start and ranks[earlier] <= ranks[start]
-      }
-    }
-  } by {
-    if nesting.is_letter(outline.rows, letter) and dating.comes_before(outline.rows, letter, row) {
-      rank_leads_on(network, outline, ranks, letter, start)
-    }
+  ranks.size == events.size and every at, event in events {
+    every link in event.follows { link.other < at and ranks[link.other] < ranks[at] }
   }
 }
 
-proof fn rank_leads_on(network: Network, outline: Outline, ranks: [Size], letter: Int, event: Int) {
+// Whether the letter leads to the event, and not just by being that event.
+pub spec fn is_ahead(network: Network, outline: Outline, letter: Int, event: Int) -> Bool {
+  nesting.is_letter(outline.rows, letter)
+    and letter < network.starts.size
+    and leads_to(network, outline, letter, event)
+    and (network.starts[letter] != event or dating.comes_before(outline.rows, letter, letter))
+}
+
+pub proof fn rank_leads_on(
+  network: Network,
+  outline: Outline,
+  ranks: [Size],
+  letter: Int,
+  event: Int,
+) {
   require is_of(network, outline) and are_ranked(network.events, ranks)
-  require nesting.is_letter(outline.rows, letter) and leads_to(network, outline, letter, event)
-  claim network.starts[letter] <= event and ranks[network.starts[letter]] <= ranks[event]
+  require is_ahead(network, outline, letter, event)
+  claim ranks[network.starts[letter]] < ranks[event]
   decreases event
 
-  if network.starts[letter] != event {
-    has_link_back(network, outline, letter, event)
-    if network.events[event].follows.first_where(
-      link => leads_to(network, outline, letter, link.other)
-    ) is some(link) {
-      rank_leads_on(network, outline, ranks, letter, link.other)
-    }
+  has_link_back(network, outline, letter, event)
+  if network.events[event].follows.first_where(
+    link => leads_to(network, outline, letter, link.other)
+  ) is some(link) and network.starts[letter] != link.other {
+    rank_leads_on(network, outline, ranks, letter, link.other)
   }
 }
 
 // A letter that leads to another event does so by one of that event's links.
 proof fn has_link_back(network: Network, outline: Outline, letter: Int, event: Int) {
-  require is_of(network, outline) and nesting.is_letter(outline.rows, letter)
-  require leads_to(network, outline, letter, event) and network.starts[letter] != event
+  require is_of(network, outline) and is_ahead(network, outline, letter, event)
   claim any link in network.events[event].follows { leads_to(network, outline, letter, link.other) }
 }
 
@@ -203,7 +195,8 @@ pub spec fn keeps_link(
   event: Int,
   link: Link,
 ) -> Bool {
-  link.other < event < network.events.size
+  0 <= event < network.events.size
+    and link.other < network.events.size
     and event_days(network, outline, days)[link.other] + link.gap
       <= event_days(network, outline, days)[event]
 }
@@ -262,7 +255,13 @@ pub spec fn is_mail(network: Network, outline: Outline, event: Int, link: Link) 
 }
 
 // Any other link takes no time, and passes on every letter that leads to it.
-proof fn link_leads_on(network: Network, outline: Outline, letter: Int, event: Int, link: Link) {
+pub proof fn link_leads_on(
+  network: Network,
+  outline: Outline,
+  letter: Int,
+  event: Int,
+  link: Link,
+) {
   require is_of(network, outline) and 0 <= event < network.events.size
   require network.events[event].follows.has(link) and not is_mail(network, outline, event, link)
   claim link.gap == 0

@@ -50,6 +50,16 @@ pub spec fn joins(rows: [Row], reference: Reference, row: Int, other: Int) -> Bo
   nesting.number(rows, row) == reference.from and nesting.number(rows, other) == reference.to
 }
 
+// Whether each cross-reference has a letter at both ends, and no other letter has its number.
+pub spec fn joins_letters(outline: Outline) -> Bool {
+  opaque
+
+  nesting.has_unique_numbers(outline.rows) and every reference in outline.references {
+    (any row in 0..outline.rows.size { nesting.number(outline.rows, row) == reference.from })
+      and any row in 0..outline.rows.size { nesting.number(outline.rows, row) == reference.to }
+  }
+}
+
 // Whether every letter has a day, and they all agree with the evidence.
 pub spec fn is_possible(outline: Outline, days: [Day?]) -> Bool {
   agrees(outline, days) and every row in 0..days.size {
@@ -77,6 +87,14 @@ pub spec fn must_follow(outline: Outline, row: Int, letter: Int) -> Bool {
       or comes_before(outline.rows, letter, row)
       or refers(outline, row, letter, :answers)
       or refers(outline, row, letter, :mentions))
+}
+
+// Whether each of these letters has to follow the one before it, and the first has to follow the
+// last.
+pub spec fn is_circle(outline: Outline, rows: [Size]) -> Bool {
+  rows.size > 0
+    and must_follow(outline, rows[0], rows[rows.size - 1])
+    and every at in 1..rows.size { must_follow(outline, rows[at], rows[at - 1]) }
 }
 
 // Whether an order that she's sure of puts the letter before the row, or before a bundle that the

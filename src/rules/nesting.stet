@@ -48,6 +48,16 @@ pub spec fn number(rows: [Row], row: Int) -> Number? {
   if 0 <= row < rows.size and rows[row].item is :letter(letter) { letter.number } else { none }
 }
 
+pub spec fn has_unique_numbers(rows: [Row]) -> Bool {
+  opaque
+
+  every row in 0..rows.size {
+    every other in 0..row {
+      number(rows, row) is none or number(rows, row) != number(rows, other)
+    }
+  }
+}
+
 pub spec fn is_bundle(rows: [Row], row: Int) -> Bool {
   0 <= row < rows.size and rows[row].item is :bundle(_)
 }
