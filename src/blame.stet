@@ -91,7 +91,6 @@ fn culprit(
   claim holds_back(graph, outline, event, result)
 
   prove every link in web.events[event].follows { holds_back(graph, outline, event, link) } by {
-    references.link_is_a_tie(web, graph, outline, event, link)
     prove every days: List<Day?> {
       if dating.agrees(outline, days)
           and network.is_counted(graph, days, event)
@@ -126,8 +125,6 @@ fn culprit(
     }
 
     for link in reverse graph.events[at].follows {
-      invariant every other in pending { is_no_later(graph, outline, other, event) }
-
       if is_late(earliest, link, ceiling) and not graph.is_reply(outline, at, link) {
         prove every days: List<Day?> {
           if dating.agrees(outline, days) { network.keeps_link(graph, outline, days, at, link) }

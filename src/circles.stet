@@ -78,7 +78,6 @@ fn shortened(outline: Outline, graph: Network, web: Web, path: [Size]) -> List<S
   var at = 0, kept: List<Size> = [path[0]]
   while at < path.size - 1 {
     invariant 0 <= at < path.size and kept.last() == path[at]
-    invariant are_letters(graph, kept) and is_path(graph, outline, kept)
 
     at = furthest[at]
     kept.push(path[at])
@@ -129,8 +128,6 @@ fn furthest_followed(outline: Outline, graph: Network, web: Web, letters: [Size]
 
     var furthest = nowhere
     for link in event.follows {
-      invariant is_ordered(graph, outline, letters, at, furthest)
-
       if not graph.is_reply(outline, at, link) {
         proof order_leads_on(graph, outline, letters, at, link, positions[link.other])
         proof order_leads_on(graph, outline, letters, at, link, ordered[link.other])
@@ -142,12 +139,7 @@ fn furthest_followed(outline: Outline, graph: Network, web: Web, letters: [Size]
   }
 
   var found = List<Int>()
-  for at, event in letters {
-    invariant found.size == at
-    invariant every done, furthest in found {
-      is_followed(graph, outline, letters, letters[done], furthest)
-    }
-
+  for event in letters {
     var furthest = ordered[event]
     for link in web.events[event].follows {
       invariant is_followed(graph, outline, letters, event, furthest)

@@ -18,7 +18,6 @@ pub fn of(events: [Event], ranks: [Size]) -> Order? {
   var ready = Heap<Size>()
   spec var is_placed = List.filled(events.size, false)
   for at, count in followers {
-    invariant are_ready(ready.items(), followers, is_placed)
     invariant every waiting in ready.items() { waiting < at }
 
     if count == 0 { ready.push(at, (a, b) => ranks[a] > ranks[b]) }

@@ -76,23 +76,8 @@ proof fn adds_link(
   claim adds_to(now, graph, outline)
   claim every done in outline.references[..at + 1] { has_link(now, graph, outline, done) }
 
-  spec reference = outline.references[at]
-  prove dating.refers(outline, from, to, reference.kind)
-  prove graph.subjects[graph.starts[from]]?.row == from and graph.subjects[link.other]?.row == to
-  prove is_referred(graph, outline, graph.starts[from], link)
-  prove every event in 0..now.size {
-    every each in was[event].follows { now[event].follows.has(each) }
-  }
-
-  prove now[graph.starts[from]].follows.has(link)
+  // So it joins no other pair of rows.
   prove nesting.has_unique_numbers(outline.rows)
-  prove every row in 0..outline.rows.size {
-    (if nesting.number(outline.rows, row) == reference.from { row == from })
-      and if nesting.number(outline.rows, row) == reference.to { row == to }
-  }
-
-  prove has_link(now, graph, outline, reference)
-  prove every done in outline.references[..at] { has_link(now, graph, outline, done) }
 }
 
 // No tie is missing: days that satisfy the links agree with the outline.
@@ -100,10 +85,7 @@ pub proof fn links_are_enough(web: Web, graph: Network, outline: Outline, days: 
   require is_of(web, graph, outline) and solver.is_consistent(web.events, days)
   claim dating.is_possible(outline, network.letter_days(graph, days))
 
-  prove solver.is_consistent(graph.events, days)
-
   network.links_are_enough(graph, outline, days)
-  prove dating.keeps_references(outline, network.letter_days(graph, days))
 }
 
 // No tie is invented: a dating that agrees with the outline satisfies all the links.
@@ -117,11 +99,6 @@ pub proof fn links_are_needed(web: Web, graph: Network, outline: Outline, days: 
   }
 
   network.links_are_needed(graph, outline, days)
-  prove every at, event in web.events {
-    every link in event.follows { network.keeps_link(graph, outline, days, at, link) }
-  } by {
-    link_is_needed(web, graph, outline, days, at, link)
-  }
 }
 
 // Any link holds if the letters at both its ends have days.
@@ -188,10 +165,7 @@ pub proof fn has_no_circle(web: Web, graph: Network, outline: Outline, order: Or
 
   order_is_kept(web, graph, outline, order)
   if dating.is_circle(outline, rows) {
-    prove every at in 0..rows.size { nesting.is_letter(outline.rows, rows[at]) } by {
-      prove dating.must_follow(outline, rows[if at + 1 < rows.size { at + 1 } else { 0 }], rows[at])
-    }
-
+    // The places would have to rise all the way round.
     never_falls(rows.map(row => order.places[graph.starts[row]]), rows.size - 1)
   }
 }

@@ -34,6 +34,7 @@ spec fn is_ceiling(events: [Event], bounds: [Bound]) -> Bool {
   }
 }
 
+// The reason that the bounds are exact: by induction along the order, no dating beats any of them.
 proof fn none_is_earlier(
   events: [Event],
   order: Order,

@@ -81,6 +81,7 @@ pub proof fn rank_leads_on(
   claim ranks[network.starts[letter]] < ranks[event]
   decreases event
 
+  // Some link leads back toward the letter, and the rank falls along it.
   has_link_back(network, outline, letter, event)
   if network.events[event].follows.first_where(
     link => leads_to(network, outline, letter, link.other)
