@@ -37,8 +37,8 @@ None.
 - A file is refused, with the numbers named, if it has a circle, a cross-reference with a letter that isn't there, or two from one letter to the same other.
 - A limit needs a year, and is taken at its widest: "not after March 1774" allows 31 March.
 - A side of a range that no evidence limits is left open, as in [not before 8 Mar 1774]. The calendar runs from the year 0 to 9999.
-- The listing is in order of earliest possible day. Letters with only a latest day come first, by that day. One with no limits comes just before the first letter that has a limit and must follow it, directly or through others, or last if there's none. Several in one place are as they are in the outline.
-- Where that would put a letter before one that it answers or mentions, as when they share a day, the other is brought forward to just before the first letter that must follow it. Several that are brought to one place are as they are in the outline, as far as rule 7 allows, but those that have a limit come before those that have none.
+- The listing is in order of earliest possible day. Letters with only a latest day come first, by that day. One with no limits comes just before the first letter that has a limit and must follow it, directly or through others, or last if there's none. Several in one place are as they are in the outline, as far as rule 7 allows.
+- Where that would put a letter before one that it answers or mentions, as when they share a day, the other is brought forward to just before the first letter that must follow it. The same goes for several in one place, but a letter with no limits stays just before the first that must follow it.
 - Near the calendar's ends, as with a letter of the year 0000, that order can clash with rule 7. A letter that has a limit is then brought forward in the same way.
 - The listing opens at the selected letter, or at its top if no letter is selected. Whenever the lower panel leaves out any of its title or text, the screen says that `l` shows the rest. It says so even of a bundle's description, which the listing doesn't have. It doesn't while she's choosing a place with `m` or a letter with `x`, since `l` does nothing there.
 - A letter keeps its number. A deleted letter's number isn't used again.

@@ -45,7 +45,7 @@ The proofs start from the outline as you entered it. src/rules says what its evi
 - **The range that you read is the whole range.** Each end that's shown is the range's own, and a year or a month is only left off the first end if the last end shares it. Whether a side is shown or left open is only tested.
 - **A reply waits for the mail.** Its earliest day is at least the mail time after that of the letter it answers, and so is its latest day. That holds whether it's nested or answers by a cross-reference.
 - **Conflicts are real.** An outline is only accepted if all its letters can be dated, and only refused as a conflict if they can't. The letters that are found to conflict can't all be dated even with the others left out. That each of them is needed, and putting their names on the screen, are only tested.
-- **No letter has to follow itself.** An outline that has a circle, by any mix of cross-references, replies and orders, is never accepted, and never refused as a conflict. One is only refused as a circle if each letter that's found has to follow the last, and the first has to follow the last of all. That each of them is needed, and the words for how it follows, are only tested.
+- **No letter has to follow itself.** An outline that has a circle, by any mix of cross-references, replies and orders, is never accepted, and never refused as a conflict. One is only refused as a circle if each letter that's found has to follow the one before, and the first has to follow the last. That each of them is needed, and the words for how it follows, are only tested.
 - **Cross-references stay with their letters.** A change keeps every one, with its kind and its note, except the one that you remove or replace, and adds none but yours. Each joins two letters that are there, by numbers that no other letter has, and a letter at either end isn't deleted. Showing them is only tested.
 - **A change does just what you asked.** A row that's added or moved lands in the place that you gave, with all that's under it. Every other row keeps its words, its number, its in-order mark, its order, and the bundle that it's in or the letter that it answers. Setting one mail time leaves the others as they were. Turning keys and forms into a change is only tested.
 - **Inferences are in brackets.** The text for a letter's date starts with its own words, unchanged. The range follows in square brackets, unless they give the day, month and year and you've given no reading. A written date that has brackets in it isn't accepted. Where evidence or a refusal cites a neighbor, its date is only bare if that letter gives it in full and has no reading, and neither your reading of it nor the words that this overrides are quoted. The rest of those sentences is only tested.
