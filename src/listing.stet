@@ -29,7 +29,11 @@ pub fn order(collection: Collection) -> List<Size> {
 
   starts = collection.network.starts
   rows = collection.network.subjects.filter_map(subject => subject?.row)
-  prove every row in rows { nesting.is_letter(collection.outline.rows, row) }
+
+  // This step saves a long search.
+  prove every each in collection.network.subjects {
+    if each is some(subject) { nesting.is_letter(collection.outline.rows, subject.row) }
+  }
 
   // Of the letters that share a day, one that's answered or mentioned comes first.
   by_date = brought_forward(collection, rows.sorted_by(row => sort_key(collection, row)))
