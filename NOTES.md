@@ -1,7 +1,7 @@
 # Notes
 
 ## Open questions
-None.
+- Should an inferred end of a bundle's covering dates be in brackets? The ticket gives each end bare, but every end in its cases is a written date. Rule 2 and the listing's legend say that a bare date wasn't inferred. So rule 2 is kept, and a bundle of "February 1774" and "6 May 1774" shows `[1 Feb 1774] – 6 May 1774`. Bare ends on a folder label would need an exception to rule 2, and a new legend.
 
 ## Rules that must always hold
 1. A date written on a letter is never altered. Only the archivist's own correction of that letter, or undoing that, changes it.
@@ -13,6 +13,8 @@ None.
 7. The listing never puts a letter before one that it answers or mentions, or that she has ordered ahead of it.
 8. No letter ever has to follow itself, by any mix of cross-references, replies and orders, even if the letters could share a day. Nothing else is refused as a circle.
 9. No cross-reference is lost, or comes to join different letters, unless she removes it, replaces it or undoes it.
+10. A bundle's covering dates take in every possible day of every letter filed in it, and each end that's given is possible for one of them.
+11. Showing covering dates changes no letter's date, and nothing in the file.
 
 ## Other rules
 - Both letters and bundles can be put in order: a bundle that's marked as in order may hold bundles as well as letters.
@@ -40,7 +42,12 @@ None.
 - The listing is in order of earliest possible day. Letters with only a latest day come first, by that day. One with no limits comes just before the first letter that has a limit and must follow it, directly or through others, or last if there's none. Several in one place are as they are in the outline, as far as rule 7 allows.
 - Where that would put a letter before one that it answers or mentions, as when they share a day, the other is brought forward to just before the first letter that must follow it. The same goes for several in one place, but a letter with no limits stays just before the first that must follow it.
 - Near the calendar's ends, as with a letter of the year 0000, that order can clash with rule 7. A letter that has a limit is then brought forward in the same way.
-- The listing opens at the selected letter, or at its top if no letter is selected. Whenever the lower panel leaves out any of its title or text, the screen says that `l` shows the rest. It says so even of a bundle's description, which the listing doesn't have. It doesn't while she's choosing a place with `m` or a letter with `x`, since `l` does nothing there.
+- A bundle's covering dates run from the earliest possible day of any letter filed in it to the latest of any. Letters in the bundles inside it count, however deep. Replies that are nested under its letters don't.
+- Each end has its day, short month and year, as in `3 Mar 1774 – 12 Mar 1774`, and one day is given once. An end is `?` if any of the letters is open on that side.
+- An end is bare if one of the bundle's letters is dated that day in full, and has no reading, even if another's range ends there too. Any other day is in brackets of its own, as in `[1 Feb 1774] – [28 Feb 1774]`.
+- A bundle's row has its covering dates, or nothing if it has no letters. They follow every change, undo and redo at once. A bundle is never starred, and previews and messages speak only of letters' dates.
+- If there are any bundles, both listings end with a blank line, `Bundles`, and an entry for each in the outline's order: four spaces, its description, a colon, a space, and its covering dates or `no letters`. With `--list`, an entry is one line, however long.
+- The listing opens at the selected letter, or at its top if no letter is selected. Whenever the lower panel leaves out any of its title or text, the screen says that `l` shows the rest. It says so of a bundle's description too, which is at the listing's end. It doesn't while she's choosing a place with `m` or a letter with `x`, since `l` does nothing there.
 - A letter keeps its number. A deleted letter's number isn't used again.
 - A row with replies or contents can't be deleted until they've been moved or deleted. Nor can a letter with a cross-reference at either end, until that's removed, and the refusal names the other letters.
 - A change that can't be saved isn't made. If something else has written the file, changes are refused until it's opened again, or that file is moved aside. That's the only time that she's advised to quit.
