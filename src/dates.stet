@@ -1,4 +1,5 @@
 // How a letter's date is shown: its own words, and then anything that's inferred, in brackets.
+// A bundle's covering dates are worded here too.
 import time { Date }
 import ./calendar { Day, date_of }
 import ./collection { Collection }
@@ -14,7 +15,7 @@ pub fn is_dated_in_full(subject: Subject) -> Bool {
   subject.letter.read_as.is_blank() and subject.clues.pattern.is_full_date()
 }
 
-// Every date on the screen and in the listing comes from here.
+// Every letter's date on the screen and in the listing comes from here.
 pub fn shown(collection: Collection, subject: Subject) -> Text {
   // The written words come first, unchanged, and all that's added to them is in brackets.
   claim result.starts_with(subject.letter.written)
@@ -99,4 +100,26 @@ pub fn bracketed(days: [Day]) -> Text {
   claim if days is [day] { result == "[" + range_words.with_weekday(day) + "]" }
 
   "[{days.map(day => with_weekday(day)).join(", ")}]"
+}
+
+// One end of a bundle's covering dates. It's only `written` if a letter gives that day in full.
+pub type End = open | written(Day) | inferred(Day)
+
+pub data Cover { first: End, last: End }
+
+pub fn End.day(self) -> Day? {
+  if self is :written(day) | :inferred(day) { day } else { none }
+}
+
+pub fn Cover.text(self) -> Text {
+  if @first.day() is some(day) and @last.day() == day { return @first.text() }
+  "{@first.text()} – {@last.text()}"
+}
+
+fn End.text(self) -> Text {
+  match self {
+    :open => "?"
+    :written(day) => short(date_of(day))
+    :inferred(day) => "[{short(date_of(day))}]"
+  }
 }
