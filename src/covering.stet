@@ -6,7 +6,7 @@ import ./network { Subject }
 
 pub type Covering {
   pub readonly bundles: List<Size>,   // their rows, in the outline's order
-  pub readonly covers: List<Cover?>,  // for each row, and none for a bundle that has no letters
+  pub readonly by_row: List<Cover?>,  // none for a bundle that has no letters
 }
 
 pub fn of(collection: Collection) -> Covering {
@@ -30,7 +30,7 @@ pub fn of(collection: Collection) -> Covering {
     }
   }
 
-  Covering { bundles: bundles.reversed(), covers }
+  Covering { bundles: bundles.reversed(), by_row: covers }
 }
 
 fn end_of(collection: Collection, subject: Subject, side: Side) -> End {

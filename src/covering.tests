@@ -3,7 +3,7 @@ import ./outline { Letter, Limits, Outline, outline_of }
 // Returns each bundle's covering dates, or "" if it has none.
 fn all_covers(outline: Outline) -> List<Text> {
   covering = of(Collection.of(outline))
-  covering.bundles.map(row => covering.covers[row]?.text() else "")
+  covering.bundles.map(row => covering.by_row[row]?.text() else "")
 }
 
 fn covers(sketch: Str) -> List<Text> { all_covers(outline_of(sketch)) }

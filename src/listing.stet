@@ -1,8 +1,9 @@
-// The finished listing: every letter in order of date, with its evidence.
+// The finished listing: every letter in order of date, with its evidence, and then the bundles.
 import printf
 import unicode
 import unicode/wrapping
 import ./collection { Collection }
+import ./covering { Covering }
 import ./dates
 import ./evidence
 import ./network { Subject }
@@ -15,6 +16,7 @@ const page_width = 78.0
 const indent = "    "
 
 pub const legend = "Dates in [square brackets] are inferred. Others are as written or entered."
+pub const bundles_heading = "Bundles"
 
 // Returns the letters' rows in order of date. A letter that this would put after one that has to
 // follow it, as it would a letter with no limits, comes just before the first such letter instead.
@@ -102,6 +104,11 @@ pub fn details(collection: Collection, subject: Subject) -> List<Text> {
   if facts.is_empty() { reasons } else { ["{facts.join(". ")}."] + reasons }
 }
 
+pub fn bundle_entry(collection: Collection, covers: Covering, row: Size) -> Text {
+  :bundle(name) = collection.outline.rows[row].item else panic("only a bundle has an entry")
+  "{name}: {covers.by_row[row]?.text() else "no letters"}"
+}
+
 pub fn text(collection: Collection) -> Text {
   var lines = List<Text>()
   if not collection.outline.title.is_blank() { lines.push(collection.outline.title) }
@@ -120,6 +127,12 @@ pub fn text(collection: Collection) -> Text {
         lines.push("{indent}{if index > 0 { "  " } else { "" }}{part}")
       }
     }
+  }
+
+  covers = covering.of(collection)
+  if not covers.bundles.is_empty() { lines.extend(["", bundles_heading]) }
+  for row in covers.bundles {
+    lines.push("{indent}{bundle_entry(collection, covers, row)}")
   }
 
   lines.map(line => "{printf.replace_control_chars(line)}\n").join("")

@@ -41,6 +41,40 @@ test "the listing has each letter in order of date, with its evidence" {
         Nothing says how early it is.
         Nothing says how late it is.
 
+    Bundles
+        Letterbook: 3 Mar 1774 – 10 Mar 1774
+
+    """
+}
+
+test "the listing ends with each bundle's covering dates, in the outline's order" {
+  box = "+ Box\n  + Spring\n    1 March 1774\n    9 March 1774\n  + Spare\n  2 April 1774"
+  expect text(Collection.of(outline_of(box))).ends_with("""
+        Dated "2 April 1774".
+
+    Bundles
+        Box: 1 Mar 1774 – 2 Apr 1774
+        Spring: 1 Mar 1774 – 9 Mar 1774
+        Spare: no letters
+
+    """)
+}
+
+test "a bundle's entry is one line, even if it's long and there are no letters" {
+  name = "Copies ".repeat(20)
+  expect text(Collection.of(outline_of("+ {name}")))
+    == "{legend}\n\nBundles\n    {name}: no letters\n"
+}
+
+test "a collection without bundles has no such part" {
+  expect text(Collection.of(outline_of("Tuesday"))) == """
+    Dates in [square brackets] are inferred. Others are as written or entered.
+
+    #1  Tuesday [date unknown]
+        Dated "Tuesday".
+        Nothing says how early it is.
+        Nothing says how late it is.
+
     """
 }
 
@@ -70,6 +104,7 @@ test "each cross-reference is listed at both ends, with its note, even if it nar
 test "text from a file can't control the terminal" {
   var outline = Outline.new()
   _ = outline.apply(:add_letter(:at_end, Letter { title: "\x1b[2J" }))
+  _ = outline.apply(:add_bundle(:at_end, "\x1b[2J"))
   expect not text(Collection.of(outline)).contains("\x1b")
 }
 
@@ -150,7 +185,7 @@ test "no letter is listed before one that it follows, even at the calendar's end
 
 const sample: [u8] = embed "../sample.json"
 
-// What the program printed for the sample before it had cross-references.
+// What the program printed for the sample before it had cross-references or covering dates.
 const sample_listing = """
   Papers of Governor Hale
   Dates in [square brackets] are inferred. Others are as written or entered.
@@ -200,9 +235,9 @@ const sample_listing = """
 
   """
 
-test "the sample is listed as it was, and two mentions date its loose letter" {
+test "the sample is listed as it was, with its bundle, and two mentions date its loose letter" {
   before = storage.decode(sample)
-  expect text(before) == sample_listing
+  expect text(before) == sample_listing + "\nBundles\n    Letterbook: 3 Mar 1774 – 12 Mar 1774\n"
 
   var outline = copy before.outline
   for line in ["#6 mentions #4", "#5 mentions #6"] {

@@ -34,7 +34,7 @@ pub fn parent(rows: [Row], row: Size) -> Size? {
 }
 
 // Returns the row and each bundle that it's filed in. A reply isn't filed with what it answers.
-fn holders(rows: [Row], row: Size) -> List<Size> {
+pub fn holders(rows: [Row], row: Size) -> List<Size> {
   if parent(rows, row) is some(above) and rows[above].item is :bundle(_) {
     [row] + holders(rows, above)
   } else {

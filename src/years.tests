@@ -378,6 +378,40 @@ fn check_listing(collection: Collection, letters: [Size], ends: [Ends]) {
     == headings
 }
 
+// Returns a bundle's end, given that end of each of its letters.
+fn covering_end(outline: Outline, days: [(Size, Int?)], is_first: Bool) -> Text {
+  known = days.filter_map(((_, day)) => day).sorted()
+  if known.size < days.size { return "?" }
+
+  end = known[if is_first { 0 } else { known.size - 1 }]
+  words = "{almanac[end].day} {months[almanac[end].month - 1]} {almanac[end].year}"
+  is_written = days.any(((row, day)) => day == end and writing_of(letter_at(outline, row)).is_full)
+  if is_written { words } else { "[{words}]" }
+}
+
+// The listing ends with an entry for each bundle, which covers the letters that are filed in it.
+fn check_bundles(collection: Collection, letters: [Size], ends: [Ends]) {
+  outline = collection.outline
+  var expected = ""
+  for at, row in outline.rows {
+    :bundle(name) = row.item else continue
+    filed = letters.filter(each => model.holders(outline.rows, each).has(at))
+    if filed.is_empty() {
+      expected.add("    {name}: no letters\n")
+      continue
+    }
+
+    first = covering_end(outline, filed.map(each => (each, open_ended(ends[each]).0)), true)
+    last = covering_end(outline, filed.map(each => (each, open_ended(ends[each]).1)), false)
+    shown = if first == last and first != "?" { first } else { "{first} – {last}" }
+    expected.add("    {name}: {shown}\n")
+  }
+
+  text = listing.text(collection)
+  (_, entries) = text.cut_text("\n\nBundles\n")
+  expect if expected.is_empty() { entries is none } else { entries == expected }
+}
+
 // A letter's entry has each of its cross-references once, and no others.
 fn check_references(outline: Outline, letter: Letter, lines: [Text]) {
   var expected = List<Text>()
@@ -423,6 +457,7 @@ fn agrees_with_model(outline: Outline) -> Bool {
   }
 
   check_listing(collection, letters, ends)
+  check_bundles(collection, letters, ends)
   true
 }
 
