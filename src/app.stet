@@ -1,6 +1,7 @@
 // The state of a session, and what the archivist can do to it. It knows nothing of the screen.
 import io
 import ./collection { Collection }
+import ./covering { Covering }
 import ./outline { Change, Number, Outline }
 import ./storage { File }
 import ./trial { Refusal, Trial }
@@ -11,6 +12,7 @@ data Version { outline: Frozen<Outline>, selected: Size }
 pub type App {
   file: File,
   pub readonly collection: Frozen<Collection>,
+  pub readonly covers: Frozen<Covering>,
   pub readonly selected: Size = 0,
   // The letters whose ranges the last change altered.
   pub readonly redated: Frozen<Set<Number>> = Frozen.of(Set()),
@@ -26,7 +28,8 @@ pub type App {
 
 pub fn App.open(path: Path) -> App {
   (file, collection) = storage.open(path)
-  App { file, collection: Frozen.of(collection) }
+  covers = covering.of(collection)
+  App { file, collection: Frozen.of(collection), covers: Frozen.of(covers) }
 }
 
 pub fn App.row_count(self) -> Size { @collection.outline.rows.size }
@@ -154,6 +157,7 @@ fn App.adopt(edit self, take next: Trial, verdict: Str) {
     @notice.add("\nThe file was missing and has been written again.")
   }
 
+  @covers = Frozen.of(covering.of(next.collection))
   @collection = Frozen.of(take next.collection)
   @select(next.row else @selected)
 }

@@ -111,9 +111,11 @@ pub fn End.day(self) -> Day? {
   if self is :written(day) | :inferred(day) { day } else { none }
 }
 
+pub const dash = " – "
+
 pub fn Cover.text(self) -> Text {
   if @first.day() is some(day) and @last.day() == day { return @first.text() }
-  "{@first.text()} – {@last.text()}"
+  "{@first.text()}{dash}{@last.text()}"
 }
 
 fn End.text(self) -> Text {

@@ -3,7 +3,7 @@ import extra/term_ui as ui
 import extra/tui { Run, Style }
 import ./app { App }
 import ./collection { Collection }
-import ./dates
+import ./dates { Cover }
 import ./evidence
 import ./network { Subject }
 import ./outline { Row }
@@ -34,6 +34,11 @@ pub fn rows(edit app: App, carried: Size?) {
               width: :fixed(2),
             )
             date(app.collection.value, subject)
+          })
+        } else if app.covers.by_row[at] is some(cover) {
+          ui.row(() => {
+            ui.label("", width: :fixed(2))
+            covering_dates(cover)
           })
         }
       })
@@ -71,6 +76,20 @@ pub fn date(collection: Collection, subject: Subject) {
     [Run { text: shown[..written] }, Run { text: shown[written..], style: inferred_style }],
     width: :fill,
   )
+}
+
+// These wrap too.
+fn covering_dates(cover: Cover) {
+  var runs = List<Run>()
+  for end in cover.text().split_text(dates.dash) {
+    if not runs.is_empty() { runs.push(Run { text: dates.dash }) }
+    runs.push(Run {
+      text: end,
+      style: if end.starts_with("[") { inferred_style } else { Style {} },
+    })
+  }
+
+  ui.styled_text(runs, width: :fill)
 }
 
 pub fn options(offered: [Option]) {

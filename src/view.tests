@@ -3,6 +3,7 @@ import io
 import json
 import random
 import system { FakeDisk }
+import ./covering
 import ./outline { Letter, Limits, outline_of }
 
 with Fs, Disk, FileInfo, FileControl = FakeDisk.new()
@@ -226,6 +227,67 @@ test "a letter with a cross-reference is marked, and the panel and the listing g
     .contains("⇄        This mark is on a letter that has a cross-reference")
 }
 
+// Returns what's in the column of dates, on the row of the bundle that has this name.
+fn bundle_dates(screen: Str, name: Str) -> Text {
+  line =
+    screen.lines().first_where(each => each.contains("order: {name} ")) else panic("it's shown")
+  (line.cut_text("order: {name} ").1 else "").trim_suffix("│").trim()
+}
+
+const sample: [u8] = embed "../sample.json"
+
+test "a bundle's row has its covering dates, and showing them leaves the file as it was" {
+  io.save("a.json", sample)
+  var desk = reopened()
+  screen = desk.press("")
+  expect bundle_dates(screen, "Letterbook") == "3 Mar 1774 – 12 Mar 1774"
+
+  // They start in the same column as a letter's date.
+  columns = ["3 Mar 1774 –", "3 March 1774"].map(
+    date => (screen.cut_text(date).0.lines().last() else "").char_count()
+  )
+  expect columns[0] == columns[1]
+  expect io.read("a.json") == sample
+}
+
+test "covering dates follow a correction" {
+  var desk = desk_with("+ Loose\n  6 May 1774\n  1773-12-30\n  February 1774")
+  expect bundle_dates(desk.press(""), "Loose") == "30 Dec 1773 – 6 May 1774"
+  expect bundle_dates(desk.press("je\t\x156 May 1775\r"), "Loose") == "30 Dec 1773 – 6 May 1775"
+}
+
+const box = "+ Box\n  + Spring\n    1 March 1774\n    9 March 1774\n  + Spare\n  2 April 1774"
+
+fn box_dates(screen: Str) -> List<Text> {
+  ["Box", "Spring", "Spare"].map(name => bundle_dates(screen, name))
+}
+
+test "covering dates follow a move, an undo and a redo, and aren't starred or spoken of" {
+  var desk = desk_with(box)
+  before = box_dates(desk.press(""))
+  expect before == ["1 Mar 1774 – 2 Apr 1774", "1 Mar 1774 – 9 Mar 1774", ""]
+  choices = desk.press("jjjmj")
+  expect choices.contains("9 March 1774; no other date changes") and box_dates(choices) == before
+
+  moved = desk.press("r")
+  expect box_dates(moved) == ["1 Mar 1774 – 2 Apr 1774", "1 Mar 1774", "9 Mar 1774"]
+  expect not moved.contains("*") and desk.screen.app.notice == "Saved."
+  expect box_dates(desk.press("u")) == before
+  expect box_dates(desk.press("U")) == box_dates(moved)
+}
+
+test "covering dates follow the order mark" {
+  var desk = desk_with("> In\n  -\n  6 May 1774")
+  expect bundle_dates(desk.press(""), "In") == "? – 6 May 1774"
+  expect bundle_dates(desk.press("o"), "In") == "? – ?"
+}
+
+test "covering dates that don't fit are wrapped, and keep their brackets" {
+  var desk = desk_with("+ A\n  December 1773\n  May 1774")
+  desk.session.resize((each(30, 44, 60, 80), 24))
+  expect squeezed(desk.press("")).contains("[1Dec1773]–[31May1774]")
+}
+
 test "a row can be nudged up, down, in and out" {
   var desk = desk_with(letterbook)
   expect desk.press("jjjj>").contains("Tuesday [not before 15 Mar 1774]")
@@ -432,6 +494,7 @@ test "whatever keys are pressed, at any size, the file holds what's shown" (seed
     _ = desk.press(strokes[rng.below(strokes.size)])
     app = desk.screen.app
     expect App.open("a.json").collection.outline == app.collection.outline
+    expect app.covers.value == covering.of(app.collection.value)
     expect app.selected < max(app.row_count(), 1)
   }
 
