@@ -2,6 +2,7 @@
 import extra/term_ui as ui
 import extra/tui { Style }
 import ./collection { Collection }
+import ./covering { Covering }
 import ./dialogs
 import ./listing
 import ./outline_view
@@ -9,11 +10,23 @@ import ./outline_view
 const scrolling_hint = "↑↓ PgUp PgDn scroll  Esc back"
 
 // `order` is the collection's `listing.order`, and `start` is a position in it to scroll to.
-pub fn show_listing(collection: Collection, order: [Size], start: Size?) {
+pub fn show_listing(collection: Collection, covers: Covering, order: [Size], start: Size?) {
   ui.panel("Listing", height: :fill, () => {
     ui.text(listing.legend)
     ui.separator()
-    ui.scroll_list("listing", order.size, at => {
+    ui.scroll_list("listing", order.size + covers.bundles.size, at => {
+      if at >= order.size {
+        // If there are letters, the last one ends with this blank line.
+        if at == 0 { ui.label("") }
+        if at == order.size {
+          ui.label(listing.bundles_heading, style: Style { bold: true })
+        }
+
+        entry = listing.bundle_entry(collection, covers, covers.bundles[at - order.size])
+        ui.column(padding: (4, 0), () => ui.text(entry))
+        return
+      }
+
       subject = collection.subject(order[at]) else panic("only letters are listed")
       ui.row(gap: 2, style: Style { bold: true }, () => {
         ui.label("#{subject.letter.number}")

@@ -58,7 +58,7 @@ pub fn Screen.show(edit self) {
     :referring(pick) => @refer(pick)
     :mail(_) => @show_mail()
     :listing(order, start) => {
-      pages.show_listing(@app.collection.value, order.value, start)
+      pages.show_listing(@app.collection.value, @app.covers.value, order.value, start)
 
       // It only goes there as it opens, so that she can scroll away.
       @mode = :listing(order, none)

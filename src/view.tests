@@ -341,6 +341,42 @@ test "the listing and the help open and close" {
   expect desk.press("q").contains("Outline") and not desk.session.has_quit()
 }
 
+// Returns the lines in the listing's panel, down to the last that isn't blank.
+fn panel_text(screen: Str) -> Text {
+  lines = screen.lines().filter_map(line => line.strip_prefix("│"))
+  lines.map(line => copy line.trim_suffix("│").trim_suffix("┃").trim_end()).join("\n").trim_end()
+}
+
+test "the listing on the screen ends with the bundles, as the printed one does" {
+  io.save("a.json", sample)
+  var desk = reopened()
+  expect panel_text(desk.press("l\x1b[F"))
+    .ends_with(`"April".` + "\n\nBundles\n    Letterbook: 3 Mar 1774 – 12 Mar 1774")
+
+  desk = desk_with(box)
+  expect panel_text(desk.press("l\x1b[F")).ends_with("""
+        Dated "2 April 1774".
+
+    Bundles
+        Box: 1 Mar 1774 – 2 Apr 1774
+        Spring: 1 Mar 1774 – 9 Mar 1774
+        Spare: no letters
+    """)
+  expect panel_text(desk.press("\x1bjjjmjrl\x1b[F"))
+    .ends_with("    Spring: 1 Mar 1774\n    Spare: 9 Mar 1774")
+}
+
+test "the listing on the screen has bundles with no letters, and letters with no bundles" {
+  var desk = desk_with("+ {"Copies ".repeat(20)}of 1774")
+  expect desk.press("").contains("l shows the rest")
+  page = panel_text(desk.press("l"))
+  expect page.contains("─\n\nBundles\n    Copies")
+  expect squeezed(page).ends_with("Bundles{"Copies".repeat(20)}of1774:noletters")
+
+  desk = desk_with("Tuesday")
+  expect panel_text(desk.press("l\x1b[F")).ends_with("Nothing says how late it is.")
+}
+
 test "evidence that's cut off points to the listing, which opens at that letter" {
   var desk = desk_with("> Letterbook\n  3 March 1774\n  -\n  Tuesday\n  -\n  12 April 1774")
   expect not desk.press("j").contains("l shows the rest")
