@@ -42,11 +42,15 @@ def save(name, rows, **rest):
         json.dump({"last_number": COUNT, "rows": rows, **rest}, file)
 
 
-def listed_dates(name):
+def listing_of(name):
     started = time.time()
     listing = subprocess.run([PROGRAM, name, "--list"], check=True, capture_output=True).stdout
     print(f"{name} was listed in {time.time() - started:.2f} s")
-    return re.findall(r"^#\d+  (.*)$", listing.decode(), re.MULTILINE)
+    return listing.decode()
+
+
+def listed_dates(name):
+    return re.findall(r"^#\d+  (.*)$", listing_of(name), re.MULTILINE)
 
 
 def check_pinned(name, writings):
@@ -135,6 +139,50 @@ type_into("index.json", [
     ("d", "Saved"),
     ("dy", "Refused"),
 ])
+
+
+def covering(first, last):
+    """Only the first and last letters' days are written, so any other end is in brackets."""
+    def end(at):
+        words = f"{day(at).day} {day(at):%b %Y}"
+        return words if at in (0, COUNT - 1) else f"[{words}]"
+
+    return f"{end(first)} – {end(last)}"
+
+
+def check_bundles(name, layout):
+    """`layout` has each bundle's depth, its own letters, and its covering dates."""
+    rows = []
+    for index, (depth, letters, _) in enumerate(layout):
+        rows.append({"depth": depth, "is_ordered": True, "item": {"bundle": f"Box {index}"}})
+        rows += [letter(at + 1, depth + 1, weekdays[at]) for at in letters]
+    save(name, rows)
+    type_into(name, [("", "Outline"), ("o", "Saved"), ("u", "Undone"), ("l\x1b[F", "1999:")])
+    entries = [f"    Box {index}: {dates}\n" for index, (_, _, dates) in enumerate(layout)]
+    assert listing_of(name).endswith("\n\nBundles\n" + "".join(entries))
+
+
+# The first bundle's letters in 2,000 bundles: side by side, each inside the last, and all in the
+# innermost.
+whole = covering(0, COUNT - 1)
+tens = [range(at, at + 10) for at in range(0, COUNT, 10)]
+check_bundles("shelf.json", [(0, tens[0], whole)] + [
+    (1, ten, covering(ten[0], ten[-1])) for ten in tens[1:]
+])
+check_bundles("stairs.json", [
+    (depth, ten, covering(ten[0], COUNT - 1)) for depth, ten in enumerate(tens)
+])
+check_bundles("deep.json", [
+    (depth, range(COUNT) if depth == 1999 else [], whole) for depth in range(2000)
+])
+
+# This is the slowest to list, since each letter's evidence comes through all 2,000 bundles.
+nest = [{"depth": depth, "item": {"bundle": "Inner"}} for depth in range(1, 2000)]
+inside = [letter(number, 2000, "") for number in range(2, COUNT)]
+save("nest.json", [bundle, letter(1, 1, weekdays[0]), *nest, *inside, letter(COUNT, 1, weekdays[-1])])
+assert listing_of("nest.json").endswith(
+    f"    Letterbook: {whole}\n" + f"    Inner: [{whole.replace(' – ', '] – [')}]\n" * 1999
+)
 
 
 def lose_the_folder():
