@@ -20,6 +20,9 @@ pub type App {
   past: List<Version> = [],
   future: List<Version> = [],
 }
+  // The covering dates are never out of date.
+  claim @covers.value == covering.of(@collection.value)
+
   // Whatever she does, the collection only changes to the one that was just saved.
   claim every method {
     identical(@collection, old @collection)

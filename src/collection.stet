@@ -26,6 +26,7 @@ pub type Collection {
   // So an outline with a conflict can't be shown or saved.
   claim solver.solves(@web.events, @solution)
   claim references.is_of(@web, @network, @outline)
+  claim network.are_parents(@network.parents, @outline.rows, @outline.rows.size)
 
   // Nor can one with a circle, or with a cross-reference that doesn't join two letters.
   claim solver.is_order(@web.events, @order)

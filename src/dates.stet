@@ -114,11 +114,27 @@ pub fn End.day(self) -> Day? {
 pub const dash = " – "
 
 pub fn Cover.text(self) -> Text {
+  // Each end is given in full, and is in brackets just if it's inferred. One day is given once.
+  claim result
+    == if @first.day() is not none and @first.day() == @last.day() {
+      end_words(@first)
+    } else {
+      end_words(@first) + " – " + end_words(@last)
+    }
+
   if @first.day() is some(day) and @last.day() == day { return @first.text() }
   "{@first.text()}{dash}{@last.text()}"
 }
 
+spec fn end_words(end: End) -> [u8] {
+  day = end.day() else return "?"
+  words = range_words.in_full(Date.from_day_number(day))
+  if end is :written(_) { words } else { "[" + words + "]" }
+}
+
 fn End.text(self) -> Text {
+  claim result == end_words(self)
+
   match self {
     :open => "?"
     :written(day) => short(date_of(day))

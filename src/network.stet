@@ -35,8 +35,14 @@ pub type Network {
 // theirs, and `ends` has the last event of each so far.
 data Parent { row: Size, wait: Gap, ends: List<Size> = [] }
 
+// Whether these are the parents of the first `count` rows.
+pub spec fn are_parents(parents: [Size?], rows: [Row], count: Int) -> Bool {
+  parents.size == count and every row, parent in parents { parent == nesting.parent(rows, row) }
+}
+
 pub fn of(outline: Outline) -> Network {
   claim if succeeds { is_of(result, outline) and dating.joins_letters(outline) }
+  claim if succeeds { are_parents(result.parents, outline.rows, outline.rows.size) }
 
   outline.check_shape()
   span = clues.span_of(outline.limits, none)
@@ -46,6 +52,8 @@ pub fn of(outline: Outline) -> Network {
   for at, row in outline.rows {
     invariant network.starts.size == at
       and open.size == if at == 0 { 0 } else { outline.rows[at - 1].depth + 1 }
+
+    invariant are_parents(network.parents, outline.rows, at)
 
     // The events so far are right.
     invariant is_begun(network, outline)
