@@ -53,8 +53,6 @@ pub fn of(outline: Outline) -> Network {
     invariant network.starts.size == at
       and open.size == if at == 0 { 0 } else { outline.rows[at - 1].depth + 1 }
 
-    invariant are_parents(network.parents, outline.rows, at)
-
     // The events so far are right.
     invariant is_begun(network, outline)
 

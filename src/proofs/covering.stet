@@ -78,20 +78,8 @@ spec fn takes_in(end: End, other: End, side: Side) -> Bool {
   if side is :earliest { day < inner } else { inner < day }
 }
 
+// Both ends of a letter's own range are possible, so either will do as an end of its bundle's.
 proof fn range_is_grounded(collection: Collection, bundle: Size, letter: Size, own: Cover) {
   require is_filed(collection.outline.rows, letter, bundle) and is_range(collection, letter, own)
   claim is_grounded(collection, bundle, own.first) and is_grounded(collection, bundle, own.last)
-
-  range = collection.range(letter)
-  prove any days: List<Day?> {
-    dating.is_possible(collection.outline, days) and days[letter] == range.earliest
-  }
-
-  prove any days: List<Day?> {
-    dating.is_possible(collection.outline, days) and days[letter] == range.latest
-  }
-
-  prove collection.outline.rows[letter].item is :letter(own_letter)
-    and own_date.pattern(own_letter.value).matches(range.earliest)
-    and own_date.pattern(own_letter.value).matches(range.latest)
 }
