@@ -41,26 +41,37 @@ Dates and weekdays are Gregorian, and the year begins on 1 January. For an Old S
 
 ## What's proved
 
-The proofs start from the outline as you entered it. src/rules says what its evidence means, apart from the code that works with it. They take two things as they come: how a date's words are read, and which spellings are the same place.
+The proofs start from the outline as you entered it. src/rules says what its evidence means, apart from the code that works with it. These gaps apply to all the rules below:
 
-- **Ranges are exact.** No day that agrees with the written dates, readings, limits, replies, cross-references, mail times and ordered bundles is outside a letter's range, and both ends of the range are possible.
-- **The range that you read is the whole range.** Each end that's shown is the range's own, and a year or a month is only left off the first end if the last end shares it. Whether a side is shown or left open is only tested.
-- **A reply waits for the mail.** Its earliest day is at least the mail time after that of the letter it answers, and so is its latest day. That holds whether it's nested or answers by a cross-reference.
-- **Conflicts are real.** An outline is only accepted if all its letters can be dated, and only refused as a conflict if they can't. The letters that are found to conflict can't all be dated even with the others left out. That each of them is needed, and putting their names on the screen, are only tested.
-- **No letter has to follow itself.** An outline that has a circle, by any mix of cross-references, replies and orders, is never accepted, and never refused as a conflict. One is only refused as a circle if each letter that's found has to follow the one before, and the first has to follow the last. That each of them is needed, and the words for how it follows, are only tested.
-- **Cross-references stay with their letters.** A change keeps every one, with its kind and its note, except the one that you remove or replace, and adds none but yours. Each joins two letters that are there, by numbers that no other letter has, and a letter at either end isn't deleted. Showing them is only tested.
-- **A change does just what you asked.** A row that's added or moved lands in the place that you gave, with all that's under it. Every other row keeps its words, its number, its in-order mark, its order, and the bundle that it's in or the letter that it answers. Setting one mail time leaves the others as they were. Turning keys and forms into a change is only tested.
-- **Inferences are in brackets.** The text for a letter's date starts with its own words, unchanged. The range follows in square brackets, unless they give the day, month and year and you've given no reading. A written date that has brackets in it isn't accepted. Where evidence or a refusal cites a neighbor, its date is only bare if that letter gives it in full and has no reading, and neither your reading of it nor the words that this overrides are quoted. The rest of those sentences is only tested.
-- **Only your reading overrides a written date.** A letter with no reading is dated by its words. One with a reading is dated by that, and nothing is taken from its words. That a letter's own evidence never gives those words as a reason is only tested.
-- **The listing keeps your order.** It has every letter, and never puts one before a letter that it answers or mentions, or that you've ordered ahead of it. The rest of its order, and printing it, are only tested.
-- **Covering dates cover the bundle.** They take in every possible day of every letter filed in it, however deep, and each end that's given is possible for one of them. An end is `?` just if one of those letters is shown as open on that side. A day is bare just if one of them gives it in full and has no reading. They're never out of date after a change, an undo or a redo. Putting them on the rows and in the listings is only tested.
-- **Saving comes first.** A change, an undo or a redo is only taken up once the file has been given JSON that means the new outline, and nothing else writes a file. A write only counts as having failed outright if something else had written the file, or the file was then read and didn't have it, or wasn't there. Telling you which is only tested. A change, an undo or a redo that's refused leaves the collection as it was, and all that can be undone or redone. An undo that succeeds restores the outline from before the last change.
+- The proofs trust how a date's words are read, and which spellings are the same place. If words are misread, the ranges are exact for the wrong date. REVIEWS.md has examples, such as `the 3d Tuesday of May 1774`.
+- They stop short of the screen and the page. Turning keys and forms into a change, and showing or printing the results, are only tested.
+- Whether a side of a range is left open, as in `[not before 8 Mar 1774]`, is only tested.
+
+The rules:
+
+- **Ranges are exact.** A letter's range has every day that agrees with the written dates, readings, limits, replies, cross-references, mail times and ordered bundles. Both its ends are possible.
+- **A range's words give its true ends.** A year or a month is only left off the first end if the last end shares it.
+- **A reply waits for the mail.** Each end of its range is at least the mail time after the same end for the letter that it answers. That holds whether it's nested or answers by a cross-reference.
+- **Conflicts are real.** An outline is only accepted if all its letters can be dated, and only refused as a conflict if they can't. The letters that are blamed would conflict even with all the others left out.
+- **No letter has to follow itself.** A circle, by any mix of cross-references, replies and orders, is never accepted, and never called a conflict. The letters that are blamed for one do make a circle.
+- **Cross-references stay with their letters.** A change keeps every one, with its kind and its note, except the one that you remove or replace, and adds none but yours. No two letters share a number, and a letter can't be deleted while it's at either end of a cross-reference.
+- **A change does just what you asked.** A row that's added or moved lands in the place that you gave, with all that's under it. Every other row keeps its words, its number, its in-order mark, its order, and the bundle that it's in or the letter that it answers. Setting one mail time leaves the others as they were.
+- **Inferences are in brackets.** A letter's date starts with its own words, unchanged. Its range follows in square brackets, unless the letter is dated in full: its words give the day, month and year, and you've given no reading. A written date can't have brackets of its own.
+- **A neighbor's date is cited the same way.** The phrase that cites it, in evidence or a refusal, has it in brackets unless that letter is dated in full. If that letter has a reading, the phrase quotes neither the reading nor the written words. The rest of the sentence is only tested.
+- **Only your reading overrides a written date.** A letter with no reading is dated by its words. One with a reading is dated by that, and nothing is taken from its words.
+- **The listing keeps your order.** It has every letter, and never puts one before a letter that it answers or mentions, or that you've ordered ahead of it. That it's otherwise in order of date is only tested.
+- **Covering dates cover the bundle.** They take in every possible day of every letter filed in it, however deep, and each end that's given is possible for one of them. An end is `?` exactly when one of those letters is open on that side. A day has no brackets exactly when one of them is dated that day in full. Covering dates are never out of date after a change, an undo or a redo.
+- **Saving comes first.** A change, an undo or a redo only takes effect once the new outline has been written to the file, and nothing else in the program writes a file. A write only counts as failed if something else had written the file, or if reading it back shows that it lacks the change or is missing. What you're then told is only tested.
+- **A refusal loses nothing from the session.** The collection that you're working on stays as it was, and so does all that can be undone or redone. That the file is unchanged too is only tested, and a failing disk can make an exception, as below.
+- **Undo is exact.** Each undo that succeeds restores the outline from before the last change.
 
 ## What's only tested
 
 - Reading a date's words, and which days a weekday, a day, a month and a year stand for.
 - The wording of the evidence and the refusals, the open sides, and the listing's words and order of date. Random outlines that span years are compared with a model, which reads the ranges, limits, cited neighbors and cross-references back from the words, works out each bundle's entry, and checks that only dates you entered are outside brackets. A second model tries every dating of a few letters.
-- That valid entries are accepted, and go on to be saved.
+- That a refusal names no more letters than its conflict or circle needs.
+- That a letter's evidence never gives its written words as a reason once it has a reading.
+- That valid entries are accepted, and go on to be saved, and that opening the file brings back what was saved.
 - The screen, its keys and its forms.
 - That the file is whole after a crash or a full disk, that it holds what's shown whichever step of a save fails, that a missing file is written again, and that two copies of the program don't overwrite each other. If the disk fails during a save and then can't be read either, you're told that the file may have the change.
 - Size. A collection of 20,000 letters, with 10,000 cross-references, is listed or changed in about a quarter of a second. So is one in 2,000 bundles, except that listing it takes up to a second if each letter's evidence comes through all of them.
