@@ -1,7 +1,7 @@
 # Notes
 
 ## Open questions
-- Should an inferred end of a bundle's covering dates be in brackets? The ticket gives each end bare, but every end in its cases is a written date. Rule 2 and the listing's legend say that a bare date wasn't inferred. So rule 2 is kept, and a bundle of "February 1774" and "6 May 1774" shows `[1 Feb 1774] – 6 May 1774`. Bare ends on a folder label would need an exception to rule 2, and a new legend.
+None.
 
 ## Rules that must always hold
 1. A date written on a letter is never altered. Only the archivist's own correction of that letter, or undoing that, changes it.
