@@ -1,5 +1,5 @@
 import system { FakeDisk }
-import ./outline { Letter, Limits, Reference, Route, outline_of }
+import ./outline { Change, Letter, Limits, Reference, Route, outline_of }
 
 with Fs, Disk, FileInfo, FileControl = FakeDisk.new()
 
@@ -22,10 +22,12 @@ test "a save doesn't overwrite another's" {
   expect open("a.json").1.outline == outline_of("April")
 }
 
-fn reason(rows: Str) -> Text {
-  _ = decode(`{"last_number":2,"rows":[` + rows + "]}") catch e { return e.reason }
+fn refusal_of(saved: Str) -> Text {
+  _ = decode(saved) catch e { return e.reason }
   ""
 }
+
+fn reason(rows: Str) -> Text { refusal_of(`{"last_number":2,"rows":[` + rows + "]}") }
 
 fn row(depth: Int, number: Int, written: Str) -> Text {
   "\{\"depth\":{depth},\"item\":\{\"letter\":\{\"number\":{number},\"written\":\"{written}\"}}}"
@@ -41,6 +43,23 @@ test "a file that was edited by hand is checked as a change would be" {
   route = `{"from":"A","to":"B","days":1}`
   expect decode("\{\"routes\":[{route},{route}]}") fails Invalid {
     reason: "a route has two mail times",
+  }
+}
+
+test "words that are in doubt are refused as a date, a reading or a limit" {
+  words = each("May Day 1774", "3d Tuesday of May 1774", "12th Night, January 1774")
+  for (change, field) in [
+    (Change.correct(0, Letter { written: words }), "#1, Date as written"),
+    (:correct(0, Letter { written: "Tuesday", read_as: words }), "#1, Read as"),
+    (:correct(0, Letter { limits: Limits { not_before: words } }), "#1, Not before"),
+    (:correct(0, Letter { limits: Limits { not_after: words } }), "#1, Not after"),
+    (:describe("", Limits { not_before: words }), "Not before"),
+    (:describe("", Limits { not_after: words }), "Not after"),
+  ] {
+    var outline = outline_of("-")
+    _ = outline.apply(change)
+    why = refusal_of(json.encode(outline))
+    expect why.starts_with("{field}: ") and why.contains("could mean more than one thing")
   }
 }
 

@@ -250,6 +250,26 @@ test "a bundle's row has its covering dates, and showing them leaves the file as
   expect io.read("a.json") == sample
 }
 
+test "the third Tuesday needs her reading, and isn't taken for a conflict" {
+  var desk = desk_with("> B\n  10 May 1774")
+  asked = desk.press("ja\tthe 3d Tuesday of May 1774\r")
+  expect asked.contains(`"3d" could mean more than one thing`) and not asked.contains("conflict")
+  expect desk.screen.form is not none and desk.screen.app.row_count() == 2
+
+  desk.session.resize((120, 24))
+  screen = desk.press("{to_reading}17 May 1774\r")
+  expect screen.contains("the 3d Tuesday of May 1774 [Tue 17 May 1774]")
+  expect bundle_dates(screen, "B") == "10 May 1774 – [17 May 1774]"
+}
+
+test "Twelfth Night needs her reading, even with its month" {
+  var desk = desk_with("")
+  desk.session.resize((120, 24))
+  expect desk.press("a\t12th Night, January 1774\r").contains("say what they mean under Read as")
+  expect desk.press("{to_reading}5 January 1774\r")
+    .contains("12th Night, January 1774 [Wed 5 Jan 1774]")
+}
+
 test "covering dates follow a correction" {
   var desk = desk_with("+ Loose\n  6 May 1774\n  1773-12-30\n  February 1774")
   expect bundle_dates(desk.press(""), "Loose") == "30 Dec 1773 – 6 May 1774"

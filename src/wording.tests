@@ -117,6 +117,34 @@ test "the same words are read where there's no doubt" {
   expect read("this day") == Pattern {}
 }
 
+test "a number that may count weekdays, or name a day or a night, is left for her to read" {
+  text = each(
+    "the 3d Tuesday of May 1774",
+    "2d Tuesday of March",
+    "1st Monday",
+    "3 Tuesday May 1774",
+    "May 1774, 3d Tuesday",
+    "3d mon. 1774",
+    "12th Night, January 1774",
+    "3d day, March 1774",
+  )
+  expect read(text) fails :ambiguous(_)
+}
+
+test "a day that's plainly the month's is read, even beside a weekday, a day or a night" {
+  text = each(
+    "Tuesday 3d May 1774",
+    "May 3d, Tuesday, 1774",
+    "May the 3d, Tuesday, 1774",
+    "3 May 1774, Tuesday",
+    "this 3d day of May 1774",
+    "May 3d, night, 1774",
+    "Tuesday night, 3 May 1774",
+  )
+  expect read(text) is Pattern { day: 3, month: 5, year: 1774, .. }
+  expect read("17th, Tuesday, May 1774") == Pattern { weekday: 2, day: 17, month: 5, year: 1774 }
+}
+
 // She isn't asked about what's read, so it has to be right whichever custom the writer followed.
 test "words that are read never rule out the day that the writer meant" (day: calendar.Day) {
   date = calendar.date_of(day)
