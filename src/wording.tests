@@ -150,6 +150,9 @@ test "words that are read never rule out the day that the writer meant" (day: ca
   date = calendar.date_of(day)
   (weekday, year) = (weekday_names[date.weekday() - 1], date.year.zero_pad(4))
   (dot, hour) = (each(".", " ", ". "), 1 + date.year % 12)
+  month = time.month_names[date.month - 1]
+  week = "{(date.day + 6) / 7}{each("", "d", "th")}"
+  quaker_day = date.weekday() % 7 + 1  // Quakers numbered the days of the week from Sunday.
   for text in [
     "{weekday}{dot}{date.day}",
     "{weekday} night{dot}{date.day}th{dot}{year}",
@@ -160,8 +163,14 @@ test "words that are read never rule out the day that the writer meant" (day: ca
     "{weekday} {date.month}{dot}{year}",
     "{weekday} night{dot}{hour}",
     "{weekday}{dot}{hour} this morning",
-    "{date.weekday() % 7 + 1}th day",  // Quakers numbered the days of the week from Sunday.
-    "{date.weekday() % 7 + 1}th day evening{dot}{year}",
+    "{quaker_day}th day",
+    "{quaker_day}th day evening{dot}{year}",
+    "{quaker_day}th day{dot}{month}{dot}{year}",
+    "{month}{dot}{year}{dot}{quaker_day} day night",
+    "{week} {weekday}",
+    "the {week} {weekday} of {month}",
+    "on the {week} {weekday[..3]}{dot}{month}{dot}{year}",
+    "{month}{dot}{year}{dot}{week} {weekday} evening",
   ] {
     pattern = read(text) catch _ { continue }
     expect pattern.matches(day)
@@ -169,5 +178,46 @@ test "words that are read never rule out the day that the writer meant" (day: ca
 
   for feast in ["May Day", "12th Night", "12th day", "Lady Day"] {
     expect read("{feast}{dot}{year}") fails
+    expect read("{feast}{dot}January{dot}{year}") fails
+  }
+}
+
+// Every way to put up to `count` of the words in a row, with a space on each side of each.
+fn phrases_of(words: [Str], count: Int) -> List<Text> {
+  var phrases: List<Text> = [" "]
+  if count == 0 { return phrases }
+  for word in words {
+    for rest in phrases_of(words.filter(other => other != word), count - 1) {
+      phrases.push(" {word}{rest}")
+    }
+  }
+
+  phrases
+}
+
+// The rule in README.md, for a phrase that has N for the number and W for the weekday.
+fn needs_reading(phrase: Str, number: Int, is_bare: Bool) -> Bool {
+  if not phrase.contains("May") {
+    if phrase.contains("day") { return true }
+    if is_bare and (phrase.contains("1774") or phrase.contains("night")) { return true }
+  }
+
+  if ["May N", "May the N", "N day of May"].any(shape => phrase.contains(shape)) { return false }
+  phrase.contains("N night") or phrase.contains("N day") or (number <= 5 and phrase.contains("N W"))
+}
+
+test "whatever words are around a number, it needs a reading just when the rule says so" {
+  (number, ending) = (each(1, 5, 6, 31), each("", "th"))
+  weekday = calendar.date_of(calendar.on(1774, 5, number)).weekday()
+  for phrase in phrases_of(["N", "W", "May", "1774", "the", "of", "day", "night"], 5) {
+    if not phrase.contains("N") { continue }
+    text = phrase.replace("N", "{number}{ending}").replace("W", weekday_names[weekday - 1])
+    for spelling in [text, text.upper_ascii().replace(" ", ",.")] {
+      if needs_reading(phrase, number, ending.is_empty()) {
+        expect read(spelling) fails :ambiguous(_)
+      } else {
+        expect read(spelling).day == number
+      }
+    }
   }
 }
