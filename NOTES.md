@@ -15,6 +15,7 @@ None.
 9. No cross-reference is lost, or comes to join different letters, unless she removes it, replaces it or undoes it.
 10. A bundle's covering dates take in every possible day of every letter filed in it, and each end that's given is possible for one of them.
 11. Showing covering dates changes no letter's date, and nothing in the file.
+12. Words that are left in doubt never date or limit a letter.
 
 ## Other rules
 - Both letters and bundles can be put in order: a bundle that's marked as in order may hold bundles as well as letters.
@@ -33,7 +34,7 @@ None.
 - A mail time is for one direction, from the answered letter's Sent from to its Sent to. Capitals don't matter. A route with no time counts as 0 days.
 - The top level of the outline is never in order. A letter's replies can be marked as in order, as a bundle can. A bundle can't be a reply.
 - A word in a date that isn't understood is never skipped. A year has four digits, and the only date that may give its month as a number is one such as 1774-03-05.
-- Words that could mean two things need her reading. Those are a bare number that has a year or a time of day but no month ("03.1774", "Tuesday night, 11"), and names such as "May Day", "12th Night" and "3d day".
+- Words that could mean two things are in doubt, and need her reading. README.md has the rule for a number before a weekday, "night" or "day". The others are a bare number that has a year or a time of day but no month ("03.1774", "Tuesday night, 11"), and "day" with only one of a day and a month ("May Day"). They're refused as a reading or a limit, and a file that relies on them isn't opened.
 - A refusal names only letters that the conflict needs: without any one of them, the rest could be dated. If there are several conflicts, it names one.
 - A change that makes both a circle and a conflict is refused as a circle. The refusal names the letters of one circle, and says how each follows the last. Without any one of them, the rest would make no circle. A letter that would answer or mention itself is a circle of one.
 - A file is refused, with the numbers named, if it has a circle, a cross-reference with a letter that isn't there, or two from one letter to the same other.

@@ -37,13 +37,21 @@ A bundle's row has its covering dates, from the earliest possible day of any let
 
 A date may have any of a weekday, a day, a month and a year, as in `Tuesday`, `Feby. 22d` or `March 5, 1774`. For other words, such as `Christmas Eve` or `03.1774`, or a slip such as last year's number on a January letter, enter them as they stand, and put your reading under **Read as**. It takes the place of the words as evidence, so give all that you mean: `5 January 1773`, read as `5 January 1774`, is shown as `5 January 1773 [Wed 5 Jan 1774]`. **Not before** and **Not after** take other evidence, such as an event that the letter mentions or a docket.
 
+A number isn't always the day of the month, so you're asked for your reading by this rule. Commas and stops count as spaces, and the number's ending, or having none, makes no difference.
+
+- A number from 1 to 5 needs a reading if the next word is a weekday, as in `the 3d Tuesday of May`. Any day's number does if the next word is `night` or `day`, as in `12th Night, January 1774` or `3d day, March 1774`.
+- The exceptions are a number that comes straight after a month, or after a month and `the`, and one that's followed by `day of` and a month. So `May the 3d, Tuesday` and `this 3d day of May` are both 3 May.
+- **Any other number beside a month is taken for the day,** and you aren't asked. The double year `January 1773,4` is taken for 4 January 1773, so give such a letter a reading yourself.
+
+Words that need a reading can't be used as a reading or as a limit.
+
 Dates and weekdays are Gregorian, and the year begins on 1 January. For an Old Style date, enter the words as they stand, and the Gregorian date under **Read as**. Add 10 days up to the end of February 1700, and 11 for the century after, and count a date from 1 January to 24 March in the new year. So `5 March 1705` or `5 March 1705/6` is read as `16 March 1706`.
 
 ## What's proved
 
 The proofs start from the outline as you entered it. src/rules says what its evidence means, apart from the code that works with it. These gaps apply to all the rules below:
 
-- The proofs trust how a date's words are read, and which spellings are the same place. If words are misread, the ranges are exact for the wrong date. REVIEWS.md has examples, such as `the 3d Tuesday of May 1774`.
+- The proofs trust how a date's words are read, and which spellings are the same place. If words are misread, the ranges are exact for the wrong date. `January 1773,4` is an example.
 - They stop short of the screen and the page. Turning keys and forms into a change, and showing or printing the results, are only tested.
 - Whether a side of a range is left open, as in `[not before 8 Mar 1774]`, is only tested.
 
@@ -67,7 +75,7 @@ The rules:
 
 ## What's only tested
 
-- Reading a date's words, and which days a weekday, a day, a month and a year stand for.
+- Reading a date's words, which of them need your reading, and which days a weekday, a day, a month and a year stand for.
 - The wording of the evidence and the refusals, the open sides, and the listing's words and order of date. Random outlines that span years are compared with a model, which reads the ranges, limits, cited neighbors and cross-references back from the words, works out each bundle's entry, and checks that only dates you entered are outside brackets. A second model tries every dating of a few letters.
 - That a refusal names no more letters than its conflict or circle needs.
 - That a letter's evidence never gives its written words as a reason once it has a reading.
@@ -78,4 +86,4 @@ The rules:
 
 ## What's checked as it runs
 
-A file is checked each time it's opened, and so is the outline after each change. One that has a circle, a conflict, an unreadable date, a row that's nested wrongly, a number used twice, two times for one route, or a cross-reference that's repeated or names a missing letter isn't accepted. If a file is refused for a date's words, give that letter's `read_as` in a text editor.
+A file is checked each time it's opened, and so is the outline after each change. One that has a circle, a conflict, an unreadable date, a row that's nested wrongly, a number used twice, two times for one route, or a cross-reference that's repeated or names a missing letter isn't accepted. If a file is refused for a date's words, give that letter's `read_as` in a text editor. If the words are in a reading or a limit, reword that.

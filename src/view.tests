@@ -265,7 +265,8 @@ test "the third Tuesday needs her reading, and isn't taken for a conflict" {
 test "Twelfth Night needs her reading, even with its month" {
   var desk = desk_with("")
   desk.session.resize((120, 24))
-  expect desk.press("a\t12th Night, January 1774\r").contains("say what they mean under Read as")
+  expect squeezed(desk.press("a\t12th Night, January 1774\r"))
+    .contains(squeezed("say what they mean under Read as"))
   expect desk.press("{to_reading}5 January 1774\r")
     .contains("12th Night, January 1774 [Wed 5 Jan 1774]")
 }

@@ -89,23 +89,45 @@ fn add_word(edit pattern: Pattern, word: Str) {
 }
 
 // Words that are read count as evidence without asking her, so they have to be beyond doubt. A day
-// and a month vouch for each other, but either one alone may be something else.
+// or a month that's alone may be something else.
 fn ambiguous_word(words: [Str], pattern: Pattern) -> Str? {
-  if (pattern.day is none) == (pattern.month is none) { return none }
+  is_alone = (pattern.day is none) != (pattern.month is none)
 
-  // "May Day" is a feast, and "3d day" is a Quaker's Tuesday.
-  if words.find_where(word => word.equals_no_case_ascii("day")) is some(at) { return words[at] }
-
-  at = try words.find_where(word => day_of_month(word.lower_ascii()) is not none)
-  is_doubtful = if words[at].parse_digits(10) is none {
-    // "12th Night" is a feast too.
-    words.get(at + 1)?.lower_ascii() == "night"
-  } else {
-    // The number is a month in "03.1774", and an hour in "Tuesday night, 11".
-    pattern.year is not none or words.any(word => times_of_day.has(word.lower_ascii()))
+  // "May Day" is a feast.
+  if is_alone and words.find_where(word => word.equals_no_case_ascii("day")) is some(at) {
+    return words[at]
   }
 
-  if is_doubtful { words[at] } else { none }
+  if pattern.day is none { return none }
+  at = try words.find_where(word => day_of_month(word.lower_ascii()) is not none)
+
+  // The number is a month in "03.1774", and an hour in "Tuesday night, 11".
+  may_be_month_or_hour = is_alone
+    and words[at].parse_digits(10) is not none
+    and (pattern.year is not none or words.any(word => times_of_day.has(word.lower_ascii())))
+  if may_be_month_or_hour or may_count_next_word(words, at) { words[at] } else { none }
+}
+
+// "3d Tuesday" is in the third week, "12th Night" is a feast, and "3d day" is a Quaker's Tuesday.
+// But the number in "May 3d, Tuesday" or "3d day of May" belongs to the month.
+fn may_count_next_word(words: [Str], at: Size) -> Bool {
+  next = words.get(at + 1)?.lower_ascii() else return false
+  is_counted = next is "night" | "day"
+    or (day_of_month(words[at].lower_ascii()) is some(1..=5)
+      and find_name(weekday_names, next) is not none)
+  if not is_counted { return false }
+
+  follows_month = is_month_at(words, if is_word_at(words, at - 1, "the") { at - 2 } else { at - 1 })
+  is_day_of_month = next == "day" and is_word_at(words, at + 2, "of") and is_month_at(words, at + 3)
+  not follows_month and not is_day_of_month
+}
+
+fn is_word_at(words: [Str], at: Int, expected: Str) -> Bool {
+  words.get(at) is some(word) and word.equals_no_case_ascii(expected)
+}
+
+fn is_month_at(words: [Str], at: Int) -> Bool {
+  words.get(at) is some(word) and find_name(time.month_names, word.lower_ascii()) is not none
 }
 
 fn set_once<T: Owned>(edit part: T?, take value: T, word: Str) {

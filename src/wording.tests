@@ -40,20 +40,23 @@ test "any of a day's parts, in any order and spelling, are read as just those pa
 ) {
   var rng = random.new(seed), words = List<Text>(), expected = Pattern {}
   date = calendar.date_of(day)
+  weekday = spelled(weekday_names[date.weekday() - 1], edit rng)
   if rng.below(2) == 0 {
     expected.weekday = date.weekday()
-    words.push(spelled(weekday_names[date.weekday() - 1], edit rng))
+    words.push(weekday)
   }
 
   day_style = rng.below(4)
+  number = ["{date.day}", date.day.zero_pad(2), "the {date.day}th", "{date.day}d"][day_style]
   if rng.below(2) == 0 {
     expected.day = date.day
-    words.push(["{date.day}", date.day.zero_pad(2), "the {date.day}th", "{date.day}d"][day_style])
+    words.push(number)
   }
 
+  month = spelled(time.month_names[date.month - 1], edit rng)
   if rng.below(2) == 0 {
     expected.month = date.month
-    words.push(spelled(time.month_names[date.month - 1], edit rng))
+    words.push(month)
   }
 
   if rng.below(2) == 0 {
@@ -66,6 +69,11 @@ test "any of a day's parts, in any order and spelling, are read as just those pa
   has_bare_number = expected.day is not none and day_style < 2
   if has_bare_number and expected.month is none and expected.year is not none {
     expect read(words.join(separator)) fails :ambiguous(_)  // The number may be a month.
+  } else if date.day <= 5
+      and words.find(number) is some(at)
+      and words.get(at + 1) == weekday
+      and words.get(at - 1) != month {
+    expect read(words.join(separator)) fails :ambiguous(_)  // It may count the weekdays.
   } else {
     expect read(words.join(separator)) == expected
   }
