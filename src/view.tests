@@ -4,7 +4,7 @@ import json
 import random
 import system { FakeDisk }
 import ./covering
-import ./outline { Letter, Limits, outline_of }
+import ./outline { Letter, Limits, Outline, outline_of }
 
 with Fs, Disk, FileInfo, FileControl = FakeDisk.new()
 
@@ -534,6 +534,42 @@ test "if the file's folder is gone, she's told that it's missing, and can try ag
   io.make_folders("papers")
   expect desk.press("\r\r").contains("The file was missing and has been written again.")
   expect App.open("papers/a.json").collection.outline.last_number == 5
+}
+
+fn desk_with_sample() -> Desk {
+  io.save("a.json", sample)
+  reopened()
+}
+
+fn saved_outline() -> Outline { App.open("a.json").collection.outline }
+
+test "if the file has been ruined, she's told to keep the program open and move the file aside" {
+  var desk = desk_with_sample()
+  conflicting = json.encode(outline_of("1775\n  1774"))
+  ruined = copy each(sample[..0], sample[..sample.size / 2], conflicting.bytes)
+  io.save("a.json", ruined)
+  screen = desk.press("o")
+  expect not screen.lower_ascii().contains("quit and")
+  expect screen.contains("isn't a valid collection")
+    and screen.contains("Keep the program open, since the screen may have the only copy.")
+    and screen.contains("Move that file aside and try again.")
+  expect io.read("a.json") == ruined and desk.screen.app.collection.outline.rows[0].is_ordered
+
+  io.rename("a.json", "b.json")
+  expect desk.press("\ro").contains("any order: Letterbook")
+  expect saved_outline() == desk.screen.app.collection.outline and saved_outline().rows.size == 7
+}
+
+test "if another copy has saved a change, even the same one, she's advised to quit" {
+  var desk = desk_with_sample(), other = reopened()
+  _ = other.press(each("o", "/#6\rdy"))
+  theirs = io.read("a.json")
+  expect desk.press("o").contains("Quit and open the file")
+  expect desk.screen.refusal?.details == [
+    `"a.json": it has changed since it was read. Quit and open the file again. `
+      + "Or, to keep what's shown here, move that file aside and try again.",
+  ]
+  expect io.read("a.json") == theirs
 }
 
 const strokes: List<Text> = [
