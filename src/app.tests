@@ -177,6 +177,61 @@ test "a file that something else put at the name is left as it is, whatever fail
   expect io.read_text("papers/a.json") == theirs
 }
 
+// The ways for something else to leave other bytes in the file.
+type Damage =
+  | cut_off(Size)
+  | altered(Size, u8)
+  | added_to(Text)
+  | conflict
+  | circle
+  | doubtful_date
+  | sound_collection
+
+fn Damage.done_to(self, saved: [u8]) -> List<u8> {
+  sketch = match self {
+    :cut_off(size) => return saved[..size % saved.size]
+    :altered(at, byte) => {
+      var altered = copy saved
+      altered[at % saved.size] = byte
+      return altered
+    }
+    :added_to(more) => return concat([saved, more])
+    :conflict => "1775\n  1774"
+    :circle => "-\n  -\n#1 answers #2"
+    :doubtful_date => "May Day"
+    :sound_collection => "June"
+  }
+
+  json.encode(outline_of(sketch)).into_bytes()
+}
+
+test "whatever something else writes, she's only advised to quit if it would open" (
+  damage: Damage,
+  step: Step,
+  failing_call: u8?,
+) {
+  var app = in_folder()
+  (before, mine) = (copy app.collection.outline, io.read("papers/a.json"))
+  theirs = damage.done_to(mine)
+  if theirs == mine { return }
+  io.save("papers/a.json", theirs)
+  would_open = App.open("papers/a.json") succeeds
+
+  if failing_call is some(call) { Fs.failing_calls = [call % 40] }
+  var told = ""
+  app.make(step) catch refusal { told = words_of(refusal) }
+  Fs.failing_calls = []
+  expect app.collection.outline == before and io.read("papers/a.json") == theirs
+  expect would_open or not told.contains("quit")
+
+  // A failing disk may keep her from being told more.
+  if failing_call is none {
+    expect told.contains("quit") == would_open and told.contains("move that file aside")
+    expect told.contains("isn't a valid collection") != would_open
+    expect told.contains("keep the program open") != would_open
+  }
+}
+
 test "once another's file is moved aside, she can keep her own collection" {
   var app = in_folder()
   io.save("papers/a.json", "theirs")
