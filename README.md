@@ -19,6 +19,8 @@ A full-screen terminal program for dating letters that say only "Tuesday", or "M
 
 To get the screen above, press End to select the loose Tuesday letter, `m` to pick it up, Home and `j` to go to #1, and `a` to put it after that. The stars mark the dates that this narrowed. Every change is saved at once. If the file goes missing while it's open, your next change writes it all again, so make one before you quit. If its folder has gone too, make that again first. That won't help if you started the program from inside that folder and named the file from there, since the system takes the new folder for a different one.
 
+If something else writes the file while it's open, your changes are refused and that file is left alone. If it's a valid collection, as when another copy of the program has saved a change, you're advised to quit and open it again. If it isn't, keep the program open, since the screen may have the only copy. Move that file aside, and make your change again.
+
 | Key | What it does |
 |-|-|
 | `a`, `r`, `n` | Add a letter here, as a reply, or on its own |

@@ -112,9 +112,12 @@ fn App.restore(edit self, version: Version, verdict: Str) -> Version {
   was
 }
 
-// She's only advised to quit if a file has just been seen there, and even that may not be hers.
-const changed_advice = " Quit and open the file again. Or, to keep what's shown here, move that file aside and try again."
+// She's only advised to quit if a collection has just been seen there, and even that may not be
+// hers.
+const changed_advice =
+  "Quit and open the file again. Or, to keep what's shown here, move that file aside and try again."
 
+const not_saved = "Not done, since it couldn't be saved."
 const only_copy = "Keep the program open, since the screen may have the only copy."
 
 // The save comes first, so the screen never shows work that the file doesn't hold.
@@ -125,12 +128,17 @@ fn App.adopt(edit self, take next: Trial, verdict: Str) {
 
   saved = @file.save(next.collection) catch e {
     fail match e {
-      io.Error(problem) => {
-        advice = if problem.reason is :changed { changed_advice } else { "" }
-        Refusal {
-          summary: "Not done, since it couldn't be saved.",
-          details: ["{problem}.{advice}"],
-        }
+      io.Error(problem) => Refusal { summary: not_saved, details: ["{problem}."] }
+      storage.Foreign(foreign) => Refusal {
+        summary: not_saved,
+        details: if foreign.would_open {
+          ["{foreign.cause}. {changed_advice}"]
+        } else {
+          [
+            "{foreign.cause}.\nWhat's there now isn't a valid collection.",
+            "{only_copy}\nMove that file aside and try again.",
+          ]
+        },
       }
       storage.Missing(missing) => Refusal {
         summary: "Not done, since the file is missing and couldn't be written again.",

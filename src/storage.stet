@@ -21,6 +21,10 @@ pub data Saved { durability: Durability, was_missing: Bool }
 // A save failed, and there's no file, so the screen has the only copy.
 pub data Missing { cause: io.Error }
 
+// Something else has written the file, so it was left alone. `would_open` says whether what's there
+// is a collection.
+pub data Foreign { cause: io.Error, would_open: Bool }
+
 // A save failed, and the file couldn't be read to see whether it had taken the change first.
 pub data InDoubt { cause: io.Error, was_missing: Bool = false }
 
@@ -49,7 +53,7 @@ pub fn decode(saved: [u8]) -> Collection {
   }
 }
 
-// Fails with :changed if anything else has written the file, so that its work isn't overwritten. A
+// Fails with Foreign if anything else has written the file, so that its work isn't overwritten. A
 // file that's missing holds nobody's work, so it's written again.
 pub fn File.save(edit self, collection: Collection) -> Saved {
   claim if succeeds {
@@ -83,28 +87,42 @@ fn File.write(self, expected: Snapshot, contents: [u8]) -> Durability {
   }
 
   // A save is only called a failure if it wasn't begun, or the file was then seen to be without it.
-  claim if fails io.Error(_) {
+  claim if fails io.Error(_) or fails Foreign(_) {
     Snapshot.replace_if_unchanged(path: @path) failed io.Error { reason: :changed, .. }
       or (last file_changes.snapshot(path: @path) returned found and found.bytes != contents)
+  }
+
+  // It's only called another's if it was seen to differ, and she's told truly whether it would
+  // open.
+  claim if fails Foreign(foreign) {
+    last held_at(path: @path) returned some(found)
+      and @seen.bytes != found
+      and foreign.would_open == (decode(found) returns _)
   }
 
   claim if fails Missing(_) { last held_at(path: @path) returned none }
 
   expected.replace_if_unchanged(@path, contents) catch e {
     was_begun = e.reason is not :changed
-    found = held_at(@path) catch unread {
+    held = held_at(@path) catch unread {
       if was_begun { fail InDoubt { cause: e } }
       fail unread
     }
 
-    if found is none { fail Missing { cause: e } }
+    found = held else fail Missing { cause: e }
 
     // The last step of a save can fail when the file has already been replaced.
     if was_begun and found == contents { return :unconfirmed }
-    fail e
+    if @seen.bytes == found { fail e }
+    fail Foreign { cause: io.error(@path, :changed), would_open: is_collection(found) }
   }
 
   :durable
+}
+
+fn is_collection(saved: [u8]) -> Bool {
+  _ = decode(saved) catch _ { return false }
+  true
 }
 
 // Returns none if there's no file at that name, even if a folder is there, or its own folder is

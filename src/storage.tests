@@ -18,7 +18,7 @@ test "a save doesn't overwrite another's" {
   var first = open("a.json").0, second = open("a.json").0
   _ = first.save(Collection.of(outline_of("March")))
   _ = first.save(Collection.of(outline_of("April")))
-  expect second.save(Collection.of(outline_of("May"))) fails io.Error { reason: :changed, .. }
+  expect second.save(Collection.of(outline_of("May"))) fails Foreign { would_open: true, .. }
   expect open("a.json").1.outline == outline_of("April")
 }
 
