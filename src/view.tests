@@ -572,6 +572,48 @@ test "if another copy has saved a change, even the same one, she's advised to qu
   expect io.read("a.json") == theirs
 }
 
+test "what's saved unaltered, or put down where it was, isn't a change" {
+  var desk = desk_with_sample()
+  _ = desk.press("ou")
+  if each(false, true) { io.remove("a.json") }
+  files = copy Fs.files
+  down = "\x1b[B"
+  for keys in [
+    "/#6\re\r",
+    "\x1b[He\r",
+    "c\r",
+    "t{down.repeat(2)}\r\x154\r\x1b",  // Boston to Fort Ann
+    "t{down.repeat(5)}\r0\r\x1b",      // London to Boston
+    "/#2\rm/#1\ra",
+  ] {
+    desk.screen.app.notice = ""
+    expect desk.press(keys).contains("Nothing has changed.") and Fs.files == files
+    expect desk.screen.mode is :browsing
+      and desk.screen.form is none
+      and desk.screen.refusal is none
+  }
+
+  expect desk.screen.app.selected == 3
+  expect desk.press("u").contains("There's nothing to undo.")
+  expect desk.press("U").contains("any order: Letterbook")
+}
+
+test "a cross-reference that's saved unaltered isn't a change, and a blank letter is" {
+  var desk = desk_with("-\n-\nMarch\n#1 answers #2: thanks\n#1 mentions #3")
+  _ = desk.press("ou")
+  file = io.read("a.json")
+  expect desk.press("xna\r").contains("Nothing has changed.") and io.read("a.json") == file
+  expect desk.screen.mode is :browsing and desk.screen.form is none
+  expect desk.press("U").contains("Redone.")
+  expect desk.press("un\r").contains("Saved.")
+  expect desk.press("U").contains("There's nothing to redo.")
+}
+
+test "the stars stay after what isn't a change" {
+  var desk = desk_with(letterbook)
+  expect desk.press("jjjjmkkkae\r").contains("* March [8–10 Mar 1774]")
+}
+
 const strokes: List<Text> = [
   "a", "b", "c", "dy", "e", "j", "j", "k", "k", "l", "m", "mj", "mk", "n", "o", "r", "t", "u", "U",
   "J", "K", "<", ">", "/", "?", "\r", "\r", "\r", "\x1b", "\x1b", "\t", "\x1b[B", "\x1b[F",
