@@ -3,6 +3,7 @@ import io
 import ./collection { Collection }
 import ./covering { Covering }
 import ./outline { Change, Number, Outline }
+import ./rules/changes
 import ./storage { File }
 import ./trial { Refusal, Trial }
 
@@ -27,6 +28,13 @@ pub type App {
   claim every method {
     identical(@collection, old @collection)
       or last File.save(collection: @collection.value) returned _
+  }
+
+  // Only a real change ends redo, or takes a step to undo.
+  claim every method except [undo, redo] {
+    if changes.is_same_collection(old @collection.outline, @collection.outline) {
+      @past == old @past and @future == old @future
+    }
   }
 
 pub fn App.open(path: Path) -> App {

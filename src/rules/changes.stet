@@ -1,6 +1,7 @@
 // What each change has to do to an outline's rows, and what it has to leave alone. These terms are
 // only for claims. `landed` is the position that the added or moved row ends up at.
-import /src/outline { Change, Item, Letter, Reference, Row }
+import /src/outline { Change, Item, Letter, Outline, Reference, Row }
+import ./mail
 import ./nesting { branch_end, is_branch, parent }
 
 // Where a row is after the change. The rows that she didn't move stay in their order, and so do
@@ -131,4 +132,17 @@ pub spec fn displaces(change: Change, reference: Reference) -> Bool {
     :remove_reference(from, to) => from == reference.from and to == reference.to
     else => false
   }
+}
+
+// Whether two outlines are the same collection to her. She can't see how the mail times and the
+// cross-references are stored, or tell a route with no time from one of 0 days.
+pub spec fn is_same_collection(was: Outline, now: Outline) -> Bool {
+  (was.title, was.limits, was.last_number) == (now.title, now.limits, now.last_number)
+    and was.rows == now.rows
+    and (every from: Text, to: Text {
+      mail.least_days(was.routes, from, to) == mail.least_days(now.routes, from, to)
+    })
+    and every reference: Reference {
+      was.references.has(reference) == now.references.has(reference)
+    }
 }
