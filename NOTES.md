@@ -17,6 +17,7 @@ None.
 11. Showing covering dates changes no letter's date, and nothing in the file.
 12. Words that are left in doubt never date or limit a letter.
 13. She's only advised to quit if something else has written the file, and what's there would open.
+14. Only a real change ends redo.
 
 ## Other rules
 - Both letters and bundles can be put in order: a bundle that's marked as in order may hold bundles as well as letters.
@@ -52,6 +53,7 @@ None.
 - The listing opens at the selected letter, or at its top if no letter is selected. Whenever the lower panel leaves out any of its title or text, the screen says that `l` shows the rest. It says so of a bundle's description too, which is at the listing's end. It doesn't while she's choosing a place with `m` or a letter with `x`, since `l` does nothing there.
 - A letter keeps its number. A deleted letter's number isn't used again.
 - A row with replies or contents can't be deleted until they've been moved or deleted. Nor can a letter with a cross-reference at either end, until that's removed, and the refusal names the other letters.
+- What leaves the collection as it was isn't a change, such as a form that's saved unaltered, 0 days for a route with no time, or a row put down where it is. The form closes or the move ends, and she's told "Nothing has changed." Nothing is written, even if the file is missing, and undo, redo and the stars stay as they were. Adding a blank letter is a change.
 - A change that can't be saved isn't made. If something else has written the file, changes are refused until it's opened again, or that file is moved aside. If that file wouldn't open, she's told that it isn't a valid collection, to keep the program open, and to move it aside.
 - If there's no file at the name when a change, an undo or a redo is saved, the whole collection is written there again, and she's told so. If it can't be, the change is refused, and she's told that the file is missing. A missing folder isn't made. A new collection's first save is an ordinary one.
 - Quitting writes nothing, even if the file is missing.

@@ -17,7 +17,7 @@ A full-screen terminal program for dating letters that say only "Tuesday", or "M
     out/letters out/papers.json           # opens the collection, or starts one if there's no file
     out/letters out/papers.json --list    # prints the listing
 
-To get the screen above, press End to select the loose Tuesday letter, `m` to pick it up, Home and `j` to go to #1, and `a` to put it after that. The stars mark the dates that this narrowed. Every change is saved at once. If the file goes missing while it's open, your next change writes it all again, so make one before you quit. If its folder has gone too, make that again first. That won't help if you started the program from inside that folder and named the file from there, since the system takes the new folder for a different one.
+To get the screen above, press End to select the loose Tuesday letter, `m` to pick it up, Home and `j` to go to #1, and `a` to put it after that. The stars mark the dates that this narrowed. Every change is saved at once. A form that's saved unaltered, or a row put down where it was, isn't a change, so it writes nothing and doesn't end redo. If the file goes missing while it's open, your next change writes it all again, so make one before you quit. If its folder has gone too, make that again first. That won't help if you started the program from inside that folder and named the file from there, since the system takes the new folder for a different one.
 
 If something else writes the file while it's open, your changes are refused and that file is left alone. If it's a valid collection, as when another copy of the program has saved a change, you're advised to quit and open it again. If it isn't, keep the program open, since the screen may have the only copy. Move that file aside, and make your change again.
 
@@ -73,6 +73,7 @@ The rules:
 - **Covering dates cover the bundle.** They take in every possible day of every letter filed in it, however deep, and each end that's given is possible for one of them. An end is `?` exactly when one of those letters is open on that side. A day has no brackets exactly when one of them is dated that day in full. Covering dates are never out of date after a change, an undo or a redo.
 - **Saving comes first.** A change, an undo or a redo only takes effect once the new outline has been written to the file, and nothing else in the program writes a file. A write only counts as failed if something else had written the file, or if reading it back shows that it lacks the change or is missing. What you're then told is only tested.
 - **A refusal loses nothing from the session.** The collection that you're working on stays as it was, and so does all that can be undone or redone. That the file is unchanged too is only tested, and a failing disk can make an exception, as below.
+- **Only a real change ends redo.** If the rows, the title, the limits, the mail times and the cross-references would all be as they were, nothing is saved, and all that can be undone or redone stays. Anything else that's accepted is saved, and can be undone.
 - **Undo is exact.** Each undo that succeeds restores the outline from before the last change.
 
 ## What's only tested

@@ -53,20 +53,33 @@ spec fn is_untouched(now: App, was: App) -> Bool {
   identical(now.collection, was.collection) and now.past == was.past and now.future == was.future
 }
 
-// Makes a change and saves it, or fails with a Refusal.
+// Makes a change and saves it, or fails with a Refusal. What leaves the collection as it was isn't
+// a change.
 pub fn App.change(edit self, change: Change) {
   claim if fails { is_untouched(self, old self) }
-  claim if succeeds { File.save(collection: @collection.value) returned _ }
   claim if succeeds {
     @collection.outline == trial.outline_after(old @collection.outline, change)
   }
 
   claim if succeeds {
-    @past == old @past + [(old self).version()] and @future.is_empty()
+    if @collection.outline == old @collection.outline {
+      is_untouched(self, old self) and File.save never called
+    } else {
+      File.save(collection: @collection.value) returned _
+        and @past == old @past + [(old self).version()]
+        and @future.is_empty()
+    }
+  }
+
+  next = trial.of(@collection.value, change)
+  if next.collection.outline == @collection.outline {
+    @notice = "Nothing has changed."
+    @select(next.row else @selected)
+    return
   }
 
   was = @version()
-  @adopt(trial.of(@collection.value, change), "Saved.")
+  @adopt(next, "Saved.")
   @past.push(was)
   @future.clear()
 }

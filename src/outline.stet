@@ -133,6 +133,18 @@ pub fn Outline.answered_at(self, place: Place) -> Frozen<Letter>? {
   if @rows[parent].item is :letter(letter) { letter } else { none }
 }
 
+// Returns the time that's set for the route. One with no time counts as 0 days.
+fn Outline.days_by(self, route: Route) -> Gap {
+  claim result == mail.least_days(@routes, route.from, route.to)
+
+  key = route_key(route.from, route.to)
+  for each in reverse @routes {
+    if route_key(each.from, each.to) == key { return each.days }
+  }
+
+  0
+}
+
 // Makes a change, and returns the position of the row that it added, changed or moved.
 pub fn Outline.apply(edit self, change: Change) -> Size? {
   // Every letter is kept word for word, unless it's the one that she corrects or removes.
@@ -154,8 +166,12 @@ pub fn Outline.apply(edit self, change: Change) -> Size? {
       and changes.lands_as_asked(old @rows, @rows, change, landed)
   }
 
-  // A mail time replaces the one for its own route, and every other route keeps its time.
-  claim if change is :set_route(route) {
+  // What leaves the collection as it was leaves the outline so too, down to the order of its lists.
+  claim if succeeds and changes.is_same_collection(old self, self) { self == old self }
+
+  // A new mail time replaces the one for its own route, and every other route keeps its time.
+  claim if change is :set_route(route)
+      and route.days != mail.least_days(old @routes, route.from, route.to) {
     @routes == (old @routes).filter(each => not mail.is_route(each, route.from, route.to)) + [route]
   } else {
     @routes == old @routes
@@ -214,13 +230,18 @@ pub fn Outline.apply(edit self, change: Change) -> Size? {
       none
     }
     :set_route(route) => {
-      @routes.retain(each => route_key(each.from, each.to) != route_key(route.from, route.to))
-      @routes.push(route)
+      if route.days != @days_by(route) {
+        @routes.retain(each => route_key(each.from, each.to) != route_key(route.from, route.to))
+        @routes.push(route)
+      }
+
       none
     }
     :set_reference(reference) => {
-      @references.retain(each => each.from != reference.from or each.to != reference.to)
-      @references.push(reference)
+      @references.retain(
+        each => each == reference or each.from != reference.from or each.to != reference.to
+      )
+      @references.push_unique(reference)
       none
     }
     :remove_reference(from, to) => {

@@ -257,7 +257,7 @@ fn Screen.confirm_deletion(edit self) {
   @mode = :browsing
 }
 
-// Returns whether the change was made.
+// Returns false if the change was refused.
 fn Screen.attempt(edit self, change: Change) -> Bool {
   @app.change(change) catch refusal {
     @refuse(refusal)

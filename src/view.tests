@@ -4,7 +4,7 @@ import json
 import random
 import system { FakeDisk }
 import ./covering
-import ./outline { Letter, Limits, Outline, outline_of }
+import ./outline { Letter, Limits, Outline, Reference, outline_of }
 
 with Fs, Disk, FileInfo, FileControl = FakeDisk.new()
 
@@ -607,6 +607,20 @@ test "a cross-reference that's saved unaltered isn't a change, and a blank lette
   expect desk.press("U").contains("Redone.")
   expect desk.press("un\r").contains("Saved.")
   expect desk.press("U").contains("There's nothing to redo.")
+}
+
+test "whatever words a form opens with, saving it unaltered isn't a change" (words: Text) {
+  var desk = desk_with("+ A\n  -\n  -")
+  edit app = desk.screen.app
+  app.change(:rename(0, "{words}B{words}"))
+  app.change(:correct(1, Letter { title: words, sent_from: words, because: words }))
+  app.change(:describe(words, Limits { not_after: " 1774" }))
+  app.change(:set_reference(Reference { from: 1, to: 2, kind: :mentions, note: words }))
+  for keys in ["\x1b[He\r", "je\r", "xnm\r", "c\r", "t\r\r"] {
+    desk.screen.app.notice = ""
+    _ = desk.press(keys)
+    expect desk.screen.app.notice == "Nothing has changed."
+  }
 }
 
 test "the stars stay after what isn't a change" {
