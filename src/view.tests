@@ -628,6 +628,44 @@ test "the stars stay after what isn't a change" {
   expect desk.press("jjjjmkkkae\r").contains("* March [8–10 Mar 1774]")
 }
 
+// The file takes the change, but the disk reports a fault, and the file can't be read just then.
+fn desk_in_doubt() -> Desk {
+  for calls in 0..60 {
+    var desk = desk_with_sample()
+    Fs.failing_calls = [calls, 0, 0, 0, 0, 0, 0, 0]
+    screen = desk.press("o")
+    Fs.failing_calls = []
+    if screen.contains("may have taken the change") and not saved_outline().rows[0].is_ordered {
+      expect desk.press("\r").contains("in order: Letterbook")
+      return desk
+    }
+  }
+
+  panic("one of a save's calls comes after the file is replaced")
+}
+
+test "a save that's in doubt can be tried again, and then undone" {
+  var desk = desk_in_doubt()
+  screen = desk.press("o")
+  expect screen.contains("Saved.") and screen.contains("any order: Letterbook")
+  expect not saved_outline().rows[0].is_ordered
+  expect desk.press("u").contains("in order: Letterbook") and saved_outline().rows[0].is_ordered
+}
+
+test "after a save that's in doubt, another change applies to what the screen shows" {
+  var desk = desk_in_doubt()
+  screen = desk.press("/#6\rdy")
+  expect screen.contains("Saved.") and screen.contains("in order: Letterbook")
+  expect not screen.contains("#6") and saved_outline() == desk.screen.app.collection.outline
+}
+
+test "after a save that's in doubt, another copy's change is still left alone" {
+  var desk = desk_in_doubt(), other = reopened()
+  _ = other.press("/#6\rdy")
+  theirs = io.read("a.json")
+  expect desk.press("o").contains("Quit and open the file") and io.read("a.json") == theirs
+}
+
 const strokes: List<Text> = [
   "a", "b", "c", "dy", "e", "j", "j", "k", "k", "l", "m", "mj", "mk", "n", "o", "r", "t", "u", "U",
   "J", "K", "<", ">", "/", "?", "\r", "\r", "\r", "\x1b", "\x1b", "\t", "\x1b[B", "\x1b[F",
