@@ -1,5 +1,6 @@
 import io
 import json
+import random
 import system { FakeDisk }
 import ./outline { Letter, outline_of }
 
@@ -135,6 +136,12 @@ fn words_of(refusal: Refusal) -> Text {
   "{refusal.summary} {refusal.details.join(" ")}".lower_ascii()
 }
 
+// Takes a step, and returns the words of its refusal, if there is one.
+fn App.refusal_of(edit self, step: Step) -> Text {
+  @make(step) catch refusal { return words_of(refusal) }
+  ""
+}
+
 test "however the file was lost, it's written again, or she's told that it's missing" {
   var app = in_folder()
   (loss, step, failing) = (each(Loss.all), each(Step.all), each(0..16))
@@ -218,8 +225,7 @@ test "whatever something else writes, she's only advised to quit if it would ope
   would_open = App.open("papers/a.json") succeeds
 
   if failing_call is some(call) { Fs.failing_calls = [call % 40] }
-  var told = ""
-  app.make(step) catch refusal { told = words_of(refusal) }
+  told = app.refusal_of(step)
   Fs.failing_calls = []
   expect app.collection.outline == before and io.read("papers/a.json") == theirs
   expect would_open or not told.contains("quit")
@@ -229,6 +235,48 @@ test "whatever something else writes, she's only advised to quit if it would ope
     expect told.contains("quit") == would_open and told.contains("move that file aside")
     expect told.contains("isn't a valid collection") != would_open
     expect told.contains("keep the program open") != would_open
+  }
+}
+
+test "however saves have failed, she's only stopped by another's work, which is kept" (seed: u64) {
+  var app = in_folder(), rng = random.new(seed)
+  var theirs: List<u8>? = none
+  for _ in 0..40 {
+    event = rng.below(16)
+    if event == 0 {
+      var other = App.open("papers/a.json")
+      other.change(:add_bundle(:at_end, "Theirs"))
+      theirs = io.read("papers/a.json")
+    } else if event <= 2 {
+      lose_file(:deleted)
+      theirs = none
+    }
+
+    // The first letter isn't undone, since a change needs a row.
+    step = Step.all[rng.below(3)]
+    if (step is :undo and app.past.size == 1) or (step is :redo and app.future.is_empty()) {
+      continue
+    }
+
+    // The disk fails once, twice, or from then until the step is over.
+    is_sound = rng.below(3) == 0
+    if not is_sound {
+      Fs.failing_calls = [rng.below(30)] + List.filled([0, 1, 40][rng.below(3)], 0)
+    }
+
+    before = copy app.collection.outline
+    told = app.refusal_of(step)
+    Fs.failing_calls = []
+    if theirs is some(work) {
+      expect io.read("papers/a.json") == work and app.collection.outline == before
+      expect told.contains("quit") or not is_sound
+    } else if told.is_empty() {
+      expect App.open("papers/a.json").collection.outline == app.collection.outline
+      expect step is not :change
+        or app.collection.outline == trial.outline_after(before, :toggle_order(0))
+    } else {
+      expect not is_sound and not told.contains("quit") and app.collection.outline == before
+    }
   }
 }
 
