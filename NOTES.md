@@ -58,5 +58,5 @@ None.
 - If there's no file at the name when a change, an undo or a redo is saved, the whole collection is written there again, and she's told so. If it can't be, the change is refused, and she's told that the file is missing. A missing folder isn't made. A new collection's first save is an ordinary one.
 - Quitting writes nothing, even if the file is missing.
 - If the disk reports a fault when the file has already taken a change, the change is shown, with a warning in place of "Saved." that a power cut could still undo it.
-- If a save fails and the file can't be read back either, the change isn't shown, and she's told that the file may have it. That's the one exception to rule 6.
+- If a save fails and the file can't be read back either, the change isn't shown, and she's told that the file may have it. That's the one exception to rule 6. If the file then holds just what she tried to save, nothing else has written it: her next change, undo or redo applies to what the screen shows, and is saved over it.
 - Undo goes back as far as the start of the session.

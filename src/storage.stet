@@ -8,8 +8,9 @@ import ./collection { Collection, Conflict }
 import ./evidence
 import ./outline { BadReference, Misshapen, Outline }
 
-// `seen` is what the file held when it was last read or written.
-pub type File { path: Path, seen: Frozen<Snapshot> }
+// `seen` is what the file held when it was last read or written. `in_doubt` is what a save since
+// then tried to write, if there was no telling whether the file took it.
+pub type File { path: Path, seen: Frozen<Snapshot>, in_doubt: Frozen<Snapshot>? = none }
 
 pub data Invalid { reason: Text }
 
@@ -62,19 +63,33 @@ pub fn File.save(edit self, collection: Collection) -> Saved {
     }
   }
 
+  @settle_doubt()
   contents = "{json.pretty(json.encode(collection.outline))}\n".into_bytes()
   var was_missing = false
-  durability = @write(@seen.value, contents) catch Missing(missing) {
+  durability = (@write(@seen.value, contents) catch Missing(missing) {
     // A new collection has had no file to lose.
     if @seen.bytes is none { fail missing.cause }
     was_missing = true
-    @write(Snapshot { bytes: none }, contents) catch InDoubt(doubt) {
-      fail InDoubt { ..doubt, was_missing }
-    }
+    @write(Snapshot { bytes: none }, contents)
+  }) catch InDoubt(doubt) {
+    @in_doubt = Frozen.of(Snapshot { bytes: contents })
+    fail InDoubt { ..doubt, was_missing }
   }
 
-  @seen = Frozen.of(Snapshot { bytes: contents })
+  (@seen, @in_doubt) = (Frozen.of(Snapshot { bytes: contents }), none)
   Saved { durability, was_missing }
+}
+
+// Finds out whether the file took a save that's in doubt. No other is begun while it can't be read,
+// so there's never more than one.
+fn File.settle_doubt(edit self) {
+  // Nothing else that's found there is taken for this session's own.
+  claim @seen == old @seen or old @in_doubt == @seen
+
+  tried = @in_doubt else return
+  held = held_at(@path) catch cause { fail InDoubt { cause } }
+  if held == tried.bytes { @seen = tried }
+  if held == @seen.bytes { @in_doubt = none }
 }
 
 fn File.write(self, expected: Snapshot, contents: [u8]) -> Durability {

@@ -501,8 +501,10 @@ test "she isn't told that nothing has changed when the file can't be read back" 
     expect not screen.contains("Nothing has changed")
     expect screen.contains("the file may have taken the change")
 
-    // Nor does her next change overwrite it unseen.
-    expect desk.press("\r\x1b[Fdy").contains("Quit and open the file")
+    // Her next change applies to what the screen shows.
+    expect desk.press("\r\x1b[Fdy").contains("Saved.")
+    expect saved_outline() == desk.screen.app.collection.outline
+      and saved_outline().rows[0].is_ordered
   }
 }
 
@@ -664,6 +666,23 @@ test "after a save that's in doubt, another copy's change is still left alone" {
   _ = other.press("/#6\rdy")
   theirs = io.read("a.json")
   expect desk.press("o").contains("Quit and open the file") and io.read("a.json") == theirs
+}
+
+test "a save stays in doubt for as long as the file can't be read" {
+  var desk = desk_in_doubt()
+  Fs.denied = ["a.json"]
+  expect desk.press("/#6\rdy").contains("Keep the program open")
+  Fs.denied = []
+  expect desk.press("\r/#6\rdy").contains("Saved.") and saved_outline().rows[0].is_ordered
+}
+
+test "once a doubt is over, the same change from another copy is that copy's work" {
+  var desk = desk_in_doubt()
+  doubted = io.read("a.json")
+  expect desk.press("ou").contains("Undone.")
+  var other = reopened()
+  _ = other.press("o")
+  expect desk.press("/#6\rdy").contains("Quit and open the file") and io.read("a.json") == doubted
 }
 
 const strokes: List<Text> = [
