@@ -84,6 +84,7 @@ The rules:
 - That a letter's evidence never gives its written words as a reason once it has a reading.
 - That valid entries are accepted, and go on to be saved, and that opening the file brings back what was saved.
 - The screen, its keys and its forms.
+- That you're only advised to quit if something else has written the file, and it would open.
 - That the file is whole after a crash or a full disk, that it holds what's shown whichever step of a save fails, that a missing file is written again, and that two copies of the program don't overwrite each other. If the disk fails during a save and then can't be read either, you're told that the file may have the change. Once it can be read, your next change, undo or redo applies to what the screen shows, and is saved as usual.
 - Size. A collection of 20,000 letters, with 10,000 cross-references, is listed or changed in about a quarter of a second. So is one in 2,000 bundles, except that listing it takes up to a second if each letter's evidence comes through all of them.
 

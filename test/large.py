@@ -198,3 +198,19 @@ os.mkdir("papers")
 shutil.copy("bundle.json", "papers")
 type_into("papers/bundle.json", lose_the_folder())
 check_pinned("papers/bundle.json", weekdays)
+
+
+def ruin_the_file():
+    yield "", "Letterbook"
+    yield "je\r", "changed"
+    shutil.copy("shelf.json", "papers/bundle.json")
+    yield "o", "Quit"
+    os.truncate("papers/bundle.json", os.path.getsize("shelf.json") // 2)
+    yield "\ro", "valid"
+    os.rename("papers/bundle.json", "papers/ruined.json")
+    yield "\ro", "missing"
+
+
+# What something else wrote is opened, to see whether she can quit. Her own letters aren't lost.
+type_into("papers/bundle.json", ruin_the_file())
+check_pinned("papers/bundle.json", weekdays)
