@@ -2,24 +2,19 @@ import io
 import json
 import random
 import system { FakeDisk }
+import ./disk { calls_past_a_save, is_saved, long_fault, save_sketch }
 import ./outline { Letter, outline_of }
+import ./samples { letterbook }
 
 with Fs, Disk, FileInfo, FileControl = FakeDisk.new()
 
-fn letterbook() -> App {
-  io.save(
-    "a.json",
-    json.encode(outline_of("> A\n  3 March 1774\n  March\n  10 March 1774\nTuesday")),
-  )
+fn open_letterbook() -> App {
+  save_sketch(letterbook)
   App.open("a.json")
 }
 
-fn is_saved(app: App) -> Bool {
-  App.open("a.json").collection.outline == app.collection.outline
-}
-
 test "a change is saved, and says whose dates it narrowed" {
-  var app = letterbook()
+  var app = open_letterbook()
   app.change(:move(4, :after(1)))
   expect app.selected == 2 and is_saved(app)
   expect app.notice == "Saved. * marks new dates for #4 and #2."
@@ -27,7 +22,7 @@ test "a change is saved, and says whose dates it narrowed" {
 }
 
 test "a conflict is refused, and changes nothing" {
-  var app = letterbook()
+  var app = open_letterbook()
   before = copy app.collection.outline
   expect app.change(:add_letter(:after(1), Letter { written: "April" })) fails Refusal {
     summary: "#1, #5 and #3 would conflict, leaving no possible day.",
@@ -38,7 +33,7 @@ test "a conflict is refused, and changes nothing" {
 }
 
 test "a change that can't be saved isn't made, and can be tried again" {
-  var app = letterbook()
+  var app = open_letterbook()
   Fs.free_bytes = 0
   expect app.change(:toggle_order(0)) fails Refusal {
     summary: "Not done, since it couldn't be saved.",
@@ -53,7 +48,7 @@ test "a change that can't be saved isn't made, and can be tried again" {
 }
 
 test "undo and redo are saved too, and a new change ends what could be redone" {
-  var app = letterbook()
+  var app = open_letterbook()
   first = copy app.collection.outline
   app.change(:move(4, :after(1)))
   second = copy app.collection.outline
@@ -69,7 +64,7 @@ test "undo and redo are saved too, and a new change ends what could be redone" {
 }
 
 test "an undo that can't be saved can be tried again" {
-  var app = letterbook()
+  var app = open_letterbook()
   app.change(:remove(4))
   Fs.free_bytes = 0
   expect app.undo() fails Refusal { .. }
@@ -81,10 +76,10 @@ test "an undo that can't be saved can be tried again" {
 }
 
 test "whichever step of a save fails, the file holds what's shown, and she can try again" {
-  var app = letterbook()
-  Fs.failing_changes = [each(0..12)]
+  var app = open_letterbook()
+  disk.fail_writes(after: each(0..12))
   is_made = app.change(:toggle_order(0)) succeeds
-  Fs.failing_changes = []
+  disk.mend()
   expect app.collection.outline.rows[0].is_ordered != is_made and is_saved(app)
 
   app.change(:remove(4))
@@ -92,7 +87,7 @@ test "whichever step of a save fails, the file holds what's shown, and she can t
 }
 
 test "a change that reached the file, but couldn't be synced, is shown with a warning" {
-  var app = letterbook()
+  var app = open_letterbook()
   Fs.syncs_before_failure = 1
   app.change(:remove(4))
   expect app.row_count() == 4 and is_saved(app)
@@ -147,27 +142,27 @@ test "however the file was lost, it's written again, or she's told that it's mis
   (loss, step, failing) = (each(Loss.all), each(Step.all), each(0..16))
   before = copy app.collection.outline
   lose_file(loss)
-  Fs.failing_changes = [failing, 0, 0, 0, 0, 0, 0, 0]
+  disk.fail_writes(after: failing, count: long_fault)
   app.make(step) catch refusal {
     expect words_of(refusal).contains("missing") and not words_of(refusal).contains("quit")
     expect app.collection.outline == before
 
-    Fs.failing_changes = []
+    disk.mend()
     io.remove_tree("papers")
     io.make_folders("papers")
     app.make(step)
   }
 
-  Fs.failing_changes = []
+  disk.mend()
   expect app.notice.contains("The file was missing and has been written again.")
   expect app.collection.outline != before
-  expect App.open("papers/a.json").collection.outline == app.collection.outline
+  expect is_saved(app, "papers/a.json")
 }
 
 test "she's never advised to quit while the screen has the only copy, even if reads fail" {
   var app = in_folder()
   lose_file(each(Loss.all))
-  Fs.failing_calls = [each(0..60)] + List.filled(each(0, 8), 0)
+  disk.fail_calls(after: each(0..calls_past_a_save), count: each(1, 1 + long_fault))
   app.make(:change) catch refusal { expect not words_of(refusal).contains("quit") }
 }
 
@@ -178,9 +173,9 @@ test "a file that something else put at the name is left as it is, whatever fail
   theirs = each(json.encode(outline_of("June")), "")
   io.make_folders("papers")
   io.save("papers/a.json", theirs)
-  Fs.failing_calls = [each(0..40)]
+  disk.fail_calls(after: each(0..40))
   expect app.make(each(Step.all)) fails Refusal { .. }
-  Fs.failing_calls = []
+  disk.mend()
   expect io.read_text("papers/a.json") == theirs
 }
 
@@ -224,9 +219,9 @@ test "whatever something else writes, she's only advised to quit if it would ope
   io.save("papers/a.json", theirs)
   would_open = App.open("papers/a.json") succeeds
 
-  if failing_call is some(call) { Fs.failing_calls = [call % 40] }
+  if failing_call is some(call) { disk.fail_calls(after: call % 40) }
   told = app.refusal_of(step)
-  Fs.failing_calls = []
+  disk.mend()
   expect app.collection.outline == before and io.read("papers/a.json") == theirs
   expect would_open or not told.contains("quit")
 
@@ -261,17 +256,17 @@ test "however saves have failed, she's only stopped by another's work, which is 
     // The disk fails once, twice, or from then until the step is over.
     is_sound = rng.below(3) == 0
     if not is_sound {
-      Fs.failing_calls = [rng.below(30)] + List.filled([0, 1, 40][rng.below(3)], 0)
+      disk.fail_calls(after: rng.below(30), count: [1, 2, 41][rng.below(3)])
     }
 
     before = copy app.collection.outline
     told = app.refusal_of(step)
-    Fs.failing_calls = []
+    disk.mend()
     if theirs is some(work) {
       expect io.read("papers/a.json") == work and app.collection.outline == before
       expect told.contains("quit") or not is_sound
     } else if told.is_empty() {
-      expect App.open("papers/a.json").collection.outline == app.collection.outline
+      expect is_saved(app, "papers/a.json")
       expect step is not :change
         or app.collection.outline == trial.outline_after(before, :toggle_order(0))
     } else {
@@ -286,7 +281,7 @@ test "once another's file is moved aside, she can keep her own collection" {
   expect app.make(:change) fails Refusal { .. }
   lose_file(:moved)
   app.make(:change)
-  expect App.open("papers/a.json").collection.outline == app.collection.outline
+  expect is_saved(app, "papers/a.json")
 }
 
 test "a new collection's first save doesn't call the file missing" {

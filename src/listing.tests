@@ -1,6 +1,7 @@
 import random
 import ./model { changed_at_random, letter_rows, rules_of }
 import ./outline { Letter, Limits, Outline, outline_of, reference_of }
+import ./samples { box, sample }
 import ./storage
 
 test "the listing has each letter in order of date, with its evidence" {
@@ -48,7 +49,6 @@ test "the listing has each letter in order of date, with its evidence" {
 }
 
 test "the listing ends with each bundle's covering dates, in the outline's order" {
-  box = "+ Box\n  + Spring\n    1 March 1774\n    9 March 1774\n  + Spare\n  2 April 1774"
   expect text(Collection.of(outline_of(box))).ends_with("""
         Dated "2 April 1774".
 
@@ -182,8 +182,6 @@ test "no letter is listed before one that it follows, even at the calendar's end
     }
   }
 }
-
-const sample: [u8] = embed "../sample.json"
 
 // What the program printed for the sample before it had cross-references or covering dates.
 const sample_listing = """

@@ -1,14 +1,12 @@
 // Cross-references, as she enters them on the screen.
 import io
 import system { FakeDisk }
-import ./app { App }
+import ./disk { saved }
 import ./listing
 import ./outline { reference_of }
 import ./view { Desk, desk_with, reopened }
 
 with Fs, Disk, FileInfo, FileControl = FakeDisk.new()
-
-fn saved() -> Collection { App.open("a.json").collection.value }
 
 fn listed() -> List<Number> {
   collection = saved()

@@ -4,21 +4,26 @@ import json
 import random
 import system { FakeDisk }
 import ./covering
-import ./outline { Letter, Limits, Outline, Reference, outline_of }
+import ./disk { calls_past_a_save, is_saved, long_fault, save_sketch, saved }
+import ./outline { Letter, Limits, Reference, outline_of }
+import ./samples { box, letterbook, sample }
 
 with Fs, Disk, FileInfo, FileControl = FakeDisk.new()
-
-const letterbook = "> Letterbook\n  3 March 1774\n  March\n  10 March 1774\nTuesday"
 
 pub type Desk { screen: Screen, session: ui.Session }
 
 pub fn desk_with(sketch: Str) -> Desk {
-  io.save("a.json", json.encode(outline_of(sketch)))
+  save_sketch(sketch)
   reopened()
 }
 
-pub fn reopened() -> Desk {
-  Desk { screen: Screen.new(App.open("a.json")), session: ui.Session.new((80, 24)) }
+pub fn desk_with_sample() -> Desk {
+  io.save("a.json", sample)
+  reopened()
+}
+
+pub fn reopened(path: Path = "a.json") -> Desk {
+  Desk { screen: Screen.new(App.open(path)), session: ui.Session.new((80, 24)) }
 }
 
 // Returns the text on the screen after these keys.
@@ -132,8 +137,7 @@ test "correcting a letter's description leaves its date, and all the rest, as th
   var desk = desk_with("")
   desk.screen.app.change(:add_letter(:at_end, letter))
   _ = desk.press("eTo Pike\t\t\t\t\t\t\t\r")
-  expect App.open("a.json").collection.outline.rows[0].item
-    == :letter(Frozen.of(Letter { ..letter, title: "To Pike" }))
+  expect saved().outline.rows[0].item == :letter(Frozen.of(Letter { ..letter, title: "To Pike" }))
 }
 
 test "each field of a letter is kept under its own label, just as it was typed" {
@@ -234,11 +238,8 @@ fn bundle_dates(screen: Str, name: Str) -> Text {
   (line.cut_text("order: {name} ").1 else "").trim_suffix("│").trim()
 }
 
-const sample: [u8] = embed "../sample.json"
-
 test "a bundle's row has its covering dates, and showing them leaves the file as it was" {
-  io.save("a.json", sample)
-  var desk = reopened()
+  var desk = desk_with_sample()
   screen = desk.press("")
   expect bundle_dates(screen, "Letterbook") == "3 Mar 1774 – 12 Mar 1774"
 
@@ -276,8 +277,6 @@ test "covering dates follow a correction" {
   expect bundle_dates(desk.press(""), "Loose") == "30 Dec 1773 – 6 May 1774"
   expect bundle_dates(desk.press("je\t\x156 May 1775\r"), "Loose") == "30 Dec 1773 – 6 May 1775"
 }
-
-const box = "+ Box\n  + Spring\n    1 March 1774\n    9 March 1774\n  + Spare\n  2 April 1774"
 
 fn box_dates(screen: Str) -> List<Text> {
   ["Box", "Spring", "Spare"].map(name => bundle_dates(screen, name))
@@ -369,8 +368,7 @@ fn panel_text(screen: Str) -> Text {
 }
 
 test "the listing on the screen ends with the bundles, as the printed one does" {
-  io.save("a.json", sample)
-  var desk = reopened()
+  var desk = desk_with_sample()
   expect panel_text(desk.press("l\x1b[F"))
     .ends_with(`"April".` + "\n\nBundles\n    Letterbook: 3 Mar 1774 – 12 Mar 1774")
 
@@ -494,17 +492,16 @@ test "a search selects the next match, even while a letter is carried" {
 
 test "she isn't told that nothing has changed when the file can't be read back" {
   var desk = desk_with(letterbook)
-  Fs.failing_calls = [each(0..60), 0, 0, 0, 0, 0, 0, 0]
+  disk.fail_calls(after: each(0..calls_past_a_save), count: long_fault)
   screen = desk.press("o")
-  Fs.failing_calls = []
-  if App.open("a.json").collection.outline != desk.screen.app.collection.outline {
+  disk.mend()
+  if not is_saved(desk.screen.app) {
     expect not screen.contains("Nothing has changed")
     expect screen.contains("the file may have taken the change")
 
     // Her next change applies to what the screen shows.
     expect desk.press("\r\x1b[Fdy").contains("Saved.")
-    expect saved_outline() == desk.screen.app.collection.outline
-      and saved_outline().rows[0].is_ordered
+    expect is_saved(desk.screen.app) and saved().outline.rows[0].is_ordered
   }
 }
 
@@ -512,22 +509,18 @@ test "a file that's deleted while it's open is written again, with the whole col
   var desk = desk_with(letterbook)
   io.remove("a.json")
   expect desk.press("nNew\r").contains("The file was missing and has been written again.")
-  expect App.open("a.json").collection.outline == desk.screen.app.collection.outline
+  expect is_saved(desk.screen.app)
   expect desk.screen.app.collection.outline.last_number == 5
 
   screen = desk.press("nNext\r")
   expect screen.contains("Saved.") and not screen.contains("missing")
-  expect App.open("a.json").collection.outline.last_number == 6
+  expect saved().outline.last_number == 6
 }
 
 test "if the file's folder is gone, she's told that it's missing, and can try again" {
   io.make_folders("papers")
-  io.save("papers/a.json", json.encode(outline_of(letterbook)))
-  var desk = Desk {
-    screen: Screen.new(App.open("papers/a.json")),
-    session: ui.Session.new((80, 24)),
-  }
-
+  save_sketch(letterbook, "papers/a.json")
+  var desk = reopened("papers/a.json")
   io.remove_tree("papers")
   screen = desk.press("nNew\r")
   expect screen.contains("the file is missing") and not screen.contains("Quit")
@@ -535,15 +528,8 @@ test "if the file's folder is gone, she's told that it's missing, and can try ag
 
   io.make_folders("papers")
   expect desk.press("\r\r").contains("The file was missing and has been written again.")
-  expect App.open("papers/a.json").collection.outline.last_number == 5
+  expect saved("papers/a.json").outline.last_number == 5
 }
-
-fn desk_with_sample() -> Desk {
-  io.save("a.json", sample)
-  reopened()
-}
-
-fn saved_outline() -> Outline { App.open("a.json").collection.outline }
 
 test "if the file has been ruined, she's told to keep the program open and move the file aside" {
   var desk = desk_with_sample()
@@ -559,7 +545,7 @@ test "if the file has been ruined, she's told to keep the program open and move 
 
   io.rename("a.json", "b.json")
   expect desk.press("\ro").contains("any order: Letterbook")
-  expect saved_outline() == desk.screen.app.collection.outline and saved_outline().rows.size == 7
+  expect is_saved(desk.screen.app) and saved().outline.rows.size == 7
 }
 
 test "if another copy has saved a change, even the same one, she's advised to quit" {
@@ -632,12 +618,12 @@ test "the stars stay after what isn't a change" {
 
 // The file takes the change, but the disk reports a fault, and the file can't be read just then.
 fn desk_in_doubt() -> Desk {
-  for calls in 0..60 {
+  for calls in 0..calls_past_a_save {
     var desk = desk_with_sample()
-    Fs.failing_calls = [calls, 0, 0, 0, 0, 0, 0, 0]
+    disk.fail_calls(after: calls, count: long_fault)
     screen = desk.press("o")
-    Fs.failing_calls = []
-    if screen.contains("may have taken the change") and not saved_outline().rows[0].is_ordered {
+    disk.mend()
+    if screen.contains("may have taken the change") and not saved().outline.rows[0].is_ordered {
       expect desk.press("\r").contains("in order: Letterbook")
       return desk
     }
@@ -650,15 +636,15 @@ test "a save that's in doubt can be tried again, and then undone" {
   var desk = desk_in_doubt()
   screen = desk.press("o")
   expect screen.contains("Saved.") and screen.contains("any order: Letterbook")
-  expect not saved_outline().rows[0].is_ordered
-  expect desk.press("u").contains("in order: Letterbook") and saved_outline().rows[0].is_ordered
+  expect not saved().outline.rows[0].is_ordered
+  expect desk.press("u").contains("in order: Letterbook") and saved().outline.rows[0].is_ordered
 }
 
 test "after a save that's in doubt, another change applies to what the screen shows" {
   var desk = desk_in_doubt()
   screen = desk.press("/#6\rdy")
   expect screen.contains("Saved.") and screen.contains("in order: Letterbook")
-  expect not screen.contains("#6") and saved_outline() == desk.screen.app.collection.outline
+  expect not screen.contains("#6") and is_saved(desk.screen.app)
 }
 
 test "after a save that's in doubt, another copy's change is still left alone" {
@@ -673,7 +659,7 @@ test "a save stays in doubt for as long as the file can't be read" {
   Fs.denied = ["a.json"]
   expect desk.press("/#6\rdy").contains("Keep the program open")
   Fs.denied = []
-  expect desk.press("\r/#6\rdy").contains("Saved.") and saved_outline().rows[0].is_ordered
+  expect desk.press("\r/#6\rdy").contains("Saved.") and saved().outline.rows[0].is_ordered
 }
 
 test "once a doubt is over, the same change from another copy is that copy's work" {
@@ -699,7 +685,7 @@ test "whatever keys are pressed, at any size, the file holds what's shown" (seed
   for _ in 0..40 {
     _ = desk.press(strokes[rng.below(strokes.size)])
     app = desk.screen.app
-    expect App.open("a.json").collection.outline == app.collection.outline
+    expect is_saved(app)
     expect app.covers.value == covering.of(app.collection.value)
     expect app.selected < max(app.row_count(), 1)
   }
