@@ -4,6 +4,7 @@ import system { FakeDisk }
 import ./disk { saved }
 import ./listing
 import ./outline { reference_of }
+import ./screen_text { date_of }
 import ./view { Desk, desk_with, reopened }
 
 with Fs, Disk, FileInfo, FileControl = FakeDisk.new()
@@ -11,12 +12,6 @@ with Fs, Disk, FileInfo, FileControl = FakeDisk.new()
 fn listed() -> List<Number> {
   collection = saved()
   listing.order(collection).filter_map(row => number_at(collection, row))
-}
-
-// Returns the date beside a letter in the outline, with its star if it has one.
-fn date_of(screen: Str, number: Int) -> Text {
-  line = screen.lines().first_where(each => each.contains("#{number} ")) else panic("it's shown")
-  (line.cut_text("     ").1 else panic("it has a date")).trim_suffix("│").trim()
 }
 
 // The letters of the second bundle take 28 days to arrive. #1 is selected.
