@@ -1,5 +1,6 @@
-// Compares the program with a model that tries every way of dating a few letters in the first eight
-// days of March 1774. The model reads the outline's rows, and calls nothing else of the program's.
+// The first model, which tries every way of dating a few letters in the first eight days of March
+// 1774. It reads the outline's rows, and calls nothing else of the program's. The second is in
+// model_over_years.tests.
 import random
 import ./calendar { on }
 import ./circles { Circle }

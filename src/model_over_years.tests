@@ -1,6 +1,9 @@
-// Compares the dates and the evidence that she reads with a model that spans years, and has
-// readings and open sides. The model has a calendar of its own, and reads each day back from its
-// words.
+// The second model. Where the first, in model.tests, tries every dating of a few days, this one
+// narrows ranges that span years, and has readings and open sides. It has a calendar of its own,
+// and reads each day back from the words that she sees.
+//
+// It takes the ties between letters, and its random changes, from the first. Keep the two ways of
+// dating apart, so that one slip can't change both.
 import random
 import ./collection { Collection, Conflict }
 import ./dates
