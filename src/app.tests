@@ -21,6 +21,14 @@ test "a change is saved, and says whose dates it narrowed" {
     and app.redated.value == Set.of([2, 4])
 }
 
+test "five letters with new dates are all named, and of more, the first four" {
+  (undated, named) = each((5, "#2, #3, #4, #5 and #6"), (6, "#2, #3, #4, #5 and 2 more"))
+  save_sketch("+ B\n  3 March 1774\n" + "  -\n".repeat(undated))
+  var app = App.open("a.json")
+  app.change(:toggle_order(0))
+  expect app.notice == "Saved. * marks new dates for {named}."
+}
+
 test "a conflict is refused, and changes nothing" {
   var app = open_letterbook()
   before = copy app.collection.outline

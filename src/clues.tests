@@ -19,14 +19,14 @@ test "a reading stands in for words that can't be read" {
 }
 
 test "a reading wholly takes the place of words that can be read" {
-  written = each("March", "Tuesday", "5 March 1774", "n.d.")
+  written = each("March", "Tuesday", "5 March 1774", "n.d.", ".")
   expect alone(Letter { written, read_as: "April" }).pattern == Pattern { month: 4 }
   expect alone(Letter { written, read_as: "n.d." }).pattern == Pattern {}
   expect alone(Letter { written, read_as: " " }) == alone(Letter { written })
 }
 
 test "a letter with no written date takes no reading" {
-  expect alone(Letter { written: each("", " "), read_as: "April" }) fails BadField {
+  expect alone(Letter { written: each("", " ", "  "), read_as: "April" }) fails BadField {
     field: :read_as,
     fault: :nothing_written,
     ..,

@@ -60,6 +60,16 @@ test "a file that isn't a collection is left alone" with scenarios {
   })
 }
 
+test "a file that's refused says why" with scenarios {
+  saved = json.encode(outline_of("-\n  + B"))
+  scenarios.run(main, autostart: false, files: [("a.json", saved)], () => {
+    expect run_command(each("a.json --list", "a.json")) == CommandResult {
+      exit_code: 1,
+      stderr: "letters: that file isn't a valid collection: a bundle can't be a reply to a letter\n",
+    }
+  })
+}
+
 test "it says so if there's no terminal" with scenarios {
   with_letters(() => {
     result = run_command("a.json")

@@ -77,6 +77,15 @@ test "covering dates follow the order mark" {
   expect bundle_dates(desk.press("o"), "In") == "? – ?"
 }
 
+test "an inferred end of covering dates is yellow, and the rest has no color" {
+  var desk = desk_with("+ A\n  February 1774\n  6 May 1774")
+  runs = desk.frame_after("j").runs().first_where(line => line.any(run => run.text.contains(": A")))
+    else panic("it's shown")
+  at = runs.find(Run { text: "[1 Feb 1774]", style: Style { color: :yellow } })
+    else panic("it's yellow")
+  expect runs[at + 1].text.starts_with(" – 6 May 1774") and runs[at + 1].style == Style {}
+}
+
 test "covering dates that don't fit are wrapped, and keep their brackets" {
   var desk = desk_with("+ A\n  December 1773\n  May 1774")
   desk.session.resize((each(30, 44, 60, 80), 24))

@@ -2,7 +2,7 @@
 import random
 import system { FakeDisk }
 import ./samples { letterbook }
-import ./view { desk_with }
+import ./view { desk_with, desk_with_sample }
 
 with Fs, Disk, FileInfo, FileControl = FakeDisk.new()
 
@@ -50,6 +50,15 @@ test "a place is marked as refused, in words, just when it would be" (seed: u64)
   expect line.contains("refused") == (desk.refusal() is not none)
 }
 
+test "a letter is offered no place at its own reply, and stays picked up" {
+  var desk = desk_with_sample()
+  screen = desk.press("jmj")
+  expect screen.contains("Where does #1 go?")
+    and screen.contains("Select the row that it goes beside or under.")
+  expect not ["│b  ", "│a  ", "│r  "].any(choice => screen.contains(choice))
+  expect desk.press("a") == screen
+}
+
 test "Esc puts a letter back" {
   var desk = desk_with(letterbook)
   before = desk.press("jj")
@@ -64,4 +73,17 @@ test "a row can be nudged up, down, in and out" {
   expect desk.press(">").contains("↳ #4")
   expect desk.press("<<").contains("Tuesday [date unknown]")
   expect desk.press("<").contains("It isn't nested.")
+}
+
+test "a nudge with nowhere to go says so, and isn't a change" {
+  var desk = desk_with("-\n-")
+  expect desk.press("K").contains("It's already the first here. Use m to move it further.")
+  expect desk.press(">").contains("There's nothing above it to nest it under.")
+  expect desk.press("jJ").contains("It's already the last here. Use m to move it further.")
+  expect desk.press("u").contains("There's nothing to undo.")
+}
+
+test "a bundle can't be nested under a letter" {
+  var desk = desk_with("-\n+ B")
+  expect desk.press("j>").contains("That can't be done: a bundle can't be a reply to a letter.")
 }

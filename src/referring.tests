@@ -100,6 +100,18 @@ test "a circle is refused, whether a cross-reference, an order mark or a move wo
   expect desk.press("r").contains("#3: it answers #1.") and saved().outline == before
 }
 
+test "from the letter that's mentioned, a cross-reference back is refused, and removal is offered" {
+  var desk = desk_with("March 1774\n10 March 1774\n#1 mentions #2: his of the 10th")
+  desk.session.resize((120, 24))
+  screen = desk.press("jxn")
+  expect screen.contains("Mentioned in #1 (his of the 10th).")
+  expect screen.contains("a  (refused) answers #1: There would be a circle")
+  expect screen.contains("m  (refused) mentions #1: There would be a circle")
+  expect screen.contains(
+    "d  remove it: #2 10 March 1774, #1 March 1774 [1–31 Mar 1774]; no other date changes"
+  )
+}
+
 test "a correction that a mention rules out is refused, and the letters that it needs are named" {
   references = "#2 mentions #1\n#3 mentions #1\n#3 mentions #2"
   var desk = desk_with("10 March 1774\nTuesday\nMarch 1774\n{references}")

@@ -6,9 +6,12 @@ import system { FakeDisk }
 import ./disk { calls_past_a_save, is_saved, long_fault, save_sketch, saved }
 import ./outline { Letter, Limits, Reference, outline_of }
 import ./samples { letterbook, sample }
+import ./trial { Refusal }
 import ./view { Desk, desk_with, desk_with_sample, reopened }
 
 with Fs, Disk, FileInfo, FileControl = FakeDisk.new()
+
+const only_copy = "Keep the program open, since the screen may have the only copy."
 
 // The file takes the change, but the disk reports a fault, and the file can't be read just then.
 fn desk_in_doubt() -> Desk {
@@ -99,6 +102,14 @@ test "if the file's folder is gone, she's told that it's missing, and can try ag
   io.remove_tree("papers")
   screen = desk.press("nNew\r")
   expect screen.contains("the file is missing") and not screen.contains("Quit")
+  expect desk.refusal() == Refusal {
+    summary: "Not done, since the file is missing and couldn't be written again.",
+    details: [
+      `"papers/a.json": no such file or folder.`,
+      "{only_copy} Try again when the file can be written.",
+    ],
+  }
+
   expect desk.app().collection.outline.last_number == 4 and not io.exists("papers")
 
   io.make_folders("papers")
@@ -114,8 +125,12 @@ test "if the file has been ruined, she's told to keep the program open and move 
   screen = desk.press("o")
   expect not screen.lower_ascii().contains("quit and")
   expect screen.contains("isn't a valid collection")
-    and screen.contains("Keep the program open, since the screen may have the only copy.")
+    and screen.contains(only_copy)
     and screen.contains("Move that file aside and try again.")
+  expect desk.refusal()?.details == [
+    "\"a.json\": it has changed since it was read.\nWhat's there now isn't a valid collection.",
+    "{only_copy}\nMove that file aside and try again.",
+  ]
   expect io.read("a.json") == ruined and desk.app().collection.outline.rows[0].is_ordered
 
   io.rename("a.json", "b.json")
@@ -176,6 +191,15 @@ test "a save stays in doubt for as long as the file can't be read" {
   var desk = desk_in_doubt()
   Fs.denied = ["a.json"]
   expect desk.press("/#6\rdy").contains("Keep the program open")
+  expect desk.refusal() == Refusal {
+    summary: "The save failed, but the file may have taken the change.",
+    details: [
+      `"a.json": access is denied. It can't be read back.`,
+      "{only_copy} Try again when the file can be read.",
+    ],
+    may_be_in_file: true,
+  }
+
   Fs.denied = []
   expect desk.press("\r/#6\rdy").contains("Saved.") and saved().outline.rows[0].is_ordered
 }

@@ -1,4 +1,5 @@
 import system { FakeDisk }
+import ./dates
 import ./outline { Change, Letter, Limits, Reference, Route, outline_of }
 
 with Fs, Disk, FileInfo, FileControl = FakeDisk.new()
@@ -61,6 +62,22 @@ test "words that are in doubt are refused as a date, a reading or a limit" {
     why = refusal_of(json.encode(outline))
     expect why.starts_with("{field}: ") and why.contains("could mean more than one thing")
   }
+}
+
+fn file_with(letter: Letter) -> Text {
+  var outline = Outline.new()
+  _ = outline.apply(:add_letter(:at_end, letter))
+  json.encode(outline)
+}
+
+test "a tab or a no-break space is a written date that needs a reading, and a plain space isn't" {
+  written = each("\u{a0}", "\t", " \u{a0} ")
+  collection = decode(file_with(Letter { written, read_as: "April 1774" }))
+  expect collection.subject(0) is some(subject)
+    and dates.shown(collection, subject) == "{written} [1–30 Apr 1774]"
+  expect refusal_of(file_with(Letter { written })).ends_with("say what they mean under Read as.")
+  expect refusal_of(file_with(Letter { written: " ", read_as: "April 1774" }))
+    == "#1, Read as: this is only for a letter that has a written date."
 }
 
 test "a file with a cross-reference that can't stand is refused, and the numbers are named" {

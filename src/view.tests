@@ -26,10 +26,13 @@ pub fn reopened(path: Path = "a.json") -> Desk {
 }
 
 // Returns the text on the screen after these keys.
-pub fn Desk.press(edit self, keys: Str) -> Text {
+pub fn Desk.press(edit self, keys: Str) -> Text { @frame_after(keys).text() }
+
+// The same, with its colors.
+pub fn Desk.frame_after(edit self, keys: Str) -> tui.Frame {
   Desk { screen, session } = edit self
   session.send_keys(keys, uses_alt: false)
-  session.render((edit provider) => with ui.View = edit provider { screen.show() }).text()
+  session.render((edit provider) => with ui.View = edit provider { screen.show() })
 }
 
 pub fn Desk.app(self) -> edit App { @screen.app }

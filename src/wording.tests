@@ -119,6 +119,18 @@ test "a number or a feast that only looks like a day or a month is left for her 
   expect read(text) fails :ambiguous(_)
 }
 
+test "a refusal names the word at fault, and a doubt comes before a day that the calendar lacks" {
+  for (text, message) in [
+    ("3d day", `"day" could mean more than one thing here`),
+    ("3d day, March 1774", `"3d" could mean more than one thing here`),
+    ("31st Night, April 1774", `"31st" could mean more than one thing here`),
+    ("3d Tuesday last", `"last" isn't a weekday, a day, a month or a four-digit year`),
+    ("May June last", `"June" gives a part of the date for the second time`),
+  ] {
+    expect read(text) fails why and why.message() == message
+  }
+}
+
 test "the same words are read where there's no doubt" {
   expect read(each("Tuesday 12", "Tuesday night, the 12th")) == Pattern { weekday: 2, day: 12 }
   expect read(each("12 May, night", "12th day of May")) == Pattern { day: 12, month: 5 }
