@@ -1,11 +1,13 @@
 // The state of a session, and what the archivist can do to it. It knows nothing of the screen.
-import io
 import ./collection { Collection }
 import ./covering { Covering }
+import ./evidence
+import ./network { Subject }
 import ./outline { Change, Number, Outline }
+import ./refusals
 import ./rules/changes
-import ./storage { File }
-import ./trial { Refusal, Trial }
+import ./storage { File, Saved }
+import ./trial { Trial }
 
 data Version { outline: Frozen<Outline>, selected: Size }
 
@@ -133,63 +135,34 @@ fn App.restore(edit self, version: Version, verdict: Str) -> Version {
   was
 }
 
-// She's only advised to quit if a collection has just been seen there, and even that may not be
-// hers.
-const changed_advice =
-  "Quit and open the file again. Or, to keep what's shown here, move that file aside and try again."
-
-const not_saved = "Not done, since it couldn't be saved."
-const only_copy = "Keep the program open, since the screen may have the only copy."
-
 // The save comes first, so the screen never shows work that the file doesn't hold.
 fn App.adopt(edit self, take next: Trial, verdict: Str) {
   claim if fails { identical(@collection, old @collection) }
   claim if succeeds { File.save(collection: @collection.value) returned _ }
   claim never uses files except [File.save]
 
-  saved = @file.save(next.collection) catch e {
-    fail match e {
-      io.Error(problem) => Refusal { summary: not_saved, details: ["{problem}."] }
-      storage.Foreign(foreign) => Refusal {
-        summary: not_saved,
-        details: if foreign.would_open {
-          ["{foreign.cause}. {changed_advice}"]
-        } else {
-          [
-            "{foreign.cause}.\nWhat's there now isn't a valid collection.",
-            "{only_copy}\nMove that file aside and try again.",
-          ]
-        },
-      }
-      storage.Missing(missing) => Refusal {
-        summary: "Not done, since the file is missing and couldn't be written again.",
-        details: ["{missing.cause}.", "{only_copy} Try again when the file can be written."],
-      }
-      storage.InDoubt(doubt) => Refusal {
-        summary: "The save failed, but the file may have taken the change.",
-        details: [
-          "{if doubt.was_missing { "The file was missing. " } else { "" }}{doubt.cause}. It can't be read back.",
-          "{only_copy} Try again when the file can be read.",
-        ],
-        may_be_in_file: true,
-      }
-    }
-  }
+  saved = @file.save(next.collection) catch problem { fail refusals.of_save(() => fail problem) }
 
+  @notice = notice_of(saved, next.redated, verdict)
   @redated = Frozen.of(Set.of(next.redated.map(subject => subject.letter.number)))
-  @notice = if saved.durability is :unconfirmed {
-    "Done, but the disk reported a fault, so a power cut could still undo this."
-  } else if next.redated.is_empty() {
-    verdict
-  } else {
-    "{verdict} * marks new dates for {trial.few_numbers(next.redated)}."
-  }
-
-  if saved.was_missing {
-    @notice.add("\nThe file was missing and has been written again.")
-  }
-
   @covers = Frozen.of(covering.of(next.collection))
   @collection = Frozen.of(take next.collection)
   @select(next.row else @selected)
+}
+
+// What she's told once the file holds her change. `verdict` is a word such as "Undone."
+fn notice_of(saved: Saved, redated: [Subject], verdict: Str) -> Text {
+  var notice = if saved.durability is :unconfirmed {
+    "Done, but the disk reported a fault, so a power cut could still undo this."
+  } else if redated.is_empty() {
+    copy verdict
+  } else {
+    "{verdict} * marks new dates for {evidence.few_numbers(redated)}."
+  }
+
+  if saved.was_missing {
+    notice.add("\nThe file was missing and has been written again.")
+  }
+
+  notice
 }

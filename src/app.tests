@@ -4,6 +4,7 @@ import random
 import system { FakeDisk }
 import ./disk { calls_past_a_save, is_saved, long_fault, save_sketch }
 import ./outline { Letter, outline_of }
+import ./refusals { Refusal }
 import ./samples { letterbook }
 
 with Fs, Disk, FileInfo, FileControl = FakeDisk.new()

@@ -2,7 +2,7 @@
 import extra/term_ui as ui
 import extra/tui { Style }
 import ./form { Form }
-import ./trial { Refusal }
+import ./refusals { Refusal }
 
 pub type Answer = waiting | accepted | canceled
 
@@ -46,8 +46,7 @@ pub fn explain(refusal: Refusal) -> Bool {
   var is_dismissed = false
   ui.dialog("refusal", "Refused", width: width, () => {
     ui.text(refusal.summary, style: Style { ..ui.theme().error, bold: true })
-    outcome = if refusal.may_be_in_file { "It isn't shown here." } else { "Nothing has changed." }
-    hint("{outcome}   Enter or Esc close   PgUp PgDn scroll")
+    hint("{refusal.outcome()}   Enter or Esc close   PgUp PgDn scroll")
     for line in refusal.details {
       ui.label("")
       ui.text(line)

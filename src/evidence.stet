@@ -40,6 +40,12 @@ pub fn numbers(subjects: [Subject]) -> Text {
   joined(subjects.map(subject => subject.letter.number))
 }
 
+// Names the first few of the letters, as in "#3, #4, #5, #6 and 20 more".
+pub fn few_numbers(subjects: [Subject]) -> Text {
+  if subjects.size <= 5 { return numbers(subjects) }
+  "{subjects[..4].map(subject => "#{subject.letter.number}").join(", ")} and {subjects.size - 4} more"
+}
+
 // Returns "#1, #2 and #3".
 fn joined(letters: [Number]) -> Text {
   names = letters.map(number => "#{number}")

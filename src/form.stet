@@ -2,8 +2,8 @@
 import ./clues { Field }
 import ./evidence
 import ./outline { Change, Letter, Limits, Outline, Place, Reference, Route }
+import ./refusals { Refusal }
 import ./solver { Gap }
-import ./trial { Refusal }
 
 pub type Purpose =
   | new_letter(Place)

@@ -43,39 +43,8 @@ fn run_on_screen(take app: App) -> ui.Ending {
   ending
 }
 
-fn print_listing(path: Path) -> u8 {
-  collection = storage.decode(io.read(path)) catch e {
-    return match e {
-      io.Error(problem) => io.report(1, "letters: {problem}")
-      storage.Invalid(invalid) => report_invalid(invalid)
-    }
-  }
-
-  io.write_stdout(listing.text(collection)) catch e {
-    return io.report(1, "letters: the listing was lost: {e}")
-  }
-
-  0
-}
-
-fn report_invalid(invalid: storage.Invalid) -> u8 {
-  io.report(
-    1,
-    "letters: that file isn't a valid collection: {system.unquoted_line(invalid.reason)}",
-  )
-}
-
-fn main() -> u8 {
-  options = cli.read<Options>("letters") catch e { return cli.report(e) }
-  if options.list { return print_listing(options.file.path()) }
-
-  app = App.open(options.file.path()) catch e {
-    return match e {
-      io.Error(problem) => io.report(1, "letters: {problem}")
-      storage.Invalid(invalid) => report_invalid(invalid)
-    }
-  }
-
+fn edit_collection(path: Path) -> u8 {
+  app = App.open(path)
   ending = run_on_screen(app) catch e {
     return io.report(1, "letters: can't use the terminal: {e}")
   }
@@ -84,5 +53,28 @@ fn main() -> u8 {
   match ending {
     :quit => 0
     :interrupted => 130  // as a shell reports Ctrl-C
+  }
+}
+
+fn print_listing(path: Path) -> u8 {
+  collection = storage.decode(io.read(path))
+  io.write_stdout(listing.text(collection)) catch e {
+    return io.report(1, "letters: the listing was lost: {e}")
+  }
+
+  0
+}
+
+fn main() -> u8 {
+  options = cli.read<Options>("letters") catch e { return cli.report(e) }
+  path = options.file.path()
+
+  // Either job only fails if it can't open the file.
+  (if options.list { print_listing(path) } else { edit_collection(path) }) catch e {
+    match e {
+      io.Error(problem) => io.report(1, "letters: {problem}")
+      storage.Invalid { reason } =>
+        io.report(1, "letters: that file isn't a valid collection: {system.unquoted_line(reason)}")
+    }
   }
 }

@@ -49,7 +49,7 @@ pub fn other_dates(tried: Trial, rows: [Size]) -> Text {
   if others.is_empty() {
     "no other date changes"
   } else {
-    "new dates for {trial.few_numbers(others)}"
+    "new dates for {evidence.few_numbers(others)}"
   }
 }
 

@@ -5,8 +5,8 @@ import json
 import system { FakeDisk }
 import ./disk { calls_past_a_save, is_saved, long_fault, save_sketch, saved }
 import ./outline { Letter, Limits, Reference, outline_of }
+import ./refusals { Refusal }
 import ./samples { letterbook, sample }
-import ./trial { Refusal }
 import ./view { Desk, desk_with, desk_with_sample, reopened }
 
 with Fs, Disk, FileInfo, FileControl = FakeDisk.new()

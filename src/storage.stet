@@ -2,11 +2,9 @@
 import file_changes { Snapshot }
 import io
 import json
-import ./circles { Circle }
-import ./clues { BadField }
-import ./collection { Collection, Conflict }
-import ./evidence
-import ./outline { BadReference, Misshapen, Outline }
+import ./collection { Collection }
+import ./outline { Outline }
+import ./refusals
 
 // `seen` is what the file held when it was last read or written. `in_doubt` is what a save since
 // then tried to write, if there was no telling whether the file took it.
@@ -39,18 +37,9 @@ pub fn open(path: Path) -> (File, Collection) {
 pub fn decode(saved: [u8]) -> Collection {
   claim if succeeds { json.decode_saved<Outline>(saved) == result.outline }
 
-  Collection.of(json.decode_saved<Outline>(saved)) catch e {
-    fail Invalid {
-      reason: match e {
-        json.Error(problem) => "{problem}"
-        Misshapen(shape) => shape.message
-        BadReference(bad) => evidence.reference_summary(bad)
-        BadField(bad) =>
-          "{if bad.letter is some(number) { "#{number}, " } else { "" }}{bad.message()}"
-        Circle(circle) => evidence.circle_summary(circle)
-        Conflict(conflict) => evidence.conflict_summary(conflict)
-      },
-    }
+  outline = json.decode_saved<Outline>(saved) catch problem { fail Invalid { reason: "{problem}" } }
+  Collection.of(outline) catch problem {
+    fail Invalid { reason: refusals.of_file(() => fail problem) }
   }
 }
 

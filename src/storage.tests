@@ -1,6 +1,6 @@
 import system { FakeDisk }
 import ./dates
-import ./outline { Change, Letter, Limits, Reference, Route, outline_of }
+import ./outline { Change, Letter, Limits, Misshapen, Reference, Route, outline_of }
 
 with Fs, Disk, FileInfo, FileControl = FakeDisk.new()
 

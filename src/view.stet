@@ -12,8 +12,8 @@ import ./outline_view
 import ./pages
 import ./placing { Nudge }
 import ./referring
+import ./refusals { Refusal }
 import ./search
-import ./trial { Refusal }
 
 type Mode =
   | browsing
