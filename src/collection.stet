@@ -2,7 +2,7 @@
 import ./blame
 import ./calendar { Day, first_day }
 import ./circles
-import ./clues { Side }
+import ./clues { Side, Span }
 import ./network { Network, Subject }
 import ./outline { Outline }
 import ./references { Relation, Web }
@@ -32,7 +32,13 @@ pub type Collection {
   claim solver.is_order(@web.events, @order)
   claim dating.joins_letters(@outline)
 
-pub data Range { earliest: Day, latest: Day }
+// A letter's earliest and latest possible days. A side that no evidence limits is left open, and is
+// none.
+pub data Range { earliest: Day?, latest: Day? }
+
+pub fn Range.end(self, side: Side) -> Day? {
+  if side is :earliest { @earliest } else { @latest }
+}
 
 // A neighbor that limits a letter, and that neighbor's own limit on the same side.
 pub data Tie { other: Subject, day: Day, relation: Relation }
@@ -163,11 +169,26 @@ pub fn Collection.subject(self, row: Size) -> read Subject? {
   @network.subjects[@network.starts[row]]
 }
 
-pub fn Collection.range(self, row: Size) -> Range {
-  // However the letters are dated, if that agrees with the evidence, this one is in its range.
+pub fn Collection.range(self, subject: Subject) -> Range {
+  // It's the letter's span, less the ends that only the calendar sets.
+  claim result.earliest
+    == if @is_limited(subject, :earliest) { @span(subject.row).from } else { none }
+  claim result.latest == if @is_limited(subject, :latest) { @span(subject.row).to } else { none }
+
+  span = @span(subject.row)
+  Range {
+    earliest: if @is_limited(subject, :earliest) { span.from } else { none },
+    latest: if @is_limited(subject, :latest) { span.to } else { none },
+  }
+}
+
+// What the solver found, in which an open side runs to the calendar's end. It's private, so that
+// such a day can't be taken for a limit.
+fn Collection.span(self, row: Size) -> Span {
+  // However the letters are dated, if that agrees with the evidence, this one is in its span.
   claim every days: List<Day?> {
     if dating.is_possible(@outline, days) and nesting.is_letter(@outline.rows, row) {
-      days[row] is some(day) and result.earliest <= day <= result.latest
+      days[row] is some(day) and result.from <= day <= result.to
     }
   } by {
     references.links_are_needed(@web, @network, @outline, days)
@@ -175,11 +196,11 @@ pub fn Collection.range(self, row: Size) -> Range {
 
   // Both of its ends are possible.
   claim any days: List<Day?> {
-    dating.is_possible(@outline, days) and days[row] == result.earliest
+    dating.is_possible(@outline, days) and days[row] == result.from
   }
 
   claim any days: List<Day?> {
-    dating.is_possible(@outline, days) and days[row] == result.latest
+    dating.is_possible(@outline, days) and days[row] == result.to
   }
 
   event = @network.starts[row]
@@ -189,7 +210,7 @@ pub fn Collection.range(self, row: Size) -> Range {
 
   // The latest days make another.
   proof references.links_are_enough(@web, @network, @outline, solver.days_of(@solution.latest))
-  Range { earliest: @solution.earliest[event].day, latest: @solution.latest[event].day }
+  Span { from: @solution.earliest[event].day, to: @solution.latest[event].day }
 }
 
 // A reply is never dated before the letter that it answers could have arrived. Nor is that letter
@@ -199,8 +220,8 @@ pub proof fn reply_waits_for_the_mail(collection: Collection, row: Size, reply: 
     or dating.refers(collection.outline, reply, row, :answers)
   claim if collection.outline.rows[row].item is :letter(letter) {
     days = mail.least_days(collection.outline.routes, letter.sent_from, letter.sent_to)
-    collection.range(row).earliest + days <= collection.range(reply).earliest
-      and collection.range(row).latest + days <= collection.range(reply).latest
+    collection.span(row).from + days <= collection.span(reply).from
+      and collection.span(row).to + days <= collection.span(reply).to
   }
 
   references.links_are_enough(
@@ -224,19 +245,17 @@ pub fn Collection.possible_days(self, subject: Subject, count: Size) -> List<Day
   claim if result.size < count {
     every day: Day {
       result.has(day)
-        == (@range(subject.row).earliest <= day <= @range(subject.row).latest
+        == (@span(subject.row).from <= day <= @span(subject.row).to
           and own_date.pattern(subject.letter.value).matches(day))
     }
   }
 
-  range = @range(subject.row)
-  var days = List<Day>(), from: Int = range.earliest
-  while days.size < count and subject.clues.pattern.first_in(from, range.latest) is some(day) {
-    invariant range.earliest <= from and every each: Day {
+  span = @span(subject.row)
+  var days = List<Day>(), from: Int = span.from
+  while days.size < count and subject.clues.pattern.first_in(from, span.to) is some(day) {
+    invariant span.from <= from and every each: Day {
       days.has(each)
-        == (range.earliest <= each < from
-          and each <= range.latest
-          and subject.clues.pattern.matches(each))
+        == (span.from <= each < from and each <= span.to and subject.clues.pattern.matches(each))
     }
 
     days.push(day)
@@ -249,7 +268,7 @@ pub fn Collection.possible_days(self, subject: Subject, count: Size) -> List<Day
 pub fn Collection.limit(self, subject: Subject, side: Side) -> Limit {
   claim result.side == side
     and result.day
-      == if side is :earliest { @range(subject.row).earliest } else { @range(subject.row).latest }
+      == if side is :earliest { @span(subject.row).from } else { @span(subject.row).to }
 
   bounds = if side is :earliest { @solution.earliest[..] } else { @solution.latest[..] }
   bound = bounds[@network.starts[subject.row]]
@@ -277,8 +296,8 @@ pub fn Collection.origin(self, subject: Subject, side: Side) -> read Subject {
   @network.subjects[origin] else panic("a bundle has no limits of its own")
 }
 
-// Whether any evidence limits the letter on this side. If none does, its range there only stops
+// Whether any evidence limits the letter on this side. If none does, its span there only stops
 // because the calendar does.
-pub fn Collection.is_limited(self, subject: Subject, side: Side) -> Bool {
+fn Collection.is_limited(self, subject: Subject, side: Side) -> Bool {
   @origin(subject, side).clues.source(side) is not :nothing
 }

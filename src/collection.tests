@@ -1,20 +1,21 @@
 import ./calendar { on }
 import ./outline { Letter, Limits, Place, Route, outline_of }
 
-// Returns the first and last day of each letter, as "3-8" for 3 to 8 March 1774. Any other day is
-// left blank.
+// Returns the first and last day of each letter, as "3-8" for 3 to 8 March 1774. An open side, or
+// any other day, is left blank.
 fn ranges_of(take outline: Outline) -> Text {
   collection = Collection.of(outline)
   subjects = collection.network.subjects.filter_map(subject => subject)
   subjects
     .map(subject => {
-      range = collection.range(subject.row)
+      range = collection.range(subject)
       "{in_march(range.earliest)}-{in_march(range.latest)}"
     })
     .join(" ")
 }
 
-fn in_march(day: Day) -> Text {
+fn in_march(end: Day?) -> Text {
+  day = end else return ""
   if on(1774, 3, 1) <= day <= on(1774, 3, 31) { "{calendar.date_of(day).day}" } else { "" }
 }
 

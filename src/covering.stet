@@ -12,21 +12,15 @@ import ./rules/own_date
 part proofs/covering
 
 pub type Covering {
-  pub readonly bundles: List<Size>,   // their rows, in the outline's order
-  pub readonly by_row: List<Cover?>,  // none for a bundle that has no letters
+  // The bundles' rows, in the outline's order.
+  pub readonly bundles: List<Size>,
+  // There's an entry for every row. A letter's is its own range, and a bundle's is its covering
+  // dates, or none if it has no letters.
+  pub readonly by_row: List<Cover?>,
 }
 
 pub fn of(collection: Collection) -> Covering {
   claim is_of(result, collection)
-
-  // A letter counts as open just where its own range is shown as open.
-  claim every row, own in result.by_row {
-    if collection.subject(row) is some(subject) {
-      own is some(cover)
-        and (cover.first is not :open) == collection.is_limited(subject, :earliest)
-        and (cover.last is not :open) == collection.is_limited(subject, :latest)
-    }
-  }
 
   rows = collection.outline.rows
   var covers = List<Cover?>(), bundles = List<Size>()
@@ -36,18 +30,11 @@ pub fn of(collection: Collection) -> Covering {
       if nesting.is_letter(rows, done) { is_range(collection, done, own) } else { own is none }
     }
 
-    invariant every done, own in covers {
-      if collection.subject(done) is some(subject) {
-        own is some(cover)
-          and (cover.first is not :open) == collection.is_limited(subject, :earliest)
-          and (cover.last is not :open) == collection.is_limited(subject, :latest)
-      }
-    }
-
     if collection.subject(row) is some(subject) {
+      range = collection.range(subject)
       covers.push(Cover {
-        first: end_of(collection, subject, :earliest),
-        last: end_of(collection, subject, :latest),
+        first: end_of(subject, range.earliest),
+        last: end_of(subject, range.latest),
       })
     } else {
       covers.push(none)
@@ -59,10 +46,8 @@ pub fn of(collection: Collection) -> Covering {
   Covering { bundles, by_row: covers }
 }
 
-fn end_of(collection: Collection, subject: Subject, side: Side) -> End {
-  if not collection.is_limited(subject, side) { return :open }
-  range = collection.range(subject.row)
-  day = if side is :earliest { range.earliest } else { range.latest }
+fn end_of(subject: Subject, limit: Day?) -> End {
+  day = limit else return :open
   if dates.is_dated_in_full(subject) { :written(day) } else { :inferred(day) }
 }
 

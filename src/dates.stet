@@ -2,7 +2,7 @@
 // A bundle's covering dates are worded here too.
 import time { Date }
 import ./calendar { Day, date_of }
-import ./collection { Collection }
+import ./collection { Collection, Range }
 import ./network { Subject }
 import ./rules/own_date
 import ./rules/range_words
@@ -32,12 +32,12 @@ pub fn shown(collection: Collection, subject: Subject) -> Text {
 
   // What's in the brackets is the letter's whole range.
   claim if not own_date.is_written_in_full(subject.letter.value) {
-    gives_range(collection, subject, in_brackets(result.bytes[subject.letter.written.size..]))
+    gives_range(in_brackets(result.bytes[subject.letter.written.size..]), collection.range(subject))
   }
 
   written = subject.letter.written
   if is_dated_in_full(subject) { return written }
-  inferred = range_text(collection, subject)
+  inferred = range_text(collection.range(subject))
   if written.is_empty() { "[{inferred}]" } else { "{written} [{inferred}]" }
 }
 
@@ -50,28 +50,24 @@ spec fn in_brackets(added: [u8]) -> [u8] {
   if start < added.size { added[start..added.size - 1] } else { [] }
 }
 
-spec fn gives_range(collection: Collection, subject: Subject, words: [u8]) -> Bool {
-  range = collection.range(subject.row)
-  range_words.give(
-    words,
-    if collection.is_limited(subject, :earliest) { range.earliest } else { none },
-    if collection.is_limited(subject, :latest) { range.latest } else { none },
-  )
+spec fn gives_range(words: [u8], range: Range) -> Bool {
+  range_words.give(words, range.earliest, range.latest)
 }
 
-fn range_text(collection: Collection, subject: Subject) -> Text {
-  claim gives_range(collection, subject, result)
+fn range_text(range: Range) -> Text {
+  claim gives_range(result, range)
 
-  range = collection.range(subject.row)
-  (first, last) = (date_of(range.earliest), date_of(range.latest))
-  match (collection.is_limited(subject, :earliest), collection.is_limited(subject, :latest)) {
-    (false, false) => "date unknown"
-    (true, false) => "not before {short(first)}"
-    (false, true) => "not after {short(last)}"
-    _ if first == last => with_weekday(range.earliest)
-    _ if first.year != last.year => "{short(first)} – {short(last)}"
-    _ if first.month != last.month => "{day_and_month(first)} – {short(last)}"
-    else => "{first.day}–{short(last)}"
+  match (range.earliest, range.latest) {
+    (none, none) => "date unknown"
+    (some(day), none) => "not before {short(date_of(day))}"
+    (none, some(day)) => "not after {short(date_of(day))}"
+    (some(earliest), some(latest)) => {
+      (first, last) = (date_of(earliest), date_of(latest))
+      if first == last { return with_weekday(earliest) }
+      if first.year != last.year { return "{short(first)} – {short(last)}" }
+      if first.month != last.month { return "{day_and_month(first)} – {short(last)}" }
+      "{first.day}–{short(last)}"
+    }
   }
 }
 
@@ -111,6 +107,9 @@ pub fn End.day(self) -> Day? {
   if self is :written(day) | :inferred(day) { day } else { none }
 }
 
+// One day is given once, with no dash.
+pub fn Cover.is_one_day(self) -> Bool { @first.day() is some(day) and @last.day() == day }
+
 pub const dash = " – "
 
 pub fn Cover.text(self) -> Text {
@@ -122,7 +121,7 @@ pub fn Cover.text(self) -> Text {
       end_words(@first) + " – " + end_words(@last)
     }
 
-  if @first.day() is some(day) and @last.day() == day { return @first.text() }
+  if @is_one_day() { return @first.text() }
   "{@first.text()}{dash}{@last.text()}"
 }
 
@@ -132,7 +131,7 @@ spec fn end_words(end: End) -> [u8] {
   if end is :written(_) { words } else { "[" + words + "]" }
 }
 
-fn End.text(self) -> Text {
+pub fn End.text(self) -> Text {
   claim result == end_words(self)
 
   match self {

@@ -2,7 +2,7 @@
 import ./calendar { Day }
 import ./circles { Circle, Step }
 import ./clues { Side }
-import ./collection { Collection, Conflict, Limit, Tie }
+import ./collection { Collection, Conflict, Limit, Range, Tie }
 import ./dates
 import ./network { Subject }
 import ./outline { BadReference, Item, Letter, Limits, Number, Outline, Place, Reference }
@@ -57,8 +57,9 @@ pub fn for_letter(collection: Collection, subject: Subject) -> List<Text> {
   var lines: List<Text> = ["{writing(subject.letter)}."]
   if subject.clues.pattern.is_full_date() { return lines }
 
+  range = collection.range(subject)
   for side in Side.all {
-    if collection.is_limited(subject, side) {
+    if range.end(side) is not none {
       limit = collection.limit(subject, side)
       lines.push(limit_sentence(collection.outline, limit) + origin_sentence(collection, limit))
     } else {
@@ -66,7 +67,7 @@ pub fn for_letter(collection: Collection, subject: Subject) -> List<Text> {
     }
   }
 
-  if gaps_sentence(collection, subject) is some(sentence) { lines.push(sentence) }
+  if gaps_sentence(collection, subject, range) is some(sentence) { lines.push(sentence) }
   lines
 }
 
@@ -296,13 +297,12 @@ fn origin_sentence(collection: Collection, limit: Limit) -> Text {
 }
 
 // Says which days in the range are possible, unless they all are.
-fn gaps_sentence(collection: Collection, subject: Subject) -> Text? {
-  if not Side.all.all(side => collection.is_limited(subject, side)) { return none }
-  (range, pattern) = (collection.range(subject.row), subject.clues.pattern)
+fn gaps_sentence(collection: Collection, subject: Subject, range: Range) -> Text? {
+  (earliest, latest, pattern) = (try range.earliest, try range.latest, subject.clues.pattern)
   has_gaps = if pattern.weekday is none and pattern.day is none {
-    pattern.month is not none and range.latest - range.earliest > 30
+    pattern.month is not none and latest - earliest > 30
   } else {
-    range.latest > range.earliest
+    latest > earliest
   }
 
   if not has_gaps { return none }

@@ -74,14 +74,13 @@ fn ranks_of(collection: Collection, rows: [Size]) -> List<Size> {
   ranks
 }
 
-// A side that's left open only has a day because the calendar ends, so it's never sorted by.
+// Letters with only a latest day come first, and those with no limits last.
 fn sort_key(collection: Collection, row: Size) -> (Int, Int) {
-  subject = collection.subject(row) else panic("only letters are listed")
-  range = collection.range(row)
-  match (collection.is_limited(subject, :earliest), collection.is_limited(subject, :latest)) {
-    (false, true) => (0, range.latest)
-    (true, _) => (1, range.earliest)
-    (false, false) => (2, 0)
+  range = collection.range(collection.subject(row) else panic("only letters are listed"))
+  match (range.earliest, range.latest) {
+    (none, some(latest)) => (0, latest)
+    (some(earliest), _) => (1, earliest)
+    (none, none) => (2, 0)
   }
 }
 

@@ -263,9 +263,10 @@ fn agrees_with_model(outline: Outline) -> Bool {
   seen = possible(outline, letters) else panic("a conflict was accepted")
   for row in letters {
     days = seen[row].keys().sorted().map(day => on(1774, 3, day))
-    range = collection.range(row)
+    subject = collection.subject(row) else panic("it's a letter")
+    range = collection.range(subject)
     expect range.earliest == days.first() and range.latest == days.last()
-    expect collection.subject(row) is some(subject) and collection.possible_days(subject, 9) == days
+    expect collection.possible_days(subject, 9) == days
   }
 
   true

@@ -3,7 +3,7 @@ import extra/term_ui as ui
 import extra/tui { Run, Style }
 import ./app { App }
 import ./collection { Collection }
-import ./dates { Cover }
+import ./dates { Cover, End }
 import ./evidence
 import ./network { Subject }
 import ./outline { Row }
@@ -80,16 +80,13 @@ pub fn date(collection: Collection, subject: Subject) {
 
 // These wrap too.
 fn covering_dates(cover: Cover) {
-  var runs = List<Run>()
-  for end in cover.text().split_text(dates.dash) {
-    if not runs.is_empty() { runs.push(Run { text: dates.dash }) }
-    runs.push(Run {
-      text: end,
-      style: if end.starts_with("[") { inferred_style } else { Style {} },
-    })
-  }
-
+  var runs: List<Run> = [end_run(cover.first)]
+  if not cover.is_one_day() { runs.extend([Run { text: dates.dash }, end_run(cover.last)]) }
   ui.styled_text(runs, width: :fill)
+}
+
+fn end_run(end: End) -> Run {
+  Run { text: end.text(), style: if end is :inferred(_) { inferred_style } else { Style {} } }
 }
 
 pub fn options(offered: [Option]) {

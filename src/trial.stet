@@ -1,6 +1,5 @@
 // Works out what a change would do, without making it.
-import ./calendar { Day }
-import ./collection { Collection }
+import ./collection { Collection, Range }
 import ./network { Subject }
 import ./outline { Change, Number, Outline }
 import ./refusals
@@ -35,22 +34,14 @@ pub fn of(before: Collection, change: Change) -> Trial {
 
 // Returns the letters that are in both, and whose ranges differ.
 pub fn redated(before: Collection, after: Collection) -> List<Subject> {
-  var ranges = Map<Number, (Day?, Day?)>()
+  var ranges = Map<Number, Range>()
   for each in before.network.subjects {
-    if each is some(subject) { ranges[subject.letter.number] = shown_range(before, subject) }
+    if each is some(subject) { ranges[subject.letter.number] = before.range(subject) }
   }
 
   after.network.subjects.filter_map(each => {
     subject = try each
     was = try ranges.get(subject.letter.number)
-    if was == shown_range(after, subject) { none } else { subject }
+    if was == after.range(subject) { none } else { subject }
   })
-}
-
-fn shown_range(collection: Collection, subject: Subject) -> (Day?, Day?) {
-  range = collection.range(subject.row)
-  (
-    if collection.is_limited(subject, :earliest) { range.earliest } else { none },
-    if collection.is_limited(subject, :latest) { range.latest } else { none },
-  )
 }

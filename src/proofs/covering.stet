@@ -22,20 +22,24 @@ spec fn are_bundles(bundles: [Size], rows: [Row], end: Int) -> Bool {
   }) and every at in 1..bundles.size { bundles[at - 1] < bundles[at] }
 }
 
-// Whether each end that isn't open is that of the letter's range, and is only written if its date
-// is.
+// Whether the ends are those of the letter's range. Each is open just where the range is, and is
+// only written if the letter's date is. A proof can only use a range that it knows was returned.
 spec fn is_range(collection: Collection, row: Int, own: Cover?) -> Bool {
-  rows = collection.outline.rows
-  if 0 <= row < rows.size and rows[row].item is :letter(letter) and own is some(cover) {
-    (range, is_full) = (collection.range(row), own_date.is_written_in_full(letter.value))
+  if 0 <= row < collection.outline.rows.size
+      and collection.subject(row) is some(subject)
+      and collection.range(subject) returns _
+      and own is some(cover) {
+    is_full = own_date.is_written_in_full(subject.letter.value)
+    range = collection.range(subject)
     is_at(cover.first, range.earliest, is_full) and is_at(cover.last, range.latest, is_full)
   } else {
     false
   }
 }
 
-spec fn is_at(end: End, day: Day, is_full: Bool) -> Bool {
-  end is :open or end == if is_full { End.written(day) } else { End.inferred(day) }
+spec fn is_at(end: End, limit: Day?, is_full: Bool) -> Bool {
+  day = limit else return end is :open
+  end == if is_full { End.written(day) } else { End.inferred(day) }
 }
 
 spec fn is_filed(rows: [Row], letter: Int, row: Int) -> Bool {
