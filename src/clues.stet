@@ -85,21 +85,19 @@ fn pattern_of(letter: Letter) -> Pattern {
     fail BadField { letter: number, field: :written, fault: :has_brackets }
   }
 
-  shown = wording.read(letter.written) catch why {
-    if letter.read_as.is_blank() {
-      fail BadField { letter: number, field: :written, fault: :unreadable(why) }
-    }
+  if letter.read_as.is_blank() { return read_field(letter.written, number, :written) }
 
-    return read_field(letter.read_as, number, :read_as)
-  }
-
-  if letter.read_as.is_blank() { return shown }
-  if letter.written.is_blank() {
+  // Her reading replaces the words, so they aren't read. There only have to be some.
+  if is_only_spaces(letter.written) {
     fail BadField { letter: number, field: :read_as, fault: :nothing_written }
   }
 
   read_field(letter.read_as, number, :read_as)
 }
+
+// This isn't `is_blank`. A tab or a no-break space is a word that can't be read, so she's asked for
+// a reading of it, and that mustn't then be refused.
+fn is_only_spaces(text: Str) -> Bool { text.bytes.all(byte => byte == ' ') }
 
 // A limit such as "March 1774" is taken at its widest.
 pub fn span_of(limits: Limits, letter: Number?) -> Span {

@@ -24,11 +24,23 @@ pub fn Unreadable.message(self) -> Text {
   }
 }
 
+// What one word is, whatever is around it.
+type Meaning =
+  | weekday(calendar.Weekday)
+  | month(time.Month)
+  | number(time.Day, is_bare: Bool)  // "3d" has an ending, and "3" is bare
+  | year(time.Year)
+  | full_date(Date)  // as in 1774-03-05
+  // The rest give no part of the date, but may put a number or a month in doubt, or settle one.
+  | day
+  | night
+  | other_time  // of the day, such as "morning"
+  | the
+  | of
+  | filler
+
 const separators = ascii_set(" ,.")
 const undated: [Str; 5] = ["n.d.", "n.d", "nd", "undated", "no date"]
-
-const fillers: [Str; 5] = ["the", "of", "on", "this", "day"]
-const times_of_day: [Str; 4] = ["morning", "afternoon", "evening", "night"]
 
 const ordinal_endings: [Str; 6] = ["", "st", "nd", "rd", "th", "d"]
 
@@ -49,10 +61,15 @@ table expanded(word: Str) -> Str {
 pub fn read(text: Str) -> Pattern {
   if undated.has(text.trim().lower_ascii()) { return Pattern {} }
 
-  words = text.split_in(separators).filter(word => not word.is_empty())
-  var pattern = Pattern {}
-  for word in words { add_word(edit pattern, word) }
-  if ambiguous_word(words, pattern) is some(word) { fail Unreadable.ambiguous(word) }
+  var words = text.split_in(separators), meanings = List<Meaning>(), pattern = Pattern {}
+  words.retain(word => not word.is_empty())
+  for word in words {
+    meaning = meaning_of(word.lower_ascii()) else fail Unreadable.unknown_word(word)
+    add_word(edit pattern, word, meaning)
+    meanings.push(meaning)
+  }
+
+  if find_doubt(meanings, pattern) is some(at) { fail Unreadable.ambiguous(words[at]) }
 
   if pattern.first_in(calendar.first_day, calendar.last_day) is none {
     without_weekday = Pattern { ..pattern, weekday: none }
@@ -67,67 +84,67 @@ pub fn read(text: Str) -> Pattern {
   pattern
 }
 
-fn add_word(edit pattern: Pattern, word: Str) {
-  lower = word.lower_ascii()
-  if fillers.has(lower) or times_of_day.has(lower) { return }
-
-  if find_name(weekday_names, lower) is some(index) {
-    set_once(edit pattern.weekday, index + 1, word)
-  } else if find_name(time.month_names, lower) is some(index) {
-    set_once(edit pattern.month, index + 1, word)
-  } else if day_of_month(lower) is some(day) {
-    set_once(edit pattern.day, day, word)
-  } else if lower.size == 4 and lower.parse_digits(10) is some(year) {
-    set_once(edit pattern.year, year, word)
-  } else if Date.parse(lower) is some(date) {
-    set_once(edit pattern.year, date.year, word)
-    set_once(edit pattern.month, date.month, word)
-    set_once(edit pattern.day, date.day, word)
-  } else {
-    fail Unreadable.unknown_word(word)
+// The word is in lower case.
+fn meaning_of(word: Str) -> Meaning? {
+  match word {
+    "day" => :day
+    "night" => :night
+    "morning" | "afternoon" | "evening" => :other_time
+    "the" => :the
+    "of" => :of
+    "on" | "this" => :filler
+    _ if find_name(weekday_names, word) is some(index) => :weekday(index + 1)
+    _ if find_name(time.month_names, word) is some(index) => :month(index + 1)
+    _ if day_of_month(word) is some(day) => :number(day, word.parse_digits(10) is not none)
+    _ if word.size == 4 and word.parse_digits(10) is some(year) => :year(year)
+    else => :full_date(try Date.parse(word))
   }
 }
 
-// Words that are read count as evidence without asking her, so they have to be beyond doubt. A day
-// or a month that's alone may be something else.
-fn ambiguous_word(words: [Str], pattern: Pattern) -> Str? {
-  is_alone = (pattern.day is none) != (pattern.month is none)
-
-  // "May Day" is a feast.
-  if is_alone and words.find_where(word => word.equals_no_case_ascii("day")) is some(at) {
-    return words[at]
+fn add_word(edit pattern: Pattern, word: Str, meaning: Meaning) {
+  match meaning {
+    :weekday(weekday) => set_once(edit pattern.weekday, weekday, word)
+    :month(month) => set_once(edit pattern.month, month, word)
+    :number(day, _) => set_once(edit pattern.day, day, word)
+    :year(year) => set_once(edit pattern.year, year, word)
+    :full_date(date) => {
+      set_once(edit pattern.year, date.year, word)
+      set_once(edit pattern.month, date.month, word)
+      set_once(edit pattern.day, date.day, word)
+    }
+    :day | :night | :other_time | :the | :of | :filler => {}
   }
-
-  if pattern.day is none { return none }
-  at = try words.find_where(word => day_of_month(word.lower_ascii()) is not none)
-
-  // The number is a month in "03.1774", and an hour in "Tuesday night, 11".
-  may_be_month_or_hour = is_alone
-    and words[at].parse_digits(10) is not none
-    and (pattern.year is not none or words.any(word => times_of_day.has(word.lower_ascii())))
-  if may_be_month_or_hour or may_count_next_word(words, at) { words[at] } else { none }
 }
 
-// "3d Tuesday" is in the third week, "12th Night" is a feast, and "3d day" is a Quaker's Tuesday.
-// But the number in "May 3d, Tuesday" or "3d day of May" belongs to the month.
-fn may_count_next_word(words: [Str], at: Size) -> Bool {
-  next = words.get(at + 1)?.lower_ascii() else return false
-  is_counted = next is "night" | "day"
-    or (day_of_month(words[at].lower_ascii()) is some(1..=5)
-      and find_name(weekday_names, next) is not none)
-  if not is_counted { return false }
-
-  follows_month = is_month_at(words, if is_word_at(words, at - 1, "the") { at - 2 } else { at - 1 })
-  is_day_of_month = next == "day" and is_word_at(words, at + 2, "of") and is_month_at(words, at + 3)
-  not follows_month and not is_day_of_month
+// Words that are read count as evidence without asking her, so they have to be beyond doubt. These
+// are the three kinds of doubt in README.md, in its order. Each returns the position of its word.
+fn find_doubt(words: [Meaning], pattern: Pattern) -> Size? {
+  day_that_may_be_a_name(words, pattern)
+    else number_that_may_be_month_or_hour(words, pattern)
+    else number_that_may_count_next_word(words)
 }
 
-fn is_word_at(words: [Str], at: Int, expected: Str) -> Bool {
-  words.get(at) is some(word) and word.equals_no_case_ascii(expected)
+// "May Day" is a feast, and "3d day" is a Quaker's Tuesday.
+fn day_that_may_be_a_name(words: [Meaning], pattern: Pattern) -> Size? {
+  has_only_day_or_month = (pattern.day is none) != (pattern.month is none)
+  if has_only_day_or_month { words.find(:day) } else { none }
 }
 
-fn is_month_at(words: [Str], at: Int) -> Bool {
-  words.get(at) is some(word) and find_name(time.month_names, word.lower_ascii()) is not none
+// The number is a month in "03.1774", and an hour in "Tuesday night, 11".
+fn number_that_may_be_month_or_hour(words: [Meaning], pattern: Pattern) -> Size? {
+  at = try words.find_where(word => word is :number(_, true))
+  has_year_or_time = pattern.year is not none or words.any(word => word is :night | :other_time)
+  if has_year_or_time and pattern.month is none { at } else { none }
+}
+
+// "3d Tuesday" is in the third week, and "12th Night, January" is a feast. But the number in
+// "May 3d, Tuesday" or "3d day of May" belongs to the month.
+fn number_that_may_count_next_word(words: [Meaning]) -> Size? {
+  at = try words.find_where(word => word is :number(_, _))
+  may_count = words[at..] is [:number(1..=5, _), :weekday(_), ..] | [_, :night | :day, ..]
+  belongs_to_month = words[..at] is [.., :month(_)] | [.., :month(_), :the]
+    or words[at..] is [_, :day, :of, :month(_), ..]
+  if may_count and not belongs_to_month { at } else { none }
 }
 
 fn set_once<T: Owned>(edit part: T?, take value: T, word: Str) {
