@@ -122,6 +122,10 @@ pub fn Outline.next_sibling(self, row: Size) -> Size? {
   if @rows.get(end)?.depth == @rows[row].depth { end } else { none }
 }
 
+pub fn Outline.row_of(self, number: Number) -> Size? {
+  @rows.find_where(row => row.item is :letter(letter) and letter.number == number)
+}
+
 // Returns the letter that a row in this place would answer.
 pub fn Outline.answered_at(self, place: Place) -> Frozen<Letter>? {
   parent = match place {

@@ -134,4 +134,9 @@ test "rows know their neighbors" {
   expect rows.map(row => outline.next_sibling(row)) == [4, 3, none, none, none]
 }
 
+test "a letter's row is found by its number" {
+  outline = outline_of("+ A\n  a\n+ B\n  b")
+  expect [1, 2, 3].map(number => outline.row_of(number)) == [1, 3, none]
+}
+
 expect outline_of("a\n    b").check_shape() fails :too_deep

@@ -2,28 +2,29 @@
 import extra/term_ui as ui
 import extra/tui { Run, Style }
 import ./app { App }
+import ./choices { Choice }
 import ./collection { Collection }
 import ./dates { Cover, End }
 import ./evidence
 import ./network { Subject }
 import ./outline { Row }
-import ./placing { Option }
 import ./referring
 
 const inferred_style = Style { color: :yellow }
-const carried_style = Style { color: :cyan, bold: true, underline: true }
+const picked_style = Style { color: :cyan, bold: true, underline: true }
 
 // A long exchange of replies would otherwise run off the screen.
 const max_indent = 8
 
-pub const lower_panel_height: ui.Length = :percent(40)
+const lower_panel_height: ui.Length = :percent(40)
 
-pub fn rows(edit app: App, carried: Size?) {
+// `picked` is the row that she's moving or cross-referencing, if there is one.
+pub fn rows(edit app: App, picked: Size?) {
   ui.panel("Outline", height: :fill, () => {
     selected = ui.list("outline", app.row_count(), app.selected, at => ui.row(gap: 1, () => {
       ui.label(
         row_text(app, at),
-        style: if at == carried { carried_style } else { Style {} },
+        style: if at == picked { picked_style } else { Style {} },
         width: :fill,
       )
       ui.column(width: :percent(50), () => {
@@ -89,34 +90,43 @@ fn end_run(end: End) -> Run {
   Run { text: end.text(), style: if end is :inferred(_) { inferred_style } else { Style {} } }
 }
 
-pub fn options(offered: [Option]) {
-  for option in offered {
+fn show_choices(offered: [Choice]) {
+  for choice in offered {
     ui.row(gap: 2, () => {
-      ui.label("{option.key}", style: Style { bold: true })
+      ui.label("{choice.key}", style: Style { bold: true })
 
       // The verdict comes first, since a long list of names is cut short.
       ui.text(
-        "{if option.is_refused { "(refused) " } else { "" }}{option.label}: {option.effect}",
-        style: if option.is_refused { ui.theme().error } else { Style {} },
+        "{if choice.is_refused { "(refused) " } else { "" }}{choice.label}: {choice.effect}",
+        style: if choice.is_refused { ui.theme().error } else { Style {} },
         width: :fill,
       )
     })
   }
 }
 
+// Shows where the row that she's moving could be put down.
+pub fn places_panel(collection: Collection, row: Size, offered: [Choice]) {
+  name = evidence.item_name(collection.outline.rows[row].item)
+  ui.panel("Where does {name} go?", height: lower_panel_height, () => {
+    if offered.is_empty() { ui.text("Select the row that it goes beside or under.") }
+    show_choices(offered)
+  })
+}
+
 // Shows the cross-references of the letter in `row`, or just the one that it has with `target`.
-pub fn references_panel(collection: Collection, row: Size, target: Size, offered: [Option]) {
+pub fn references_panel(collection: Collection, row: Size, target: Size, offered: [Choice]) {
   letter = referring.number_at(collection, row) else panic("only a letter has any")
   ui.panel("Cross-references of #{letter}", height: lower_panel_height, () => {
     if referring.between(collection, row, target) is some(reference) {
       ui.label(evidence.reference_line(reference, letter))
-      options(offered)
+      show_choices(offered)
     } else {
       if offered.is_empty() {
         ui.text("Select another letter that it answers or mentions.")
       }
 
-      options(offered)
+      show_choices(offered)
       for line in evidence.references_of(collection, letter) { ui.text(line) }
     }
   })

@@ -1,10 +1,9 @@
 // Cross-referencing a letter: what she could say of it and another, and what each would do to the
 // dates.
+import ./choices { Choice }
 import ./collection { Collection }
 import ./dates
 import ./outline { Kind, Number, Reference }
-import ./placing { Option }
-import ./search
 import ./trial { Trial }
 
 pub fn number_at(collection: Collection, row: Size) -> Number? {
@@ -18,15 +17,15 @@ pub fn between(collection: Collection, row: Size, target: Size) -> Reference? {
 }
 
 // Returns the changes that she could make between the letter in `row` and the target row.
-pub fn options(collection: Collection, row: Size, target: Size) -> List<Option> {
+pub fn offered(collection: Collection, row: Size, target: Size) -> List<Choice> {
   (some(from), some(to)) =
     (number_at(collection, row), number_at(collection, target)) else return []
   if from == to { return [] }
 
   existing = between(collection, row, target)
   note = if existing is some(replaced) and replaced.from == from { replaced.note } else { "" }
-  var offered = [('a', Kind.answers), ('m', Kind.mentions)].map(
-    ((key, kind)) => placing.preview(
+  var found = [('a', Kind.answers), ('m', Kind.mentions)].map(
+    ((key, kind)) => choices.preview(
       collection,
       key,
       "{kind.name} #{to}",
@@ -36,8 +35,8 @@ pub fn options(collection: Collection, row: Size, target: Size) -> List<Option> 
   )
 
   if existing is some(reference) {
-    offered.push(
-      placing.preview(
+    found.push(
+      choices.preview(
         collection,
         'd',
         "remove it",
@@ -47,7 +46,7 @@ pub fn options(collection: Collection, row: Size, target: Size) -> List<Option> 
     )
   }
 
-  offered
+  found
 }
 
 fn effect(tried: Trial, rows: [Size]) -> Text {
@@ -56,7 +55,7 @@ fn effect(tried: Trial, rows: [Size]) -> Text {
     "#{subject.letter.number} {dates.shown(tried.collection, subject)}"
   })
 
-  "{both.join(", ")}; {placing.other_dates(tried, rows)}"
+  "{both.join(", ")}; {choices.other_dates(tried, rows)}"
 }
 
 // Returns the row of the letter's next cross-reference after the one with `target`, going round.
@@ -66,5 +65,5 @@ pub fn next_target(collection: Collection, row: Size, target: Size) -> Size? {
     .filter_map(reference => reference.other_end(letter))
   at = others.find_where(other => other == number_at(collection, target))
   next = if at is some(current) { others[(current + 1) % others.size] } else { try others.first() }
-  search.next(collection.outline, target, "#{next}")
+  collection.outline.row_of(next)
 }

@@ -2,6 +2,8 @@
 import extra/term_ui as ui
 import extra/tui { Style }
 import ./app { App }
+import ./choices { Choice }
+import ./collection { Collection }
 import ./dialogs
 import ./evidence
 import ./form { Form }
@@ -17,15 +19,17 @@ import ./search
 
 type Mode =
   | browsing
-  | carrying(Pick)
-  | referring(Pick)
+  | picking(Pick)
   | deleting
   | mail(mail_view.Table)
   | listing(order: Frozen<List<Size>>, start: Size?)
   | help
 
-// A row that's being moved or cross-referenced, and what she could do with it at `target`.
-data Pick { row: Size, target: Size, options: List<placing.Option> = [] }
+// Why she has picked a row.
+type Purpose = move | refer
+
+// A row that she has picked, and what she could do with it at `target`.
+data Pick { purpose: Purpose, row: Size, target: Size, offered: List<Choice> = [] }
 
 // A form, a refusal or a query is drawn over the rest, and takes every key.
 pub type Screen {
@@ -54,8 +58,7 @@ pub fn Screen.show(edit self) {
 
   match @mode {
     :browsing | :deleting => @browse()
-    :carrying(carry) => @carry(carry)
-    :referring(pick) => @refer(pick)
+    :picking(pick) => @show_pick(pick)
     :mail(_) => @show_mail()
     :listing(order, start) => {
       pages.show_listing(@app.collection.value, @app.covers.value, order.value, start)
@@ -90,7 +93,7 @@ fn Screen.browse(edit self) {
   if @app.row_count() == 0 {
     ui.panel("Outline", height: :fill, padding: (1, 1), () => ui.text(welcome))
   } else {
-    outline_view.rows(edit @app, carried: none)
+    outline_view.rows(edit @app, picked: none)
     outline_view.evidence_panel(@app)
     @row_keys()
   }
@@ -143,15 +146,12 @@ fn Screen.row_keys(edit self) {
 
   if is_typed('e') or ui.is_pressed(:enter) { @form = form.for_row(@app.collection.outline, row) }
   if is_typed('o') { _ = @attempt(:toggle_order(row)) }
-  if is_typed('m') {
-    (@mode, @app.notice) = (:carrying(Pick { row, target: row }), "")
-  }
-
+  if is_typed('m') { @start_pick(:move) }
   if is_typed('x') {
     if @app.collection.subject(row) is none {
       @app.notice = "Only letters have cross-references."
     } else {
-      (@mode, @app.notice) = (:referring(Pick { row, target: row }), "")
+      @start_pick(:refer)
     }
   }
 
@@ -166,67 +166,66 @@ fn Screen.row_keys(edit self) {
   }
 }
 
-// Nothing changes until the row is put down, so it can pass places where it would be refused.
-fn Screen.carry(edit self, take carry: Pick) {
-  outline_view.rows(edit @app, carried: carry.row)
-  if carry.target != @app.selected {
-    carry.target = @app.selected
-    carry.options = placing.options(@app.collection.value, carry.row, carry.target)
-    @mode = :carrying(carry)
-  }
-
-  name = evidence.item_name(@app.collection.outline.rows[carry.row].item)
-  ui.panel("Where does {name} go?", height: outline_view.lower_panel_height, () => {
-    if carry.options.is_empty() { ui.text("Select the row that it goes beside or under.") }
-    outline_view.options(carry.options)
-  })
-
-  @show_notice()
-  dialogs.hint(
-    "↑↓ choose a row  b before it  a after it  r as its reply, or inside it\n/ find  Esc leave it where it was"
-  )
-  if is_typed('/') { @query = "" }
-  for option in carry.options {
-    if is_typed(option.key) and @attempt(option.change) { @mode = :browsing }
-  }
-
-  if ui.is_pressed(:escape) { @return_to(carry.row) }
+fn Screen.start_pick(edit self, purpose: Purpose) {
+  (@mode, @app.notice) = (:picking(Pick { purpose, row: @app.selected, target: @app.selected }), "")
 }
 
-// She picks the other letter in the outline, and sees what each choice would do before she makes
-// it.
-fn Screen.refer(edit self, take pick: Pick) {
-  outline_view.rows(edit @app, carried: pick.row)
+// She selects a second row, and sees what each choice would do there. Nothing changes until she
+// makes one, so she can pass rows where it would be refused.
+fn Screen.show_pick(edit self, take pick: Pick) {
+  outline_view.rows(edit @app, picked: pick.row)
   if pick.target != @app.selected {
-    pick.target = @app.selected
-    pick.options = referring.options(@app.collection.value, pick.row, pick.target)
-    @mode = :referring(pick)
+    pick.aim_at(@app.collection.value, @app.selected)
+    @mode = :picking(pick)
   }
 
-  outline_view.references_panel(@app.collection.value, pick.row, pick.target, pick.options)
+  pick.show_panel(@app.collection.value)
   @show_notice()
-  dialogs.hint(
-    "↑↓ choose a letter  a it answers that  m it mentions that  d remove\nn next one that it's cross-referenced with  / find  Esc back"
-  )
+  dialogs.hint(hint_for(pick.purpose))
   if is_typed('/') { @query = "" }
-  if is_typed('n') {
+  if pick.purpose is :refer and is_typed('n') {
     @app.select(
       referring.next_target(@app.collection.value, pick.row, pick.target) else pick.target
     )
   }
 
-  for option in pick.options {
-    if is_typed(option.key) {
-      // She isn't asked for a note on one that would be refused.
-      if option.change is :set_reference(reference) and not option.is_refused {
-        @form = form.for_reference(reference)
-      } else if @attempt(option.change) {
-        @return_to(pick.row)
-      }
-    }
+  for choice in pick.offered {
+    if is_typed(choice.key) { @choose(pick, choice) }
   }
 
   if ui.is_pressed(:escape) { @return_to(pick.row) }
+}
+
+fn Pick.aim_at(edit self, collection: Collection, target: Size) {
+  @target = target
+  @offered = match @purpose {
+    :move => placing.offered(collection, @row, target)
+    :refer => referring.offered(collection, @row, target)
+  }
+}
+
+fn Pick.show_panel(self, collection: Collection) {
+  match @purpose {
+    :move => outline_view.places_panel(collection, @row, @offered)
+    :refer => outline_view.references_panel(collection, @row, @target, @offered)
+  }
+}
+
+table hint_for(purpose: Purpose) -> Str {
+  :move  => "↑↓ choose a row  b before it  a after it  r as its reply, or inside it\n/ find  Esc leave it where it was"
+  :refer => "↑↓ choose a letter  a it answers that  m it mentions that  d remove\nn next one that it's cross-referenced with  / find  Esc back"
+}
+
+fn Screen.choose(edit self, pick: Pick, choice: Choice) {
+  // She's asked for a cross-reference's note first, unless it would be refused.
+  if choice.change is :set_reference(reference) and not choice.is_refused {
+    @form = form.for_reference(reference)
+  } else if @attempt(choice.change) {
+    match pick.purpose {
+      :move => @mode = :browsing  // The row is selected already, in its new place.
+      :refer => @return_to(pick.row)
+    }
+  }
 }
 
 fn Screen.return_to(edit self, row: Size) {
@@ -288,7 +287,7 @@ fn Screen.show_form(edit self) {
 
   @form = none
   if edit @mode is :mail(routes) { routes.refresh(@app.collection.outline) }
-  if @mode is :referring(pick) { @return_to(pick.row) }
+  if @mode is :picking(pick) { @return_to(pick.row) }
 }
 
 // An empty query repeats the last one.
