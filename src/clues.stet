@@ -53,11 +53,10 @@ pub spec fn spans(span: Span, limits: Limits) -> Bool {
   }
 }
 
-// Whether these are the letter's clues. If it has no reading, its words can be read.
+// Whether these are the letter's clues. Only her reading overrides the written words, and then
+// nothing is taken from them. Whichever of the two counts can be read.
 pub spec fn are_from(clues: Clues, letter: Letter) -> Bool {
-  clues.pattern == own_date.pattern(letter)
-    and spans(clues.own, letter.limits)
-    and if letter.read_as.is_blank() { own_date.reading(letter.written) is not none }
+  own_date.reading(own_date.words(letter)) == clues.pattern and spans(clues.own, letter.limits)
 }
 
 pub fn read(letter: Letter, collection: Span) -> Clues {
@@ -65,15 +64,8 @@ pub fn read(letter: Letter, collection: Span) -> Clues {
   claim if succeeds { not letter.written.has('[') and not letter.written.has(']') }
   claim if succeeds { are_from(result, letter) and result.collection == collection }
 
-  // Only her reading overrides the words, and then nothing is taken from them.
-  claim if succeeds and letter.read_as.is_blank() {
-    own_date.reading(letter.written) == result.pattern
-  }
-
-  claim if succeeds and not letter.read_as.is_blank() {
-    own_date.reading(letter.read_as) == result.pattern and not letter.written.is_empty()
-  }
-
+  // A reading is only for a letter that has a written date.
+  claim if succeeds and not letter.read_as.is_blank() { not letter.written.is_empty() }
   claim if fails BadField { fault: :nothing_written, .. } { letter.written.is_blank() }
 
   Clues { pattern: pattern_of(letter), own: span_of(letter.limits, letter.number), collection }

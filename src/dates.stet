@@ -17,16 +17,12 @@ pub fn is_dated_in_full(subject: Subject) -> Bool {
 
 // Every letter's date on the screen and in the listing comes from here.
 pub fn shown(collection: Collection, subject: Subject) -> Text {
-  // The written words come first, unchanged, and all that's added to them is in brackets.
+  // The written words come first, unchanged, and all that's added to them is in brackets. A
+  // letter that has a reading never counts as written in full, so it always has them.
   claim result.starts_with(subject.letter.written)
   claim if own_date.is_written_in_full(subject.letter.value) {
     result == subject.letter.written
   } else {
-    is_bracketed(result.bytes[subject.letter.written.size..])
-  }
-
-  // A letter that has a reading never passes for one that's dated as it's written.
-  claim if not subject.letter.read_as.is_blank() {
     is_bracketed(result.bytes[subject.letter.written.size..])
   }
 

@@ -151,14 +151,8 @@ fn Outline.days_by(self, route: Route) -> Gap {
 
 // Makes a change, and returns the position of the row that it added, changed or moved.
 pub fn Outline.apply(edit self, change: Change) -> Size? {
-  // Every letter is kept word for word, unless it's the one that she corrects or removes.
-  claim if succeeds {
-    every at, row in old @rows {
-      if row.item is :letter(_) and not rewrites(change, at) { has_item(@rows, row.item) }
-    }
-  }
-
-  // It does just what she asked, and no other evidence is lost.
+  // It does just what she asked, and no other evidence is lost. By `keeps_rows`, every letter is
+  // kept word for word, unless it's the one that she corrects or removes.
   claim fails
     == (changes.is_impossible(old @rows, change)
       or changes.leaves_loose_end(old @rows, old @references, change))
@@ -257,14 +251,6 @@ pub fn Outline.apply(edit self, change: Change) -> Size? {
       none
     }
   }
-}
-
-spec fn rewrites(change: Change, at: Int) -> Bool {
-  change is :correct(row, _) | :remove(row) and row == at
-}
-
-spec fn has_item(rows: [Row], item: Item) -> Bool {
-  any row in rows { row.item == item }
 }
 
 // Returns the position and the depth of a row that's put in this place.

@@ -5,15 +5,16 @@ import /src/outline { Letter, Limits }
 import /src/wording
 
 // What the words say, or none if they can't be read.
-pub spec fn reading(words: Str) -> Pattern? {
-  if wording.read(words) returns parts { parts } else { none }
+pub spec fn reading(text: Str) -> Pattern? {
+  if wording.read(text) returns parts { parts } else { none }
 }
 
 // Her reading, if she has given one, takes the place of the letter's words.
-pub spec fn pattern(letter: Letter) -> Pattern {
-  words = if letter.read_as.is_blank() { letter.written } else { letter.read_as }
-  reading(words) else Pattern {}
+pub spec fn words(letter: Letter) -> Str {
+  if letter.read_as.is_blank() { letter.written } else { letter.read_as }
 }
+
+pub spec fn pattern(letter: Letter) -> Pattern { reading(words(letter)) else Pattern {} }
 
 // Whether the letter's words give its day, its month and its year, and no reading overrides them.
 pub spec fn is_written_in_full(letter: Letter) -> Bool {
