@@ -126,6 +126,16 @@ pub proof fn covers_its_letters(collection: Collection, covering: Covering, bund
   } by {
     if own is some(range) { range_is_grounded(collection, bundle, letter, range) }
   }
+
+  // Each end is one of its letters' own. This step saves a long search.
+  prove if covering.by_row[bundle] is some(cover) {
+    (any letter, own in covering.by_row {
+      is_filed(rows, letter, bundle) and own?.first == cover.first
+    })
+      and any letter, own in covering.by_row {
+        is_filed(rows, letter, bundle) and own?.last == cover.last
+      }
+  }
 }
 
 // Whether one of the bundle's letters may have been written on the end's day, if it has one. If
