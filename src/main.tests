@@ -6,6 +6,7 @@ import server/scenarios {
   start_command, wait,
 }
 import ./outline { outline_of }
+import ./samples { sample }
 
 fn with_letters(scene: fn()) {
   saved = json.encode(outline_of("> A\n  3 March 1774\n  Tuesday\n  10 March 1774"))
@@ -156,5 +157,25 @@ test "a signal ends it" with scenarios {
     process = opened()
     process.signal(:term)
     expect process.wait_for_exit(10s) == 143 and process.terminal_output().contains("\x1b[?1049l")
+  })
+}
+
+test "the example in README.md places the sample's loose letter, and lists it" with scenarios {
+  scenarios.run(main, autostart: false, files: [("papers.json", sample)], () => {
+    process = start_command("papers.json", has_terminal: true)
+    press(process, "", "Tuesday [4 Jan – 27 Dec 1774]")
+    press(process, "\x1b[Fm\x1b[Hj", "after #1: Tuesday [Tue 8 Mar 1774]; new dates for #2 and #4")
+    press(process, "a", "* Friday [Fri 18 Mar 1774]")
+    process.type_text("q")
+    expect process.wait_for_exit(5s) == 0
+    expect run_command("papers.json --list").stdout.lines().filter(line => line.starts_with("#"))
+      == [
+        "#1  3 March 1774",
+        "#6  Tuesday [Tue 8 Mar 1774]",
+        "#2  March [8–12 Mar 1774]",
+        "#3  12th March 1774",
+        "#4  Friday [Fri 18 Mar 1774]",
+        "#5  April [1–30 Apr 1774]",
+      ]
   })
 }
