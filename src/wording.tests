@@ -215,7 +215,8 @@ fn phrases_of(words: [Str], count: Int) -> List<Text> {
   phrases
 }
 
-// The rule in README.md, for a phrase that has N for the number and W for the weekday.
+// The three kinds of doubt in README.md, for a phrase that has N for the number and W for the
+// weekday.
 fn needs_reading(phrase: Str, number: Int, is_bare: Bool) -> Bool {
   if not phrase.contains("May") {
     if phrase.contains("day") { return true }
