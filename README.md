@@ -137,7 +137,7 @@ If the disk fails during a save and then can't be read either, the change isn't 
 
 ### If a file won't open
 
-A file is checked each time it's opened, and so is the outline after each change. It isn't accepted if it has a circle, a conflict, an unreadable date, a row that's nested wrongly, a number used twice, two times for one route, or a cross-reference that's repeated or names a missing letter. If a file is refused for a date's words, give that letter's `read_as` in a text editor. If the words are in a reading or a limit, reword that.
+A file is checked each time it's opened, and so is the outline after each change. It isn't accepted if it has a circle, a conflict, a date that's unreadable or in doubt and has no reading, a row that's nested wrongly, a number used twice, two times for one route, or a cross-reference that's repeated or names a missing letter. If a file is refused for a date's words, give that letter's `read_as` in a text editor. If the words are in a reading or a limit, reword that.
 
 ## What's proved
 
